@@ -1,0 +1,28 @@
+test "a grade holds from the start of its section up to the next one" {
+  stage = stages[0]
+  expect stage.grade_at(0) == 0 and stage.grade_at(7 * kilometer - 1) == 0
+  expect stage.grade_at(7 * kilometer) == 15
+  expect stage.grade_at(stage.length() - 1) == 75 and stage.grade_at(stage.length()) == 0
+}
+
+test "the altitude follows the grades" {
+  expect stages[0].altitude_at(0) == 420 and stages[0].altitude_at(11 * kilometer) == 480
+  expect Stage.even(2000, -50).altitude_at(kilometer) == -50
+}
+
+test "the next summit is the first that's still ahead" {
+  stage = stages[1]
+  expect stage.next_summit(0)?.position == 10 * kilometer
+  expect stage.next_summit(10 * kilometer)?.position == 32 * kilometer
+  expect stage.next_summit(32 * kilometer) is none
+}
+
+test "every summit is at the top of a climb" {
+  for stage in stages {
+    expect stage.summits().size >= 2
+    for summit in stage.summits() {
+      expect stage.grade_at(summit.position - 1) >= climbing_grade
+      expect stage.grade_at(summit.position) <= 0
+    }
+  }
+}
