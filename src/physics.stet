@@ -75,6 +75,15 @@ pub fn Conditions.speed_from(self, watts: Watts) -> Speed {
   affordable
 }
 
+// The speed from these watts, for a rider who brakes rather than pass `limit`.
+pub fn Conditions.braked_speed(self, watts: Watts, limit: Size?) -> Speed {
+  claim @can_afford(result, watts)
+
+  fastest = @speed_from(watts)
+  if limit is some(slower) and slower < fastest and @can_afford(slower, watts) { return slower }
+  fastest
+}
+
 spec fn steady_cost(mass: Mass, speed: Speed, grade: Grade, shelter: Shelter) -> Int {
   Conditions { mass, speed, grade, shelter }.cost(speed)
 }
