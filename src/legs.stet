@@ -64,12 +64,14 @@ pub fn Legs.threshold(self) -> Watts {
   @physique.threshold * (whole - (whole - @freshness()) / 4 - hunger) / whole
 }
 
+pub fn Legs.has_kick(self) -> Bool { not @is_blown and @seconds_of_eating == 0 }
+
 // The most that these legs can give in the next second. The kick fades as the reserve drains, and
 // fatigue can halve it.
 pub fn Legs.max_watts(self) -> Watts {
   claim result <= @threshold() + @reserve
 
-  if @is_blown or @seconds_of_eating > 0 { return @threshold() * limited_effort / 100 }
+  if not @has_kick() { return @threshold() * limited_effort / 100 }
   kick = (60 + @reserve / 35) * (whole + @freshness()) / (2 * whole)
   @threshold() + min(kick, @reserve)
 }

@@ -11,7 +11,7 @@ pub type Mass = Int where 60 <= it <= 90
 // The percentage of the air's drag that the riders ahead take away.
 pub type Shelter = Int where 0 <= it <= 55
 
-const top_speed = 30_000
+pub const top_speed = 30_000
 pub const microjoules_per_joule = 1_000_000
 
 // Tires hold a rider back as much as this grade would.

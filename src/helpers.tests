@@ -1,0 +1,18 @@
+// Small races for the tests to share.
+import ./race { Race }
+import ./roster { Entrant, entrants, player }
+import ./stage { Grade, Stage, meter }
+
+// Riders who all have the player's body, starting this many meters along an even road.
+pub fn twins(road_meters: Int, grade: Grade, starts: [Size]) -> Race {
+  Race.new(Stage.even(road_meters, grade), starts.map(start => (entrants[player], start * meter)))
+}
+
+pub fn run_for(edit race: Race, seconds: Int) {
+  for _ in 0..seconds { race.advance() }
+}
+
+// How many meters the first of these riders is ahead of the second.
+pub fn lead(race: Race, first: Size, second: Size) -> Int {
+  (race.riders[first].position - race.riders[second].position) / meter
+}

@@ -1,0 +1,63 @@
+// What a rider is trying to do. The player and the rivals choose from the same orders.
+import ./legs { Legs }
+
+// How hard to ride in the wind, and the most to spend on holding a wheel.
+pub table Effort | title: Str | percent_of_threshold: Size {
+  easy           | "easy"     | 55
+  steady         | "steady"   | 72
+  tempo          | "tempo"    | 87
+  limit          | "limit"    | 100
+  hard           | "hard"     | 112
+  flat_out       | "flat out" | 140
+}
+
+pub type Tactic =
+  | sit_in
+  | work  // share turns on the front
+  | attack(seconds_left: Size)
+  | cover(attacker: Size, seconds_left: Size)
+
+pub const attack_seconds = 15
+pub const cover_seconds = 25
+pub const turn_seconds = 30
+
+pub data Orders {
+  effort: Effort = :limit,
+  tactic: Tactic = :sit_in,
+  // Workers take their turns in the order of this number, which is when their last turn ended.
+  ticket: Int = 0,
+  seconds_into_turn: Size = 0,
+}
+
+pub fn Effort.watts(self, legs: Legs) -> Size {
+  min(legs.threshold() * @percent_of_threshold / 100, legs.max_watts())
+}
+
+// Starts working, ahead of everyone who is waiting for a turn.
+pub fn Orders.take_front(edit self, now: Size) {
+  (@tactic, @ticket, @seconds_into_turn) = (:work, -1 - now, 0)
+}
+
+pub fn Orders.pass_second(edit self, now: Size, is_pulling: Bool) {
+  if is_pulling { @seconds_into_turn += 1 }
+  if @seconds_into_turn >= turn_seconds { (@ticket, @seconds_into_turn) = (now, 0) }
+
+  match @tactic {
+    :sit_in | :work => {}
+    :attack(left) if left > 1 => @tactic = :attack(left - 1)
+    :attack(_) => @take_front(now)
+    :cover(attacker, left) if left > 1 => @tactic = :cover(attacker, left - 1)
+    :cover(_, _) => @tactic = :sit_in
+  }
+}
+
+test "an attacker goes on to work, and whoever followed goes on to sit in" {
+  var attacker = Orders { tactic: :attack(2) }, follower = Orders { tactic: :cover(0, 2) }
+  for now in 0..2 {
+    expect attacker.tactic is :attack(_) and follower.tactic is :cover(_, _)
+    attacker.pass_second(now, false)
+    follower.pass_second(now, false)
+  }
+
+  expect attacker.tactic == :work and follower.tactic == :sit_in
+}

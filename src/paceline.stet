@@ -1,0 +1,112 @@
+// How orders become pedaling. In each group one rider sets the pace, and the others try to hold a
+// place in the line behind. This only chooses what each rider attempts, and moves nobody.
+import ./orders { Effort, Orders }
+import ./physics { Conditions, Speed }
+import ./rider { Rider, Stroke }
+import ./road { Group }
+import ./stage { climbing_grade, meter }
+
+// The first few ride in single file, and the rest bunch up behind them.
+const single_file = 4
+const wheel_spacing = 2200
+const bunch_spacing = 900
+
+// A rider this near to a place in the line can take it.
+const reach = 6 * meter
+
+// How much faster than an attacker someone may go to catch their wheel, in millimeters a second.
+const cover_closing_speed = 3000
+
+// The race as it stands. Each list has an item for every rider.
+pub data Field { riders: [Rider], orders: [Orders], conditions: [Conditions] }
+
+// The worker whose turn it is, or none if nobody near the front is willing.
+pub fn Field.pacesetter(self, group: Group) -> Size? {
+  queue = @queue(group)
+  front = try queue.map(id => @riders[id].position).max()
+  id = try queue.first_where(id => @orders[id].tactic is :work and @is_near(id, front))
+  id
+}
+
+fn Field.is_near(self, id: Size, position: Int) -> Bool { position - @riders[id].position <= reach }
+
+// The line as it should be: the workers in the order of their turns, and then those who sit in. A
+// worker who would slow the group down waits behind the others.
+fn Field.queue(self, group: Group) -> List<Size> {
+  workers = group.members.filter(id => @orders[id].tactic is :work)
+  sitters = group.members.filter(id => @orders[id].tactic is :sit_in)
+  is_climbing = @conditions[group.head()].grade >= climbing_grade
+  best = workers.map(id => @offer(id, is_climbing)).max() else return sitters
+  workers.sorted_by(id => (100 * @offer(id, is_climbing) < 96 * best, @orders[id].ticket)) + sitters
+}
+
+// What a worker's turn is worth. Uphill that's power for weight, and elsewhere any steady turn will
+// do.
+fn Field.offer(self, id: Size, is_climbing: Bool) -> Int {
+  (rider, effort) = (@riders[id], @orders[id].effort)
+  if is_climbing { return 1000 * effort.watts(rider.legs) / rider.entrant.mass }
+  min(effort.percent_of_threshold, Effort.steady.percent_of_threshold)
+}
+
+// Sets the stroke of each rider in the group.
+pub fn Field.choose_strokes(self, group: Group, edit strokes: [Stroke]) {
+  for id in group.members {
+    match @orders[id].tactic {
+      :attack(_) => strokes[id] = Stroke {
+        watts: @riders[id].legs.max_watts(),
+        activity: :attacking,
+      }
+      :cover(attacker, _) => strokes[id] = @covering_stroke(id, attacker)
+      :sit_in | :work => {}
+    }
+  }
+
+  queue = @queue(group)
+  leader = @pacesetter(group) else queue.max_by(id => @riders[id].position) else return
+  strokes[leader] = @leading_stroke(leader, is_alone: queue.size == 1)
+
+  // A rider who can't reach their place leaves it to the next, so the line closes up past them.
+  var place = 1
+  for id in queue {
+    if id == leader { continue }
+    position = @riders[leader].position - distance_back(place)
+    strokes[id] = @following_stroke(id, position, @riders[leader].speed)
+    if @is_near(id, position) { place += 1 }
+  }
+}
+
+pub fn distance_back(place: Size) -> Int {
+  min(place, single_file) * wheel_spacing + max(place - single_file, 0) * bunch_spacing
+}
+
+// Someone who is left on the front without wanting to be only turns the pedals over.
+fn Field.leading_stroke(self, id: Size, is_alone: Bool) -> Stroke {
+  effort = if is_alone or @orders[id].tactic is :work { @orders[id].effort } else { Effort.easy }
+  Stroke {
+    watts: effort.watts(@riders[id].legs),
+    activity: if is_alone { :alone } else { :leading },
+  }
+}
+
+fn Field.following_stroke(self, id: Size, position: Int, pace: Speed) -> Stroke {
+  speed = @speed_toward(id, position, pace, closing_speed: 200 + pace / 16)
+  watts = min(@watts_toward(id, speed), @orders[id].effort.watts(@riders[id].legs))
+  Stroke { watts, activity: :sheltering, speed_limit: speed + 300 }
+}
+
+fn Field.covering_stroke(self, id: Size, attacker: Size) -> Stroke {
+  wheel = @riders[attacker]
+  speed = @speed_toward(id, wheel.position - wheel_spacing, wheel.speed, cover_closing_speed)
+  Stroke { watts: @watts_toward(id, speed), activity: :covering, speed_limit: speed + 300 }
+}
+
+// The speed that brings a rider gently to a position that's moving at `pace`.
+fn Field.speed_toward(self, id: Size, position: Int, pace: Speed, closing_speed: Size) -> Speed {
+  correction = ((position - @riders[id].position) / 5).clamp(-closing_speed, closing_speed)
+  (pace + correction).clamp(0, physics.top_speed)
+}
+
+// Aiming only halfway at a time spares the legs a spike at each change of pace.
+fn Field.watts_toward(self, id: Size, speed: Speed) -> Size {
+  @conditions[id].watts_for((@riders[id].speed + speed) / 2)
+}

@@ -1,0 +1,119 @@
+// A race, a second at a time. It doesn't know which rider is the player: everyone steers by
+// `Race.command`, and only `Race.advance` moves them.
+import ./orders { Effort, Orders, attack_seconds, cover_seconds }
+import ./paceline { Field }
+import ./physics { Conditions }
+import ./rider { Rider, Stroke, is_paid_for }
+import ./road { Group, Spot }
+import ./roster { Entrant }
+import ./stage { Stage, meter }
+
+// An attack can be followed from this far behind, or as it comes from this far behind.
+const cover_range = 80 * meter
+
+pub type Command =
+  | set_effort(Effort)
+  | sit_in
+  | work  // join the back of the queue for turns
+  | take_front
+  | attack
+  | cover
+  | eat
+
+pub table Refusal  | message: Str {
+  no_kick          | "You have no kick just now."
+  nobody_attacking | "There's no attack to follow."
+}
+
+pub data Finish { id: Size, milliseconds: Int }
+
+pub type Race {
+  pub readonly stage: Stage,
+  pub readonly seconds: Size = 0,
+  // These two have an item for each rider, by id.
+  pub readonly riders: List<Rider>,
+  pub readonly orders: List<Orders>,
+  // Those who are still racing.
+  pub readonly groups: List<Group>,
+  // Those who aren't, the winner first.
+  pub readonly finishes: List<Finish> = [],
+}
+
+// Each rider starts at the position that's beside them.
+pub fn Race.new(stage: Stage, starters: [(Entrant, Size)]) -> Race {
+  riders = starters.map(((entrant, position)) => Rider.new(entrant, position))
+  groups = road.groups(spots(riders, stage))
+  Race { stage, riders, orders: List.filled(riders.size, Orders {}), groups }
+}
+
+fn spots(riders: [Rider], stage: Stage) -> List<Spot> {
+  length = stage.length()
+  List
+    .filled_by(riders.size, id => Spot { id, position: riders[id].position })
+    .filter(spot => spot.position < length)
+}
+
+pub fn Race.is_over(self) -> Bool { @groups.is_empty() }
+pub fn Race.distance_left(self, id: Size) -> Int { max(@stage.length() - @riders[id].position, 0) }
+pub fn Race.grade_under(self, id: Size) -> Int { @stage.grade_at(@riders[id].position) }
+
+// The rider's place in `groups`, or none once they've finished.
+pub fn Race.group_of(self, id: Size) -> Size? { @groups.find_where(group => group.members.has(id)) }
+
+// The nearest other rider whose attack this one could follow.
+pub fn Race.attacker_near(self, id: Size) -> Size? {
+  position = @riders[id].position
+  nearest = try spots(@riders, @stage)
+    .filter(spot => spot.id != id and @orders[spot.id].tactic is :attack(_))
+    .min_by(spot => (spot.position - position).abs())
+  if (nearest.position - position).abs() <= cover_range { nearest.id } else { none }
+}
+
+pub fn Race.command(edit self, id: Size, command: Command) {
+  if command is :attack | :cover and not @riders[id].legs.has_kick() { fail Refusal.no_kick }
+
+  match command {
+    :set_effort(effort) => @orders[id].effort = effort
+    :sit_in => @orders[id].tactic = :sit_in
+    :work => @orders[id].tactic = :work
+    :take_front => @orders[id].take_front(@seconds)
+    :attack => @orders[id].tactic = :attack(attack_seconds)
+    :cover => {
+      attacker = @attacker_near(id) else fail Refusal.nobody_attacking
+      @orders[id].tactic = :cover(attacker, cover_seconds)
+    }
+    :eat => @riders[id].eat()
+  }
+}
+
+// Runs the race for a second.
+pub fn Race.advance(edit self) {
+  conditions = conditions_of(@riders, @stage)
+  field = Field { riders: @riders, orders: @orders, conditions }
+  var strokes = List.filled(@riders.size, Stroke { watts: 0, activity: :alone })
+  for group in @groups { field.choose_strokes(group, edit strokes) }
+  pacesetters = @groups.filter_map(group => field.pacesetter(group))
+
+  length = @stage.length()
+  var finishes = List<Finish>()
+  for id, edit rider in @riders {
+    if rider.position >= length { continue }
+    rider.ride(strokes[id], conditions[id].grade, conditions[id].shelter)
+    if rider.position >= length {
+      beyond_the_line = (rider.position - length) * 1000 / rider.speed
+      finishes.push(Finish { id, milliseconds: (@seconds + 1) * 1000 - beyond_the_line })
+    }
+  }
+
+  @seconds += 1
+  @finishes += finishes.sorted_by(finish => finish.milliseconds)
+  @groups = road.groups(spots(@riders, @stage))
+  for id, edit orders in @orders { orders.pass_second(@seconds, pacesetters.has(id)) }
+}
+
+fn conditions_of(riders: [Rider], stage: Stage) -> List<Conditions> {
+  racing = spots(riders, stage)
+  riders.map(rider => {
+    rider.conditions(stage.grade_at(rider.position), road.shelter_at(racing, rider.position))
+  })
+}

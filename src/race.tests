@@ -1,0 +1,109 @@
+import ./helpers { lead, run_for, twins }
+
+fn line_of_four(grade: Int) -> Race { twins(50_000, grade, [6, 4, 2, 0]) }
+
+test "on the flat a follower pays far less than the leader, and on a steep climb nearly as much" {
+  (grade, low, high) = each((0, 60, 70), (90, 96, 99))
+  var race = twins(50_000, grade, [2, 0])
+  race.command(0, :take_front)
+  run_for(edit race, 300)
+  expect race.groups.size == 1 and lead(race, 0, 1) == 2
+  expect low <= race.riders[1].watts * 100 / race.riders[0].watts <= high
+}
+
+test "workers share the turns, and a rider who sits in takes none" {
+  var race = line_of_four(0)
+  for id in 0..3 { race.command(id, :work) }
+  run_for(edit race, 900)
+  expect race.groups.size == 1
+  expect race.riders.map(rider => rider.ledger.spent_on(:leading).seconds) == [300, 300, 300, 0]
+}
+
+test "four who work together beat one who spends more" {
+  var four = line_of_four(0), one = twins(50_000, 0, [6])
+  for id in 0..4 { four.command(id, :work) }
+  one.command(0, :set_effort(:tempo))
+  run_for(edit four, 1200)
+  run_for(edit one, 1200)
+  for rider in four.riders {
+    expect rider.position > one.riders[0].position
+    expect rider.legs.fatigue < one.riders[0].legs.fatigue
+  }
+}
+
+test "a group in which nobody works slows down" {
+  var race = line_of_four(0)
+  run_for(edit race, 120)
+  expect race.riders.all(rider => rider.speed < 10_000)
+}
+
+test "a turn starts from the back of the line" {
+  var race = line_of_four(0)
+  race.command(0, :work)
+  run_for(edit race, 60)
+  race.command(3, :take_front)
+  run_for(edit race, 25)
+  expect race.groups[0].head() == 3 and race.riders[3].shelter == 0
+}
+
+test "a rider lets the wheel go rather than pass their effort, and the next comes around" {
+  var race = twins(50_000, 80, [4, 2, 0])
+  race.command(0, :take_front)
+  race.command(1, :set_effort(:tempo))
+  race.command(2, :set_effort(:hard))
+  run_for(edit race, 120)
+  expect race.groups.map(group => group.members) == [[0, 2], [1]]
+}
+
+test "a slow worker doesn't hold up a climb" {
+  var race = twins(50_000, 80, [2, 0])
+  race.command(0, :set_effort(:tempo))
+  race.command(0, :take_front)
+  race.command(1, :work)
+  run_for(edit race, 60)
+  expect lead(race, 1, 0) > 20
+}
+
+test "an attack opens a gap out of the reserve, and a rider who follows it goes too" {
+  var race = line_of_four(0)
+  race.command(0, :work)
+  run_for(edit race, 60)
+  race.command(1, :attack)
+  run_for(edit race, 2)
+  race.command(2, :cover)
+  run_for(edit race, 30)
+  expect race.groups.map(group => group.members) == [[1, 2], [0, 3]]
+  expect race.riders[1].legs.reserve_percent() < 70
+}
+
+test "there has to be an attack to follow, and a kick to make one" {
+  var race = twins(50_000, 0, [500, 2, 0])
+  race.command(0, :attack)
+  expect race.command(1, :cover) fails Refusal.nobody_attacking
+  race.command(1, :eat)
+  expect race.command(1, :attack) fails Refusal.no_kick
+}
+
+test "riders who finish in the same second are placed by who crossed the line first" {
+  var race = twins(100, 0, [95, 97])
+  race.advance()
+  expect race.is_over() and race.finishes.map(finish => finish.id) == [1, 0]
+  expect race.finishes[0].milliseconds < race.finishes[1].milliseconds < 1000
+}
+
+type RiderId = Int where 0 <= it < 4
+
+test "whatever the orders, everyone finishes once" (
+  grade: stage.Grade,
+  commands: List<(RiderId, Command)>,
+) {
+  var race = twins(400, grade, [6, 4, 2, 0])
+  for (id, command) in commands {
+    race.command(id, command) catch _ {}
+    run_for(edit race, 3)
+  }
+
+  run_for(edit race, 500)
+  expect race.finishes.map(finish => finish.id).sorted() == [0, 1, 2, 3]
+  expect race.finishes.map(finish => finish.milliseconds).is_sorted()
+}
