@@ -70,6 +70,16 @@ pub fn Race.attacker_near(self, id: Size) -> Size? {
 }
 
 pub fn Race.command(edit self, id: Size, command: Command) {
+  // No command moves anyone, or gives them back any strength.
+  claim @riders.size == (old @riders).size
+  claim every at, rider in @riders {
+    before = (old @riders)[at]
+    rider.position == before.position
+      and rider.speed == before.speed
+      and rider.legs.reserve == before.legs.reserve
+      and rider.legs.fatigue == before.legs.fatigue
+  }
+
   if command is :attack | :cover and not @riders[id].legs.has_kick() { fail Refusal.no_kick }
 
   match command {
@@ -88,27 +98,53 @@ pub fn Race.command(edit self, id: Size, command: Command) {
 
 // Runs the race for a second.
 pub fn Race.advance(edit self) {
+  claim every id in 0..@riders.size { has_ridden_fairly(old @riders, id, @riders[id], @stage) }
+  claim @riders.size == (old @riders).size
+
   conditions = conditions_of(@riders, @stage)
   field = Field { riders: @riders, orders: @orders, conditions }
   var strokes = List.filled(@riders.size, Stroke { watts: 0, activity: :alone })
   for group in @groups { field.choose_strokes(group, edit strokes) }
   pacesetters = @groups.filter_map(group => field.pacesetter(group))
 
-  length = @stage.length()
+  ride_all(edit @riders, strokes, @stage)
+  @seconds += 1
+  @record_finishes()
+  @groups = road.groups(spots(@riders, @stage))
+  for id, edit orders in @orders { orders.pass_second(@seconds, pacesetters.has(id)) }
+}
+
+// Whether a rider has paid for a second, on the road that was under them and behind the wheels that
+// were ahead. One who had finished stays as they were.
+spec fn has_ridden_fairly(before: [Rider], id: Size, after: Rider, stage: Stage) -> Bool {
+  position = before[id].position
+  if position >= stage.length() { return after == before[id] }
+  shelter = road.shelter_at(spots(before, stage), position)
+  is_paid_for(before[id], after, stage.grade_at(position), shelter)
+}
+
+fn ride_all(edit riders: List<Rider>, strokes: [Stroke], stage: Stage) {
+  claim riders.size == (old riders).size
+  claim every id in 0..riders.size { has_ridden_fairly(old riders, id, riders[id], stage) }
+
+  racing = spots(riders, stage)
+  for id, edit rider in riders {
+    if rider.position >= stage.length() { continue }
+    rider.ride(strokes[id], stage.grade_at(rider.position), road.shelter_at(racing, rider.position))
+  }
+}
+
+// Times those who have just crossed the line, by how far beyond it their speed took them.
+fn Race.record_finishes(edit self) {
   var finishes = List<Finish>()
-  for id, edit rider in @riders {
-    if rider.position >= length { continue }
-    rider.ride(strokes[id], conditions[id].grade, conditions[id].shelter)
-    if rider.position >= length {
-      beyond_the_line = (rider.position - length) * 1000 / rider.speed
-      finishes.push(Finish { id, milliseconds: (@seconds + 1) * 1000 - beyond_the_line })
+  for id, rider in @riders {
+    beyond = rider.position - @stage.length()
+    if beyond >= 0 and @group_of(id) is not none {
+      finishes.push(Finish { id, milliseconds: @seconds * 1000 - beyond * 1000 / rider.speed })
     }
   }
 
-  @seconds += 1
   @finishes += finishes.sorted_by(finish => finish.milliseconds)
-  @groups = road.groups(spots(@riders, @stage))
-  for id, edit orders in @orders { orders.pass_second(@seconds, pacesetters.has(id)) }
 }
 
 fn conditions_of(riders: [Rider], stage: Stage) -> List<Conditions> {
