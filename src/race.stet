@@ -7,6 +7,7 @@ import ./rider { Rider, Stroke, is_paid_for }
 import ./road { Group, Spot }
 import ./roster { Entrant }
 import ./stage { Stage, meter }
+import ./trail { Trail }
 
 // An attack can be followed from this far behind, or as it comes from this far behind.
 const cover_range = 80 * meter
@@ -30,9 +31,10 @@ pub data Finish { id: Size, milliseconds: Int }
 pub type Race {
   pub readonly stage: Stage,
   pub readonly seconds: Size = 0,
-  // These two have an item for each rider, by id.
+  // These three have an item for each rider, by id.
   pub readonly riders: List<Rider>,
   pub readonly orders: List<Orders>,
+  trails: List<Trail>,
   // Those who are still racing.
   pub readonly groups: List<Group>,
   // Those who aren't, the winner first.
@@ -43,7 +45,8 @@ pub type Race {
 pub fn Race.new(stage: Stage, starters: [(Entrant, Size)]) -> Race {
   riders = starters.map(((entrant, position)) => Rider.new(entrant, position))
   groups = road.groups(spots(riders, stage))
-  Race { stage, riders, orders: List.filled(riders.size, Orders {}), groups }
+  trails = riders.map(rider => Trail.new(rider.position))
+  Race { stage, riders, orders: List.filled(riders.size, Orders {}), trails, groups }
 }
 
 fn spots(riders: [Rider], stage: Stage) -> List<Spot> {
@@ -59,6 +62,11 @@ pub fn Race.grade_under(self, id: Size) -> Int { @stage.grade_at(@riders[id].pos
 
 // The rider's place in `groups`, or none once they've finished.
 pub fn Race.group_of(self, id: Size) -> Size? { @groups.find_where(group => group.members.has(id)) }
+
+// The seconds by which the group at `back` trails the one at `front`, head to head.
+pub fn Race.gap(self, front: Size, back: Size) -> Int {
+  @trails[@groups[front].head()].seconds_since(@riders[@groups[back].head()].position)
+}
 
 // The nearest other rider whose attack this one could follow.
 pub fn Race.attacker_near(self, id: Size) -> Size? {
@@ -112,6 +120,7 @@ pub fn Race.advance(edit self) {
   @record_finishes()
   @groups = road.groups(spots(@riders, @stage))
   for id, edit orders in @orders { orders.pass_second(@seconds, pacesetters.has(id)) }
+  for id, edit trail in @trails { trail.pass_second(@riders[id].position) }
 }
 
 // Whether a rider has paid for a second, on the road that was under them and behind the wheels that

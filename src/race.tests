@@ -91,6 +91,15 @@ test "riders who finish in the same second are placed by who crossed the line fi
   expect race.finishes[0].milliseconds < race.finishes[1].milliseconds < 1000
 }
 
+test "the gap between two groups is the gap that the finish clock then shows" {
+  var race = twins(3000, 60, [400, 0])
+  while race.distance_left(0) > 20 * meter { race.advance() }
+  gap = race.gap(0, 1)
+  run_for(edit race, 100)
+  at_the_line = (race.finishes[1].milliseconds - race.finishes[0].milliseconds) / 1000
+  expect gap > 50 and (gap - at_the_line).abs() <= 1
+}
+
 type RiderId = Int where 0 <= it < 4
 
 test "whatever the orders, everyone finishes once" (
