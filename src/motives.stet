@@ -1,0 +1,179 @@
+// Why a rival works, waits or attacks. A rival knows their own legs, the gaps and the distance
+// left, and nothing of anyone else's legs.
+import ./orders { Effort, turn_seconds }
+import ./roster { Talent }
+
+// A rival's temperament, in percent. The higher it is, the longer they leave a chase, the longer
+// they put up with a freeloader and the smaller the lead that they trust.
+pub type Calm = Int where 60 <= it <= 160
+
+pub data Outlook {
+  talent: Talent,
+  calm: Calm = 100,
+  reserve_percent: Size = 100,
+  freshness_percent: Size = 100,
+  was_resting: Bool = false,
+  meters_left: Size,
+  // To the top of the last climb, for a rider who is on it.
+  meters_to_last_summit: Size? = none,
+  is_climbing: Bool = false,
+  group_size: Size,
+  is_in_pack: Bool = false,
+  riders_ahead: Size = 0,
+  // In seconds, to the front of the race and to the next group behind.
+  gap_ahead: Size = 0,
+  gap_behind: Size? = none,
+  // How many more seconds than this rider the group's worst shirker has sat on.
+  grievance: Size = 0,
+}
+
+pub table Mood | is_working: Bool | title: Str {
+  working      | true             | "working"
+  chasing      | true             | "chasing"
+  forcing      | true             | "forcing the pace"
+  waiting      | false            | "sitting in"
+  resting      | false            | "needs a rest"
+  refusing     | false            | "won't tow a passenger"
+  scheming     | false            | "playing for the win"
+}
+
+pub fn Outlook.mood(self) -> Mood {
+  // Nobody works on empty legs.
+  claim if @reserve_percent < 20 { not result.is_working }
+
+  // Off the climbs, a small group won't tow anyone for eight minutes.
+  claim if @is_in_small_group() and not @is_climbing and @grievance >= 480 { not result.is_working }
+
+  // Nor does anyone in it work with a lead of two minutes and 3 km to go.
+  claim if @is_in_small_group() and @riders_ahead == 0 and @meters_left <= 3000 {
+    if @gap_behind is some(gap) and gap >= 120 { not result.is_working }
+  }
+
+  // But with good legs, no grievance and the chase close behind, everyone does.
+  claim if @is_in_small_group() and @reserve_percent >= 50 and @freshness_percent >= 50 {
+    if not @is_climbing
+        and @meters_to_last_summit is none
+        and @grievance == 0
+        and @meters_left >= 10_000 {
+      if @gap_behind is some(gap) and gap <= 60 { result.is_working }
+    }
+  }
+
+  if @needs_rest() { return :resting }
+  if @is_in_small_group() and @is_fed_up() { return :refusing }
+  if @is_in_small_group() and @looks_safe() { return :scheming }
+  if @meters_to_last_summit is not none { return @mood_on_last_climb() }
+  if @is_in_pack { @mood_in_pack() } else { :working }
+}
+
+fn Outlook.is_in_small_group(self) -> Bool { not @is_in_pack and 2 <= @group_size <= 8 }
+
+fn Outlook.needs_rest(self) -> Bool {
+  @reserve_percent < (if @was_resting { 50 } else { 20 }) or @freshness_percent < 30
+}
+
+// Sitting on is worth little uphill, so nobody minds it there.
+fn Outlook.is_fed_up(self) -> Bool {
+  fair_wait = turn_seconds * (@group_size - 1)
+  not @is_climbing and @grievance > fair_wait + 150 * @calm / 100
+}
+
+// A chase takes back about 12 seconds a kilometer at best.
+fn Outlook.looks_safe(self) -> Bool {
+  gap = @gap_behind else return false
+  @riders_ahead == 0 and gap * @calm / 100 > 10 + 12 * @meters_left / 1000
+}
+
+// The gap ahead, as a percentage of what this rider thinks can safely be taken back later.
+pub fn Outlook.alarm(self) -> Int {
+  leash = 1 + 5 * @meters_left * @calm / 100_000
+  100 * @gap_ahead / leash
+}
+
+// Those with the most to save for the finish are the last to help.
+fn Outlook.mood_in_pack(self) -> Mood {
+  joins_at = match @talent {
+    :diesel => 100
+    :raider => 140
+    :finisher => 180
+    :climber => 220
+  }
+
+  if @alarm() >= joins_at { :chasing } else if @talent is :diesel { :working } else { :waiting }
+}
+
+fn Outlook.mood_on_last_climb(self) -> Mood {
+  if @talent is :climber { :forcing } else if @is_in_pack { :waiting } else { :working }
+}
+
+pub fn Outlook.effort(self, mood: Mood) -> Effort {
+  if @group_size == 1 { return @lone_effort() }
+  if not mood.is_working { return @wheel_effort() }
+  if @is_in_pack and mood is :working {
+    return if @is_climbing { :tempo } else { :steady }
+  }
+
+  if @is_climbing { return @lone_effort() }
+
+  // A turn can be harder than a lone pace, because a rest follows it.
+  is_urgent = if @is_in_pack { @alarm() >= 130 } else { @meters_left < 15_000 }
+  if is_urgent and @reserve_percent > 50 { :hard } else { :limit }
+}
+
+// The pace to hold with no rest in sight, which spends the reserve just before the top or the line.
+fn Outlook.lone_effort(self) -> Effort {
+  meters_to_relief = @meters_to_last_summit else (@meters_left / 2)
+  if meters_to_relief < 20 * @reserve_percent { return :hard }
+  if @meters_to_last_summit is not none or @meters_left < 15_000 { :limit } else { :tempo }
+}
+
+// The most that a wheel is worth.
+fn Outlook.wheel_effort(self) -> Effort {
+  if @reserve_percent < 25 {
+    :limit
+  } else if @reserve_percent < 55 or @is_climbing {
+    :hard
+  } else {
+    :flat_out
+  }
+}
+
+fn Outlook.wants_early_break(self) -> Bool {
+  @talent is :raider
+    and @is_in_pack
+    and @meters_left > 30_000
+    and @riders_ahead < 4
+    and @gap_ahead < 45
+}
+
+// The chance of attacking, in thousandths, each time that a rival thinks.
+pub fn Outlook.attack_chance(self, mood: Mood) -> Int {
+  if @group_size == 1 or @reserve_percent < 70 { return 0 }
+  if mood is :refusing { return 25 }
+  if mood is :scheming {
+    return if @talent is :finisher { 0 } else { 25 }
+  }
+
+  if @wants_early_break() { return 15 }
+  if @meters_to_last_summit is some(meters) {
+    return if @talent is :climber and meters < 4000 { 15 } else { 0 }
+  }
+
+  // Whoever can't win a sprint has to go before it.
+  if @talent is not :finisher and @meters_left < 6000 and @gap_ahead < 30 { 4 } else { 0 }
+}
+
+// The chance of following an attack, in thousandths.
+pub fn Outlook.cover_chance(self) -> Int {
+  if @reserve_percent < 45 { return 0 }
+  if @wants_early_break() { return 350 }
+  if @meters_to_last_summit is not none {
+    return if @talent is :climber { 500 } else { 100 }
+  }
+
+  if @is_in_pack {
+    return if @meters_left < 6000 { 200 } else { 0 }
+  }
+
+  600
+}
