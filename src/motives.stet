@@ -13,10 +13,15 @@ pub data Outlook {
   reserve_percent: Size = 100,
   freshness_percent: Size = 100,
   was_resting: Bool = false,
+  was_going_hard: Bool = false,
+  meters_done: Size = 0,
   meters_left: Size,
+  // How much of what's left is a climb that ends at or near the line.
+  meters_of_closing_climb: Size = 0,
   // To the top of the last climb, for a rider who is on it.
   meters_to_last_summit: Size? = none,
   is_climbing: Bool = false,
+  is_descending: Bool = false,
   group_size: Size,
   is_in_pack: Bool = false,
   riders_ahead: Size = 0,
@@ -78,15 +83,16 @@ fn Outlook.is_fed_up(self) -> Bool {
   not @is_climbing and @grievance > fair_wait + 150 * @calm / 100
 }
 
-// A chase takes back about 12 seconds a kilometer at best.
+// A chase takes back about 9 seconds a kilometer at best.
 fn Outlook.looks_safe(self) -> Bool {
   gap = @gap_behind else return false
-  @riders_ahead == 0 and gap * @calm / 100 > 10 + 12 * @meters_left / 1000
+  @riders_ahead == 0 and gap * @calm / 100 > 10 + 9 * @meters_left / 1000
 }
 
-// The gap ahead, as a percentage of what this rider thinks can safely be taken back later.
-pub fn Outlook.alarm(self) -> Int {
-  leash = 1 + 5 * @meters_left * @calm / 100_000
+// The gap ahead, as a percentage of what this rider thinks can safely be taken back later. That's
+// 3 seconds a kilometer, and more up a closing climb.
+fn Outlook.alarm(self) -> Int {
+  leash = 1 + (3 * @meters_left + 12 * @meters_of_closing_climb) * @calm / 100_000
   100 * @gap_ahead / leash
 }
 
@@ -103,21 +109,35 @@ fn Outlook.mood_in_pack(self) -> Mood {
 }
 
 fn Outlook.mood_on_last_climb(self) -> Mood {
-  if @talent is :climber { :forcing } else if @is_in_pack { :waiting } else { :working }
+  if @talent is :climber { return :forcing }
+  if @is_in_pack and @talent is not :diesel { :waiting } else { :working }
 }
 
 pub fn Outlook.effort(self, mood: Mood) -> Effort {
+  if @group_size > 1 and not mood.is_working { return @wheel_effort() }
+
+  // Watts buy little speed downhill, so that's the place to recover.
+  if @is_descending {
+    return if @meters_left < 5000 { :tempo } else { :steady }
+  }
+
   if @group_size == 1 { return @lone_effort() }
-  if not mood.is_working { return @wheel_effort() }
   if @is_in_pack and mood is :working {
     return if @is_climbing { :tempo } else { :steady }
   }
 
-  if @is_climbing { return @lone_effort() }
+  if mood is :forcing and @reserve_percent > (if @was_going_hard { 70 } else { 90 }) {
+    return :hard
+  }
+
+  if @is_climbing {
+    return if mood is :chasing { :limit } else { @lone_effort() }
+  }
 
   // A turn can be harder than a lone pace, because a rest follows it.
-  is_urgent = if @is_in_pack { @alarm() >= 130 } else { @meters_left < 15_000 }
-  if is_urgent and @reserve_percent > 50 { :hard } else { :limit }
+  if @reserve_percent <= 50 { return :limit }
+  if mood is :chasing and @alarm() >= 180 { return :flat_out }
+  if mood is :chasing or @meters_left < 10_000 { :hard } else { :limit }
 }
 
 // The pace to hold with no rest in sight, which spends the reserve just before the top or the line.
@@ -141,7 +161,7 @@ fn Outlook.wheel_effort(self) -> Effort {
 fn Outlook.wants_early_break(self) -> Bool {
   @talent is :raider
     and @is_in_pack
-    and @meters_left > 30_000
+    and 2000 <= @meters_done <= 16_000
     and @riders_ahead < 4
     and @gap_ahead < 45
 }
@@ -154,10 +174,12 @@ pub fn Outlook.attack_chance(self, mood: Mood) -> Int {
     return if @talent is :finisher { 0 } else { 25 }
   }
 
-  if @wants_early_break() { return 15 }
+  if @wants_early_break() { return 8 }
   if @meters_to_last_summit is some(meters) {
     return if @talent is :climber and meters < 4000 { 15 } else { 0 }
   }
+
+  if @is_in_pack and @is_climbing and @talent is :raider | :climber { return 1 }
 
   // Whoever can't win a sprint has to go before it.
   if @talent is not :finisher and @meters_left < 6000 and @gap_ahead < 30 { 4 } else { 0 }
@@ -176,4 +198,9 @@ pub fn Outlook.cover_chance(self) -> Int {
   }
 
   600
+}
+
+// It's best to eat off the climbs, once there's room for a whole gel.
+pub fn Outlook.wants_food(self, fuel_percent: Int) -> Bool {
+  fuel_percent < (if @is_climbing { 30 } else { 75 }) and @meters_left > 3000
 }

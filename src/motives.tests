@@ -1,4 +1,4 @@
-const in_a_break = Outlook { talent: :raider, meters_left: 20_000, group_size: 4, gap_behind: 150 }
+const in_a_break = Outlook { talent: :raider, meters_left: 20_000, group_size: 4, gap_behind: 120 }
 
 const in_the_pack = Outlook {
   talent: :diesel,
@@ -33,7 +33,7 @@ test "a rider who has stopped to rest waits for half of the reserve" {
 
 test "more of the pack chases as the gap grows, or as the road runs out" {
   (gap_ahead, meters_left, chasers) =
-    each((60, 20_000, 0), (110, 20_000, 1), (60, 8000, 2), (300, 20_000, 4))
+    each((50, 20_000, 0), (70, 20_000, 1), (50, 10_000, 2), (300, 20_000, 4))
   moods = Talent.all.map(talent => Outlook { ..in_the_pack, talent, gap_ahead, meters_left }.mood())
   expect moods.count(mood => mood is :chasing) == chasers
 }

@@ -33,6 +33,11 @@ pub fn Effort.watts(self, legs: Legs) -> Size {
   min(legs.threshold() * @percent_of_threshold / 100, legs.max_watts())
 }
 
+// The most to spend on holding a wheel. Someone who offers soft turns still means to stay in line.
+pub fn Orders.wheel_effort(self) -> Effort {
+  if @tactic is :work and @effort.percent_of_threshold < 100 { :limit } else { @effort }
+}
+
 // Starts working, ahead of everyone who is waiting for a turn.
 pub fn Orders.take_front(edit self, now: Size) {
   (@tactic, @ticket, @seconds_into_turn) = (:work, -1 - now, 0)

@@ -4,7 +4,7 @@ import ./orders { Effort, Orders }
 import ./physics { Conditions, Speed }
 import ./rider { Rider, Stroke }
 import ./road { Group }
-import ./stage { climbing_grade, meter }
+import ./stage { climbing_grade }
 
 // The first few ride in single file, and the rest bunch up behind them.
 const single_file = 4
@@ -12,7 +12,7 @@ const wheel_spacing = 2200
 const bunch_spacing = 900
 
 // A rider this near to a place in the line can take it.
-const reach = 6 * meter
+const reach = 3500
 
 // How much faster than an attacker someone may go to catch their wheel, in millimeters a second.
 const cover_closing_speed = 3000
@@ -90,7 +90,7 @@ fn Field.leading_stroke(self, id: Size, is_alone: Bool) -> Stroke {
 
 fn Field.following_stroke(self, id: Size, position: Int, pace: Speed) -> Stroke {
   speed = @speed_toward(id, position, pace, closing_speed: 200 + pace / 16)
-  watts = min(@watts_toward(id, speed), @orders[id].effort.watts(@riders[id].legs))
+  watts = min(@watts_toward(id, speed), @orders[id].wheel_effort().watts(@riders[id].legs))
   Stroke { watts, activity: :sheltering, speed_limit: speed + 300 }
 }
 
@@ -102,11 +102,11 @@ fn Field.covering_stroke(self, id: Size, attacker: Size) -> Stroke {
 
 // The speed that brings a rider gently to a position that's moving at `pace`.
 fn Field.speed_toward(self, id: Size, position: Int, pace: Speed, closing_speed: Size) -> Speed {
-  correction = ((position - @riders[id].position) / 5).clamp(-closing_speed, closing_speed)
+  correction = ((position - @riders[id].position) / 6).clamp(-closing_speed, closing_speed)
   (pace + correction).clamp(0, physics.top_speed)
 }
 
-// Aiming only halfway at a time spares the legs a spike at each change of pace.
+// Aiming a third of the way at a time spares the legs a spike at each change of pace.
 fn Field.watts_toward(self, id: Size, speed: Speed) -> Size {
-  @conditions[id].watts_for((@riders[id].speed + speed) / 2)
+  @conditions[id].watts_for((2 * @riders[id].speed + speed) / 3)
 }

@@ -60,8 +60,11 @@ test "a slow worker doesn't hold up a climb" {
   race.command(0, :set_effort(:tempo))
   race.command(0, :take_front)
   race.command(1, :work)
-  run_for(edit race, 60)
-  expect lead(race, 1, 0) > 20
+  run_for(edit race, 20)
+  for _ in 0..90 {
+    race.advance()
+    expect race.groups[0].head() == 1
+  }
 }
 
 test "an attack opens a gap out of the reserve, and a rider who follows it goes too" {

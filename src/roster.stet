@@ -27,7 +27,7 @@ pub const player = 0
 
 // The player is good at everything and the best at nothing, so following wheels won't be enough.
 pub const entrants: List<Entrant> = [
-  entrant("You", :raider, 74, 370, 23_000),
+  entrant("You", :raider, 74, 376, 23_000),
   entrant("Quintal", :climber, 66, 343, 17_000),
   entrant("Arrieta", :climber, 68, 350, 19_000),
   entrant("Belmonte", :climber, 65, 332, 18_000),
@@ -37,13 +37,13 @@ pub const entrants: List<Entrant> = [
   entrant("Dupuis", :finisher, 74, 360, 27_000),
   entrant("Okafor", :finisher, 79, 374, 32_000),
   entrant("Sandvik", :finisher, 80, 372, 33_000),
-  entrant("Lemaire", :raider, 73, 360, 22_000),
-  entrant("Carvalho", :raider, 72, 353, 21_000),
-  entrant("Ishida", :raider, 70, 341, 20_000),
-  entrant("Zielak", :raider, 77, 373, 23_000),
-  entrant("McCrae", :raider, 76, 365, 24_000),
-  entrant("Petrescu", :raider, 75, 357, 22_000),
-  entrant("Rojas", :raider, 71, 340, 21_000),
+  entrant("Lemaire", :raider, 73, 364, 22_000),
+  entrant("Carvalho", :raider, 72, 357, 21_000),
+  entrant("Ishida", :raider, 70, 345, 20_000),
+  entrant("Zielak", :raider, 77, 377, 23_000),
+  entrant("McCrae", :raider, 76, 369, 24_000),
+  entrant("Petrescu", :raider, 75, 360, 22_000),
+  entrant("Rojas", :raider, 71, 344, 21_000),
   entrant("Haldane", :diesel, 80, 388, 18_000),
   entrant("Verhulst", :diesel, 82, 392, 19_000),
   entrant("Gruber", :diesel, 81, 383, 18_000),

@@ -120,3 +120,30 @@ pub fn Stage.summits(self) -> List<Summit> {
 pub fn Stage.next_summit(self, position: Int) -> Summit? {
   @summits().first_where(summit => summit.position > position)
 }
+
+// How far it is to the top, from a position that's on the stage's last climb.
+pub fn Stage.last_climb_left(self, position: Int) -> Size? {
+  last = try @summits().last()
+  next = try @next_summit(position)
+  if next == last and @grade_at(position) >= climbing_grade {
+    last.position - position
+  } else {
+    none
+  }
+}
+
+// How much climbing is still ahead on a last climb that tops out within 5 km of the finish.
+pub fn Stage.closing_climb_left(self, position: Int) -> Size {
+  var end = @length(), left = 0
+  for section in reverse @sections {
+    if section.grade >= climbing_grade {
+      left += (end - position).clamp(0, section.meters * meter)
+    } else if left > 0 or @length() - end + section.meters * meter > 5 * kilometer {
+      break
+    }
+
+    end -= section.meters * meter
+  }
+
+  left
+}

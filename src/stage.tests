@@ -26,3 +26,13 @@ test "every summit is at the top of a climb" {
     }
   }
 }
+
+test "only the last climb counts down to its top" {
+  left = [9, 20, 30, 33].map(km => stages[1].last_climb_left(km * kilometer))
+  expect left == [none, none, 2 * kilometer, none]
+}
+
+test "a closing climb is one that ends near the line" {
+  expect stages.map(stage => stage.closing_climb_left(0) / kilometer) == [7, 0, 3]
+  expect [39, 41].map(km => stages[2].closing_climb_left(km * kilometer)) == [2 * kilometer, 0]
+}

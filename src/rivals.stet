@@ -1,0 +1,136 @@
+// The rivals: what each one sees, and the commands that they give as a result.
+import random { Rng }
+import ./motives { Calm, Mood, Outlook }
+import ./orders { Effort, attack_seconds }
+import ./race { Command, Race }
+import ./road { Group }
+import ./roster { player }
+import ./stage { climbing_grade, meter }
+
+// A rival thinks this often, so an attack can have a few seconds' start.
+const seconds_per_thought = 4
+
+// How long a sprint lasts, for a rider of ordinary calm.
+const sprint_seconds = 14
+
+pub type Rivals {
+  // Each list has an item for every rider. The player's mood and calm go unused.
+  pub readonly moods: List<Mood>,
+  calms: List<Calm>,
+  // The seconds that a rider has spent in a small group without repaying them on the front.
+  debts: List<Size>,
+  rng: Rng,
+}
+
+// Part of the rivals' calm is the mood of the day, so some packs give a break too much rope.
+pub fn Rivals.new(count: Size, take rng: Rng) -> Rivals {
+  var dice = rng
+  day = dice.between(80, 140)
+  calms = List.filled_by(count, _ => Calm(day + dice.between(-20, 20)))
+  Rivals { moods: List.filled(count, Mood.waiting), calms, debts: List.filled(count, 0), rng: dice }
+}
+
+// Call this before each second of the race.
+pub fn Rivals.think(edit self, edit race: Race) {
+  for at, group in copy race.groups {
+    @count_turns(race, group)
+    for id in group.members {
+      if id == player { continue }
+      if @should_sprint(race, id) {
+        attempt(edit race, id, :attack)
+      } else if (race.seconds + id) % seconds_per_thought == 0 {
+        @decide(edit race, id, @outlook(race, at, id))
+      }
+    }
+  }
+}
+
+// Half of a fair share of the work is enough to stay out of debt, but a soft turn counts for
+// nothing.
+fn Rivals.count_turns(edit self, race: Race, group: Group) {
+  if group.is_pack() {
+    for id in group.members { @debts[id] = 0 }
+    return
+  }
+
+  if race.grade_under(group.head()) >= climbing_grade { return }
+  puller = group.members.first_where(id => is_pulling_properly(race, id)) else return
+  for id in group.members {
+    @debts[id] = if id == puller {
+      max(@debts[id] - 2 * (group.size() - 1), 0)
+    } else {
+      @debts[id] + 1
+    }
+  }
+}
+
+fn is_pulling_properly(race: Race, id: Size) -> Bool {
+  orders = race.orders[id]
+  race.riders[id].activity is :leading
+    and orders.tactic is :work
+    and orders.effort.percent_of_threshold >= Effort.tempo.percent_of_threshold
+}
+
+// Whoever in the group has done the least of the work.
+pub fn Rivals.worst_shirker(self, group: Group) -> Size {
+  group.members.max_by(id => @debts[id]) else panic("a group is never empty")
+}
+
+// What a rival in the group at `at` can see.
+pub fn Rivals.outlook(self, race: Race, at: Size, id: Size) -> Outlook {
+  (group, rider) = (race.groups[at], race.riders[id])
+  Outlook {
+    talent: rider.entrant.talent,
+    calm: @calms[id],
+    reserve_percent: rider.legs.reserve_percent(),
+    freshness_percent: rider.legs.freshness_percent(),
+    was_resting: @moods[id] is :resting,
+    was_going_hard: race.orders[id].effort is :hard,
+    meters_done: rider.position / meter,
+    meters_left: race.distance_left(id) / meter,
+    meters_of_closing_climb: race.stage.closing_climb_left(rider.position) / meter,
+    meters_to_last_summit: race.stage.last_climb_left(rider.position).map(left => left / meter),
+    is_climbing: race.grade_under(id) >= climbing_grade,
+    is_descending: race.grade_under(id) <= -climbing_grade,
+    group_size: group.size(),
+    is_in_pack: group.is_pack(),
+    riders_ahead: race.finishes.size + race.groups[..at].sum(ahead => ahead.size()),
+    gap_ahead: race.gap(0, at),
+    gap_behind: if at + 1 < race.groups.size { race.gap(at, at + 1) } else { none },
+    grievance: @debts[@worst_shirker(group)] - @debts[id],
+  }
+}
+
+// A calm rider leaves it later.
+fn Rivals.should_sprint(self, race: Race, id: Size) -> Bool {
+  race.distance_left(id) <= race.riders[id].speed * sprint_seconds * 200 / (100 + @calms[id])
+}
+
+fn Rivals.decide(edit self, edit race: Race, id: Size, outlook: Outlook) {
+  mood = outlook.mood()
+  @moods[id] = mood
+  attempt(edit race, id, :set_effort(outlook.effort(mood)))
+  if race.orders[id].tactic is :attack(_) | :cover(_, _) { return }
+
+  if sees_new_attack(race, id) and @rng.below(1000) < outlook.cover_chance() {
+    attempt(edit race, id, :cover)
+  } else if @rng.below(1000) < outlook.attack_chance(mood) {
+    attempt(edit race, id, :attack)
+  } else {
+    attempt(edit race, id, if mood.is_working { :work } else { :sit_in })
+    if outlook.wants_food(race.riders[id].legs.fuel_percent()) { attempt(edit race, id, :eat) }
+  }
+}
+
+// An attack is new for just one of each rival's thoughts, so each gets one chance to follow it.
+fn sees_new_attack(race: Race, id: Size) -> Bool {
+  attacker = race.attacker_near(id) else return false
+  :attack(left) = race.orders[attacker].tactic else return false
+  race.riders[attacker].position > race.riders[id].position - 15 * meter
+    and 1 <= attack_seconds - left <= seconds_per_thought
+}
+
+// A rival's command can be refused just as the player's can, and then they carry on as they were.
+fn attempt(edit race: Race, id: Size, command: Command) {
+  race.command(id, command) catch _ {}
+}
