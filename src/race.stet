@@ -6,7 +6,7 @@ import ./physics { Conditions }
 import ./rider { Rider, Stroke, is_paid_for }
 import ./road { Group, Spot }
 import ./roster { Entrant }
-import ./stage { Stage, meter }
+import ./stage { Grade, Stage, meter }
 import ./trail { Trail }
 
 // An attack can be followed from this far behind, or as it comes from this far behind.
@@ -58,10 +58,18 @@ fn spots(riders: [Rider], stage: Stage) -> List<Spot> {
 
 pub fn Race.is_over(self) -> Bool { @groups.is_empty() }
 pub fn Race.distance_left(self, id: Size) -> Int { max(@stage.length() - @riders[id].position, 0) }
-pub fn Race.grade_under(self, id: Size) -> Int { @stage.grade_at(@riders[id].position) }
+pub fn Race.grade_under(self, id: Size) -> Grade { @stage.grade_at(@riders[id].position) }
 
 // The rider's place in `groups`, or none once they've finished.
 pub fn Race.group_of(self, id: Size) -> Size? { @groups.find_where(group => group.members.has(id)) }
+
+// The percentage that shelter takes off the cost of holding this rider's speed.
+pub fn Race.shelter_saving(self, id: Size) -> Int {
+  (rider, grade) = (@riders[id], @grade_under(id))
+  in_the_wind = rider.conditions(grade, 0).watts_for(rider.speed)
+  sheltered = rider.conditions(grade, rider.shelter).watts_for(rider.speed)
+  if in_the_wind == 0 { 0 } else { 100 * (in_the_wind - sheltered) / in_the_wind }
+}
 
 // The seconds by which the group at `back` trails the one at `front`, head to head.
 pub fn Race.gap(self, front: Size, back: Size) -> Int {
