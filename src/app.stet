@@ -11,14 +11,29 @@ const sprint_distance = 500 * meter
 
 pub type StageIndex = Int where 0 <= it < stages.size
 
+pub type Phase = choosing | racing | reading_help | abandoning
+
 pub type App {
+  pub phase: Phase = :choosing,
+  pub readonly stage: StageIndex,
+  pub readonly seed: Int,
   pub readonly game: Game,
   pub timer: Timer = Timer.new(),
   // Why the last command was refused.
   pub refusal: Text = "",
 }
 
-pub fn App.new(stage: StageIndex, seed: Int) -> App { App { game: Game.new(stages[stage], seed) } }
+// Starts at the menu, with the riders on the start line of this stage.
+pub fn App.new(stage: StageIndex, seed: Int) -> App {
+  App { stage, seed, game: Game.new(stages[stage], seed) }
+}
+
+pub fn App.move_selection(edit self, step: Int) {
+  self = App.new((@stage + step).floor_mod(stages.size), @seed)
+}
+
+// Goes back to the menu, for a race on another day.
+pub fn App.leave_race(edit self) { self = App.new(@stage, @seed + 1) }
 
 pub fn App.command(edit self, command: Command) {
   @refusal.clear()
@@ -40,8 +55,9 @@ pub fn App.is_tense(self) -> Bool {
 
 // Call this at each of the timer's beats.
 pub fn App.beat(edit self) {
-  claim if old @timer.is_paused { identical(@game, old @game) }
+  claim if old @timer.is_paused or old @phase != :racing { identical(@game, old @game) }
 
+  if @phase is not :racing { return }
   for _ in 0..@timer.tick(@is_tense()) {
     if @game.place() is none { @game.advance() }
   }

@@ -3,7 +3,9 @@ import extra/term_ui as ui
 import extra/tui
 import ./app { App }
 import ./dashboard
+import ./menu_view
 import ./paint { faint, key_hints, line, run, strong }
+import ./profile_view
 import ./race { Command }
 import ./roster { player }
 import ./timer
@@ -30,6 +32,7 @@ const race_hints = [
   ("a", "attack"),
   ("f", "follow"),
   ("e", "eat"),
+  ("?", "help"),
   ("q", "quit"),
 ]
 
@@ -38,12 +41,63 @@ const refusal_time = 3s
 // This runs again after every key or timer, so change the state only inside a handler, such as
 // `if ui.is_pressed(…)` or `if ui.every(…)`.
 pub fn show(edit app: App) {
+  match app.phase {
+    :choosing => menu(edit app)
+    :racing => {
+      race_screen(edit app)
+      race_keys(edit app)
+    }
+    :reading_help => {
+      race_screen(edit app)
+      help_dialog(edit app)
+    }
+    :abandoning => {
+      race_screen(edit app)
+      abandon_dialog(edit app)
+    }
+  }
+}
+
+fn menu(edit app: App) {
+  menu_view.show(app.stage)
+  if ui.is_pressed(:up) { app.move_selection(-1) }
+  if ui.is_pressed(:down) { app.move_selection(1) }
+  if ui.is_pressed(:enter) { app.phase = :racing }
+  if is_any_pressed("q") { ui.quit() }
+}
+
+fn race_screen(edit app: App) {
   header(app)
-  ui.spacer()
+  ui.column(height: :fill, padding: (1, 0), () => {
+    ui.canvas((edit frame) => profile_view.draw_race(edit frame, app.game.race))
+  })
+
   dashboard.show(app.game.race)
   status(edit app)
   line(key_hints(race_hints))
+}
 
+fn help_dialog(edit app: App) {
+  ui.dialog("help", "The race is waiting", width: :fixed(76), () => {
+    menu_view.help()
+    line(key_hints([("?", "back to the race")]))
+    if is_any_pressed("? q") or ui.is_pressed(:escape) or ui.is_pressed(:enter) {
+      app.phase = :racing
+    }
+  })
+}
+
+// The q key is next to the attack key, so it asks first.
+fn abandon_dialog(edit app: App) {
+  ui.dialog("abandon", "Abandon the race?", () => {
+    line(key_hints([("y", "quit"), ("m", "choose a stage"), ("n", "ride on")]))
+    if is_any_pressed("y") { ui.quit() }
+    if is_any_pressed("m") { app.leave_race() }
+    if is_any_pressed("n") or ui.is_pressed(:escape) { app.phase = :racing }
+  })
+}
+
+fn race_keys(edit app: App) {
   for (key, command) in command_keys {
     if ui.is_pressed(:char(key)) { app.command(command) }
   }
@@ -51,7 +105,8 @@ pub fn show(edit app: App) {
   if is_any_pressed(" p") { app.timer.toggle_pause() }
   if is_any_pressed("+=") { app.timer.speed_up() }
   if is_any_pressed("-") { app.timer.slow_down() }
-  if is_any_pressed("q") { ui.quit() }
+  if is_any_pressed("?") { app.phase = :reading_help }
+  if is_any_pressed("q") { app.phase = :abandoning }
   if ui.every("race", timer.beat) { app.beat() }
 }
 
@@ -71,6 +126,7 @@ fn header(app: App) {
       run(" {race.stage.name}  ", strong),
       run(words.distance(race.distance_left(player)), paint.you),
       run(" to go  ", faint),
+      run("{words.tenths(race.grade_under(player))}%  ", strong),
       run(words.clock(race.seconds)),
     ])
     ui.spacer()

@@ -2,9 +2,13 @@
 
 type Screen { app: App, session: ui.Session }
 
+fn Screen.new(size: (Int, Int) = (80, 24)) -> Screen {
+  Screen { app: App.new(0, 1), session: ui.Session.new(size) }
+}
+
 fn Screen.racing(size: (Int, Int) = (80, 24)) -> Screen {
-  var screen = Screen { app: App.new(0, 1), session: ui.Session.new(size) }
-  _ = screen.text()
+  var screen = Screen.new(size)
+  _ = screen.press("\r")
   screen
 }
 
@@ -70,4 +74,29 @@ test "a refused command says why for a few seconds" {
   expect screen.press("ee").contains("hasn't gone down")
   screen.wait(refusal_time)
   expect not screen.text().contains("hasn't gone down")
+}
+
+test "the arrows choose a stage, and Enter starts it" {
+  var screen = Screen.new()
+  expect screen.text().contains("► Pic du Corbeau")
+  expect screen.press("\x1b[A").contains("► Los Tres Dientes")
+  expect screen.press("\x1b[B\x1b[B").contains("► Passo della Volpe")
+  expect screen.press("\r").contains("Passo della Volpe  47.9 km to go")
+}
+
+test "the race waits for the help, and for the question before quitting" {
+  (open, title, close) = each(("?", "The race is waiting", "?"), ("q", "Abandon the race?", "n"))
+  var screen = Screen.racing()
+  expect screen.press(open).contains(title)
+  screen.wait(1s)
+  expect screen.seconds() == 0 and not screen.press(close).contains(title)
+  screen.wait(1s)
+  expect screen.seconds() == 10 and not screen.session.has_quit()
+}
+
+test "abandoning leads to the menu, or out" {
+  var screen = Screen.racing()
+  expect screen.press("qm").contains("choose a stage") and screen.app.phase is :choosing
+  _ = screen.press("\rqy")
+  expect screen.session.has_quit()
 }

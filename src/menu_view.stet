@@ -1,0 +1,49 @@
+// Choosing a stage, and the help.
+import extra/term_ui as ui
+import ./paint { faint, key_hints, line, run, strong }
+import ./profile_view
+import ./stage { Stage, stages }
+import ./words
+
+const key_help = [
+  ("1-6", "Effort: how hard you ride in the wind, and the most that you'll"),
+  ("", "spend to hold a wheel. Above 4, it comes out of your reserve."),
+  ("t", "Take a turn at the front, and go on sharing the work."),
+  ("s", "Sit in. That saves a lot on fast roads, and little uphill."),
+  ("a  f", "Attack or sprint for 15 seconds, or follow someone who does."),
+  ("e", "Eat one of your three gels. You can't go hard while you do."),
+]
+
+const advice = "Your reserve refills when you ease off. Your freshness never does."
+
+pub fn show(selected: Size) {
+  line([
+    run(" MOUNTAIN STAGE TACTICS", paint.you),
+    run("   One rider, and too little energy.", faint),
+  ])
+  ui.column(height: :fill, padding: (1, 0), () => {
+    ui.canvas((edit frame) => profile_view.draw_stage(edit frame, stages[selected]))
+  })
+
+  ui.column(padding: (0, 1), () => {
+    for at, stage in stages { stage_line(stage, at == selected) }
+    ui.label("   {stages[selected].description}", style: faint)
+  })
+
+  help()
+  ui.label("")
+  line(key_hints([("↑/↓", "choose a stage"), ("enter", "start"), ("q", "quit")]))
+}
+
+fn stage_line(stage: Stage, is_selected: Bool) {
+  title = "{if is_selected { "►" } else { " " }} {stage.name.pad_end(20)}"
+  line([
+    run(" {title}", if is_selected { paint.you } else { strong }),
+    run(words.distance(stage.length())),
+  ])
+}
+
+pub fn help() {
+  for (key, text) in key_help { line([run(" {key.pad_end(6)}", paint.you), run(text)]) }
+  ui.label(" {advice}")
+}
