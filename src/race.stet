@@ -76,6 +76,12 @@ pub fn Race.gap(self, front: Size, back: Size) -> Int {
   @trails[@groups[front].head()].seconds_since(@riders[@groups[back].head()].position)
 }
 
+// The seconds that `gap` has grown by in about the last minute.
+pub fn Race.gap_growth(self, front: Size, back: Size) -> Int {
+  (position, seconds_ago) = @trails[@groups[back].head()].a_minute_ago()
+  @gap(front, back) - (@trails[@groups[front].head()].seconds_since(position) - seconds_ago)
+}
+
 // The nearest other rider whose attack this one could follow.
 pub fn Race.attacker_near(self, id: Size) -> Size? {
   position = @riders[id].position

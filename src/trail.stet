@@ -29,10 +29,17 @@ pub fn Trail.seconds_since(self, point: Size) -> Int {
   @seconds - start - (end - start) * (point - from) / (to - from)
 }
 
+// Where the rider was about a minute ago, and just how many seconds ago that was.
+pub fn Trail.a_minute_ago(self) -> (Size, Size) {
+  mark = max(@seconds - 60, 0) / seconds_per_mark
+  (@marks[mark], @seconds - mark * seconds_per_mark)
+}
+
 test "a gap is the time since the rider passed, whatever their speed has done since" {
   var trail = Trail.new(50)
   for second in 1..=20 { trail.pass_second(50 + 100 * second) }
   for second in 1..=25 { trail.pass_second(2050 + 10 * second) }
   expect [0, 550, 2050, 2280, 2300, 9000].map(point => trail.seconds_since(point))
     == [45, 40, 25, 2, 0, 0]
+  expect trail.a_minute_ago() == (50, 45)
 }

@@ -3,6 +3,7 @@ import extra/term_ui as ui
 import extra/tui
 import ./app { App }
 import ./dashboard
+import ./groups_view
 import ./menu_view
 import ./paint { faint, key_hints, line, run, strong }
 import ./profile_view
@@ -66,15 +67,20 @@ fn menu(edit app: App) {
   if is_any_pressed("q") { ui.quit() }
 }
 
+// Everything fits in 24 rows, and a taller screen gives each part more room.
 fn race_screen(edit app: App) {
-  header(app)
-  ui.column(height: :fill, padding: (1, 0), () => {
-    ui.canvas((edit frame) => profile_view.draw_race(edit frame, app.game.race))
-  })
+  ui.with_size((_, rows) => {
+    spare = rows - 24
+    header(app)
+    ui.column(height: :fill, padding: (1, 0), () => {
+      ui.canvas((edit frame) => profile_view.draw_race(edit frame, app.game.race))
+    })
 
-  dashboard.show(app.game.race)
-  status(edit app)
-  line(key_hints(race_hints))
+    groups_view.show(app.game, rows: (4 + spare / 4).clamp(2, 9))
+    dashboard.show(app.game.race)
+    status(edit app)
+    line(key_hints(race_hints))
+  })
 }
 
 fn help_dialog(edit app: App) {

@@ -1,0 +1,101 @@
+// The groups on the road, with their time gaps and what each one is doing.
+import extra/term_ui as ui
+import extra/tui { Run }
+import ./game { Game }
+import ./paint { faint, line, run, strong }
+import ./race { Race }
+import ./road { Group }
+import ./roster { player }
+import ./words
+
+pub fn show(game: Game, rows: Size) {
+  race = game.race
+  shown = shown_groups(race.groups.size, race.group_of(player) else 0, rows)
+  hidden = race.groups.size - shown.size
+  paint.heading(
+    [run("On the road")],
+    note: if hidden > 0 { [run("{hidden} more", faint)] } else { [] },
+  )
+  ui.column(height: :fixed(rows), () => {
+    for at in shown { line(group_runs(game, at)) }
+  })
+}
+
+// When there isn't room for all, these are the player's group, the leaders and the nearest others.
+fn shown_groups(count: Size, yours: Size, rows: Size) -> List<Size> {
+  List
+    .filled_by(count, at => Size(at))
+    .sorted_by(at => (at != yours, at != 0, (at - yours).abs()))
+    .first_items(rows)
+    .sorted()
+}
+
+fn group_runs(game: Game, at: Size) -> List<Run> {
+  (race, group) = (game.race, game.race.groups[at])
+  style = if group.members.has(player) { paint.you } else { strong }
+  runs = [
+    run("{at + 1}".pad_start(2), style),
+    run(" {title(race, at).pad_end(8)}", style),
+    run("{group.size()}".pad_start(2)),
+    run(gap_text(race, at).pad_start(7), style),
+    run(" {trend(race, at)} "),
+    doing(game, group),
+  ]
+
+  // The order on the road changes with every turn, and this one keeps still.
+  runs + group.members.sorted().map(id => {
+    run(" {race.riders[id].entrant.tag()}", if id == player { paint.you } else { faint })
+  })
+}
+
+fn title(race: Race, at: Size) -> Str {
+  group = race.groups[at]
+  if group.is_pack() { return "Pack" }
+  if at == 0 and race.finishes.is_empty() {
+    return if group.size() == 1 { "Leader" } else { "Break" }
+  }
+
+  if race.groups[..at].any(ahead => ahead.is_pack()) { "Dropped" } else { "Chase" }
+}
+
+// Once the winner is home, the first group's gap is the time since then.
+fn gap_text(race: Race, at: Size) -> Text {
+  if race.finishes.first() is some(winner) {
+    return "+{words.clock(race.seconds - winner.milliseconds / 1000 + race.gap(0, at))}"
+  }
+
+  if at == 0 { "" } else { "+{words.clock(race.gap(0, at))}" }
+}
+
+fn trend(race: Race, at: Size) -> Str {
+  if at == 0 { return " " }
+  match race.gap_growth(0, at) {
+    ..=-2 => "↓"
+    2.. => "↑"
+    else => " "
+  }
+}
+
+fn doing(game: Game, group: Group) -> Run {
+  race = game.race
+  moods = group.members.filter(id => id != player).map(id => game.rivals.moods[id])
+  (text, style) = if group.members.any(id => race.orders[id].tactic is :attack(_)) {
+    ("attacking", paint.alert)
+  } else if group.size() == 1 {
+    ("alone", faint)
+  } else if moods.has(:refusing) {
+    ("won't tow {race.riders[game.rivals.worst_shirker(group)].entrant.tag()}", paint.caution)
+  } else if moods.has(:scheming) {
+    ("quarreling", paint.caution)
+  } else if not group.members.any(id => race.orders[id].tactic is :work) {
+    ("nobody working", paint.caution)
+  } else if moods.has(:forcing) {
+    ("forcing the pace", paint.plain)
+  } else if moods.has(:chasing) {
+    ("chasing", paint.plain)
+  } else {
+    (if group.is_pack() { "rolling along" } else { "taking turns" }, paint.plain)
+  }
+
+  run(text.pad_end(16), style)
+}
