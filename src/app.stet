@@ -1,5 +1,6 @@
 // The state of the interface, and what the player can do to it. This knows nothing of the screen.
 import ./game { Game }
+import ./lanes { Lanes }
 import ./legs { MealRefusal }
 import ./race { Command, Refusal }
 import ./roster { player }
@@ -18,6 +19,7 @@ pub type App {
   pub readonly stage: StageIndex,
   pub readonly seed: Int,
   pub readonly game: Game,
+  pub readonly lanes: Lanes,
   pub timer: Timer = Timer.new(),
   // Why the last command was refused.
   pub refusal: Text = "",
@@ -25,7 +27,8 @@ pub type App {
 
 // Starts at the menu, with the riders on the start line of this stage.
 pub fn App.new(stage: StageIndex, seed: Int) -> App {
-  App { stage, seed, game: Game.new(stages[stage], seed) }
+  game = Game.new(stages[stage], seed)
+  App { stage, seed, lanes: Lanes.new(game.race), game }
 }
 
 pub fn App.move_selection(edit self, step: Int) {
@@ -61,4 +64,6 @@ pub fn App.beat(edit self) {
   for _ in 0..@timer.tick(@is_tense()) {
     if @game.place() is none { @game.advance() }
   }
+
+  @lanes.update(@game.race)
 }

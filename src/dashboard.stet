@@ -35,7 +35,7 @@ fn legs_runs(race: Race, columns: Size) -> List<Run> {
   gauge("Reserve", legs.reserve_percent(), width)
     + gauge("Freshness", legs.freshness_percent(), width)
     + gauge("Fuel", legs.fuel_percent(), width)
-    + [run("●".repeat(legs.gels), Style { color: :magenta })]
+    + [run("◆".repeat(legs.gels), Style { color: :magenta })]
 }
 
 fn gauge(title: Str, percent: Int, width: Size) -> List<Run> {

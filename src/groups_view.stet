@@ -12,10 +12,7 @@ pub fn show(game: Game, rows: Size) {
   race = game.race
   shown = shown_groups(race.groups.size, race.group_of(player) else 0, rows)
   hidden = race.groups.size - shown.size
-  paint.heading(
-    [run("On the road")],
-    note: if hidden > 0 { [run("{hidden} more", faint)] } else { [] },
-  )
+  paint.heading("On the road", note: if hidden > 0 { [run(" {hidden} more", faint)] } else { [] })
   ui.column(height: :fixed(rows), () => {
     for at in shown { line(group_runs(game, at)) }
   })

@@ -32,15 +32,15 @@ pub fn key_hints(hints: [(Str, Str)]) -> List<Run> {
   hints.flat_map(((key, action)) => [run(" {key}", you), run(" {action} ", faint)])
 }
 
-// A rule across the screen, with a title near its left end and a note near its right.
-pub fn heading(title: [Run], note: [Run] = []) {
+// A rule across the screen, with a title at its left end and a note at its right.
+pub fn heading(title: Str, note: [Run] = []) {
   ui.canvas(height: :fixed(1), (edit frame) => {
     frame.put(0, 0, "─".repeat(frame.columns), faint)
-    padded = [run(" ")] + copy note + [run(" ")]
     if not note.is_empty() {
-      frame.put_row(frame.columns - 1 - tui.row_width(padded), 0, padded)
+      frame.put_row(frame.columns - 2 - tui.row_width(note), 0, note)
+      frame.put(frame.columns - 2, 0, " ", plain)
     }
 
-    frame.put_row(0, 0, [run(" ")] + copy title + [run(" ")])
+    frame.put(1, 0, " {title} ", strong)
   })
 }

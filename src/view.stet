@@ -10,6 +10,7 @@ import ./profile_view
 import ./race { Command }
 import ./roster { player }
 import ./timer
+import ./wheels_view
 import ./words
 
 const command_keys: List<(Char, Command)> = [
@@ -77,6 +78,7 @@ fn race_screen(edit app: App) {
     })
 
     groups_view.show(app.game, rows: (4 + spare / 4).clamp(2, 9))
+    wheels_view.show(app.game.race, app.lanes, is_tall: spare >= 10)
     dashboard.show(app.game.race)
     status(edit app)
     line(key_hints(race_hints))

@@ -65,7 +65,7 @@ test "each key gives its command" {
   expect screen.app.game.race.orders[player].tactic is :attack(_)
   _ = screen.press("s")
   expect screen.app.game.race.orders[player].tactic is :sit_in
-  expect screen.text().count("●") == 3 and screen.press("e").count("●") == 2
+  expect screen.text().count("◆") == 3 and screen.press("e").count("◆") == 2
 }
 
 test "a refused command says why for a few seconds" {
