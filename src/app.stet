@@ -1,4 +1,5 @@
 // The state of the interface, and what the player can do to it. This knows nothing of the screen.
+import ./commentary { Commentary }
 import ./game { Game }
 import ./lanes { Lanes }
 import ./legs { MealRefusal }
@@ -20,6 +21,7 @@ pub type App {
   pub readonly seed: Int,
   pub readonly game: Game,
   pub readonly lanes: Lanes,
+  pub readonly commentary: Commentary = Commentary.new(),
   pub timer: Timer = Timer.new(),
   // Why the last command was refused.
   pub refusal: Text = "",
@@ -62,7 +64,9 @@ pub fn App.beat(edit self) {
 
   if @phase is not :racing { return }
   for _ in 0..@timer.tick(@is_tense()) {
-    if @game.place() is none { @game.advance() }
+    if @game.place() is not none { break }
+    @game.advance()
+    @commentary.observe(@game)
   }
 
   @lanes.update(@game.race)

@@ -4,6 +4,7 @@ import ./paint
 import ./race { Race }
 import ./roster { player }
 import ./stage { Grade, Stage }
+import ./words
 
 // A cell that's filled from the bottom by this many eighths.
 pub const blocks = [" ", "▁", "▂", "▃", "▄", "▅", "▆", "▇", "█"]
@@ -65,6 +66,14 @@ pub fn draw_race(edit frame: Frame, race: Race) {
   }
 
   mark(edit frame, race.stage, position, "▼", paint.you)
+}
+
+// The grade under the player, and how far it is to the next summit.
+pub fn draw_road_ahead(edit frame: Frame, race: Race) {
+  (position, grade) = (race.riders[player].position, race.grade_under(player))
+  frame.put(0, 0, "{words.tenths(grade)}%", Style { color: grade_color(grade), bold: true })
+  summit = race.stage.next_summit(position) else return
+  frame.put(6, 0, "top in {words.distance(summit.position - position)}", paint.faint)
 }
 
 fn mark(edit frame: Frame, stage: Stage, position: Int, symbol: Str, style: Style) {

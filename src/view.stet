@@ -2,6 +2,8 @@
 import extra/term_ui as ui
 import extra/tui
 import ./app { App }
+import ./coach
+import ./commentary { Commentary }
 import ./dashboard
 import ./groups_view
 import ./menu_view
@@ -74,10 +76,14 @@ fn race_screen(edit app: App) {
     spare = rows - 24
     header(app)
     ui.column(height: :fill, padding: (1, 0), () => {
-      ui.canvas((edit frame) => profile_view.draw_race(edit frame, app.game.race))
+      ui.canvas((edit frame) => {
+        profile_view.draw_road_ahead(edit frame, app.game.race)
+        profile_view.draw_race(edit frame, app.game.race)
+      })
     })
 
     groups_view.show(app.game, rows: (4 + spare / 4).clamp(2, 9))
+    news(app.commentary, rows: (2 + spare / 6).clamp(1, 5))
     wheels_view.show(app.game.race, app.lanes, is_tall: spare >= 10)
     dashboard.show(app.game.race)
     status(edit app)
@@ -134,7 +140,6 @@ fn header(app: App) {
       run(" {race.stage.name}  ", strong),
       run(words.distance(race.distance_left(player)), paint.you),
       run(" to go  ", faint),
-      run("{words.tenths(race.grade_under(player))}%  ", strong),
       run(words.clock(race.seconds)),
     ])
     ui.spacer()
@@ -142,9 +147,27 @@ fn header(app: App) {
   })
 }
 
+fn news(commentary: Commentary, rows: Size) {
+  shown = commentary.lines.last_items(rows)
+  ui.column(height: :fixed(rows), () => {
+    for at, item in shown {
+      style = if at == shown.size - 1 { paint.plain } else { faint }
+      line([run(words.clock(item.seconds).pad_start(8), faint), run("  {item.text}", style)])
+    }
+  })
+}
+
 fn status(edit app: App) {
+  if app.refusal.is_empty() {
+    advice = coach.advice(app.game)
+    return ui.label(
+      " {advice.text}",
+      style: if advice.is_urgent { paint.caution } else { paint.plain },
+    )
+  }
+
   ui.label(" {app.refusal}", style: paint.alert)
 
   // The timer is named after the refusal, so a new one gets its full time.
-  if not app.refusal.is_empty() and ui.after(app.refusal, refusal_time) { app.refusal.clear() }
+  if ui.after(app.refusal, refusal_time) { app.refusal.clear() }
 }

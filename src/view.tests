@@ -100,3 +100,16 @@ test "abandoning leads to the menu, or out" {
   _ = screen.press("\rqy")
   expect screen.session.has_quit()
 }
+
+test "the race fits in 80 by 24" {
+  var screen = Screen.racing()
+  _ = screen.press("++")
+  screen.wait(10s)
+  text = screen.text()
+  for part in [
+    "0.0%  top in", "▼", "Break", "Pack", "Clear at the front", "YOU", "Reserve", "Sitting in",
+    "q quit",
+  ] {
+    expect text.contains(part)
+  }
+}

@@ -1,0 +1,82 @@
+// One line on what the player is doing, or on what most needs their attention.
+import ./game { Game }
+import ./legs { hungry_fuel }
+import ./race { Race }
+import ./road { Group }
+import ./roster { player }
+import ./stage { meter }
+
+pub data Advice { text: Text, is_urgent: Bool = false }
+
+pub fn advice(game: Game) -> Advice {
+  race = game.race
+  group = race.groups[race.group_of(player) else return Advice { text: "Finished." }]
+  if warning(game, group) is some(text) { return Advice { text, is_urgent: true } }
+  Advice { text: doing(race, group) }
+}
+
+fn warning(game: Game, group: Group) -> Text? {
+  race = game.race
+  (legs, tactic) = (race.riders[player].legs, race.orders[player].tactic)
+  if legs.is_blown {
+    return "You've blown up! Ease off until a quarter of your reserve is back."
+  }
+
+  if tactic is :attack(_) | :cover(_, _) or legs.seconds_of_eating > 0 { return none }
+  if race.distance_left(player) < 500 * meter {
+    return "The line is near. A sprint lasts 15 seconds: a to go."
+  }
+
+  if race.attacker_near(player) is some(id) {
+    return "{race.riders[id].entrant.name} is attacking: f to follow, or let it go."
+  }
+
+  if is_losing_wheel(race) {
+    return "You're losing the wheel. Raise your effort, or let it go."
+  }
+
+  if tactic is :sit_in and is_resented(game, group) {
+    return "They won't work until you do: t to take a turn."
+  }
+
+  if is_resented(game, group) and race.orders[player].effort is :easy | :steady {
+    return "They don't count a turn as soft as that. Make it tempo (3) or more."
+  }
+
+  if legs.fuel < 3 * hungry_fuel / 2 and legs.meal_refusal() is none {
+    return "You're getting hungry, and that will cost you power: e to eat."
+  }
+
+  none
+}
+
+// Whether a gap is opening ahead although the player is giving all that their effort allows.
+fn is_losing_wheel(race: Race) -> Bool {
+  (rider, orders) = (race.riders[player], race.orders[player])
+  rider.activity is :sheltering
+    and rider.shelter < 30
+    and rider.watts >= orders.wheel_effort().watts(rider.legs)
+}
+
+fn is_resented(game: Game, group: Group) -> Bool {
+  game.rivals.worst_shirker(group) == player
+    and group.members.any(id => id != player and game.rivals.moods[id] is :refusing)
+}
+
+fn doing(race: Race, group: Group) -> Text {
+  (rider, orders) = (race.riders[player], race.orders[player])
+  if rider.legs.seconds_of_eating > 0 {
+    return "Eating, for another {rider.legs.seconds_of_eating} s."
+  }
+
+  match orders.tactic {
+    :attack(left) => "Attacking, for another {left} s. s calls it off."
+    :cover(id, _) => "Going after {race.riders[id].entrant.name}."
+    _ if group.size() == 1 => "Alone in the wind, so your effort sets your pace."
+    :work if rider.activity is :leading =>
+      "On the front, taking the wind. s to swing off and sit in."
+    :work => "Sharing the work, and waiting for your turn. s to sit in."
+    :sit_in if rider.activity is :leading => "On the front and not working. t to lift the pace."
+    :sit_in => "Sitting in, and letting others do the work."
+  }
+}

@@ -1,0 +1,36 @@
+import ./stage { stages }
+
+// Rides until the advice has these words, and says whether that was within so many seconds.
+fn hears(edit game: Game, words: Str, seconds: Int) -> Bool {
+  for _ in 0..seconds {
+    game.advance()
+    if advice(game).text.contains(words) { return true }
+  }
+
+  false
+}
+
+test "the advice follows the player's orders" {
+  var game = Game.new(stages[0], 1)
+  expect hears(edit game, "Sitting in", 1)
+  game.command(:take_front)
+  expect hears(edit game, "waiting for your turn", 1) and hears(edit game, "taking the wind", 40)
+  game.command(:set_effort(:flat_out))
+  game.command(:attack)
+  expect hears(edit game, "Attacking", 1) and hears(edit game, "Alone", 20)
+  expect hears(edit game, "blown up", 200) and advice(game).is_urgent
+}
+
+test "a player who follows the break and sits on is told what the others think" {
+  var game = Game.new(stages[0], 1)
+  expect hears(edit game, "f to follow", 600)
+  game.command(:set_effort(:flat_out))
+  game.command(:cover)
+  expect hears(edit game, "They won't work until you do", 600)
+}
+
+test "a player whose effort is too low for a climb is warned" {
+  var game = Game.new(stages[2], 1)
+  game.command(:set_effort(:steady))
+  expect hears(edit game, "losing the wheel", 1200)
+}

@@ -1,0 +1,18 @@
+import ./stage { stages }
+
+test "the commentary tells a stage's story, and doesn't repeat itself" {
+  set_time_limit(120s)
+  var game = Game.new(stages[0], 1), commentary = Commentary.new(), story = List<News>()
+  while game.race.finishes.is_empty() {
+    game.advance()
+    commentary.observe(game)
+    story += commentary.lines.filter(news => news.seconds == game.race.seconds)
+  }
+
+  expect story[0].text.ends_with("attacks!")
+    and story[story.size - 1].text.ends_with("wins the stage.")
+  expect story.any(news => news.text.starts_with("Clear at the front"))
+  expect story.any(news => news.text.contains("starts to chase"))
+  expect story.count(news => news.text.starts_with("First over Col des Ânes")) == 1
+  expect story.size < 50 and commentary.lines.size == lines_kept
+}
