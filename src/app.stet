@@ -4,6 +4,7 @@ import ./game { Game }
 import ./lanes { Lanes }
 import ./legs { MealRefusal }
 import ./race { Command, Refusal }
+import ./recap { Diary }
 import ./roster { player }
 import ./stage { meter, stages }
 import ./timer { Timer }
@@ -13,7 +14,7 @@ const sprint_distance = 500 * meter
 
 pub type StageIndex = Int where 0 <= it < stages.size
 
-pub type Phase = choosing | racing | reading_help | abandoning
+pub type Phase = choosing | racing | reading_help | abandoning | finished(place: Size)
 
 pub type App {
   pub phase: Phase = :choosing,
@@ -22,6 +23,7 @@ pub type App {
   pub readonly game: Game,
   pub readonly lanes: Lanes,
   pub readonly commentary: Commentary = Commentary.new(),
+  pub readonly diary: Diary = Diary.new(),
   pub timer: Timer = Timer.new(),
   // Why the last command was refused.
   pub refusal: Text = "",
@@ -39,6 +41,12 @@ pub fn App.move_selection(edit self, step: Int) {
 
 // Goes back to the menu, for a race on another day.
 pub fn App.leave_race(edit self) { self = App.new(@stage, @seed + 1) }
+
+// Starts the same day over.
+pub fn App.ride_again(edit self) {
+  self = App.new(@stage, @seed)
+  @phase = :racing
+}
 
 pub fn App.command(edit self, command: Command) {
   @refusal.clear()
@@ -64,10 +72,17 @@ pub fn App.beat(edit self) {
 
   if @phase is not :racing { return }
   for _ in 0..@timer.tick(@is_tense()) {
-    if @game.place() is not none { break }
     @game.advance()
     @commentary.observe(@game)
+    @diary.record(@game.race)
+    if @game.place() is some(place) { return @finish(place) }
   }
 
   @lanes.update(@game.race)
+}
+
+// The rest of the field comes home at once, so that the recap has the whole result.
+fn App.finish(edit self, place: Size) {
+  while not @game.race.is_over() { @game.advance() }
+  @phase = :finished(place)
 }

@@ -10,6 +10,7 @@ import ./menu_view
 import ./paint { faint, key_hints, line, run, strong }
 import ./profile_view
 import ./race { Command }
+import ./recap_view
 import ./roster { player }
 import ./timer
 import ./wheels_view
@@ -59,6 +60,7 @@ pub fn show(edit app: App) {
       race_screen(edit app)
       abandon_dialog(edit app)
     }
+    :finished(place) => recap_screen(edit app, place)
   }
 }
 
@@ -89,6 +91,14 @@ fn race_screen(edit app: App) {
     status(edit app)
     line(key_hints(race_hints))
   })
+}
+
+fn recap_screen(edit app: App, place: Size) {
+  recap_view.show(app.game.race, app.diary, place)
+  line(key_hints([("r", "ride day {app.seed} again"), ("enter", "choose a stage"), ("q", "quit")]))
+  if is_any_pressed("r") { app.ride_again() }
+  if ui.is_pressed(:enter) { app.leave_race() }
+  if is_any_pressed("q") { ui.quit() }
 }
 
 fn help_dialog(edit app: App) {

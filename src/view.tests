@@ -113,3 +113,36 @@ test "the race fits in 80 by 24" {
     expect text.contains(part)
   }
 }
+
+// Rides to the end without drawing each beat.
+fn Screen.finish(edit self) {
+  _ = @press("++")
+  while @app.phase is :racing { @app.beat() }
+}
+
+test "the finish leads to a recap of the player's whole day" {
+  set_time_limit(120s)
+  var screen = Screen.racing()
+  _ = screen.press("t")
+  screen.finish()
+  (text, race) = (screen.text(), screen.app.game.race)
+  place = screen.app.game.place() else panic("the player has finished")
+  expect race.finishes.size == 24 and text.contains("{words.ordinal(place)} of 24")
+  expect race.riders[player].ledger.seconds()
+    == race.finishes[place - 1].milliseconds.ceil_div(1000)
+  for part in [
+    "Effort",
+    "Freshness",
+    "On the front",
+    "The whole day",
+    "{place} You",
+    "3 gels",
+    "day 1",
+  ] {
+    expect text.contains(part)
+  }
+
+  (key, phase, seed) = each(("r", app.Phase.racing, 1), ("\r", app.Phase.choosing, 2))
+  _ = screen.press(key)
+  expect screen.app.phase == phase and screen.app.seed == seed and screen.seconds() == 0
+}
