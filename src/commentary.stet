@@ -1,7 +1,6 @@
 // The news from the road.
 import ./game { Game }
 import ./motives { Mood }
-import ./orders { attack_seconds }
 import ./race { Race }
 import ./road { Group }
 import ./roster { player }
@@ -82,7 +81,7 @@ fn group_stories(game: Game, group: Group) -> List<(Topic, Text)> {
   var found = List<(Topic, Text)>()
   for id in group.members {
     is_sprinting = race.distance_left(id) < 300 * meter
-    if id != player and race.orders[id].tactic == :attack(attack_seconds - 1) and not is_sprinting {
+    if id != player and race.orders[id].seconds_into_attack == 1 and not is_sprinting {
       found.push((:attack(id), "{name(race, id)} attacks!"))
     }
   }

@@ -30,7 +30,7 @@ pub fn Game.new(stage: Stage, seed: Int) -> Game {
     starters[id].1 = paceline.distance_back(grid.size - 1) - paceline.distance_back(place)
   }
 
-  Game { race: Race.new(stage, starters), rivals: Rivals.new(entrants.size, rng) }
+  Game { race: Race.new(stage, starters), rivals: Rivals.new(entrants.size, edit rng) }
 }
 
 pub fn Game.command(edit self, command: Command) { @race.command(player, command) }

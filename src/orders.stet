@@ -27,6 +27,8 @@ pub data Orders {
   // Workers take their turns in the order of this number, which is when their last turn ended.
   ticket: Int = 0,
   seconds_into_turn: Size = 0,
+  // This goes on counting when an attack is prolonged.
+  seconds_into_attack: Size = 0,
 }
 
 pub fn Effort.watts(self, legs: Legs) -> Size {
@@ -44,6 +46,7 @@ pub fn Orders.take_front(edit self, now: Size) {
 }
 
 pub fn Orders.pass_second(edit self, now: Size, is_pulling: Bool) {
+  @seconds_into_attack = if @tactic is :attack(_) { @seconds_into_attack + 1 } else { 0 }
   if is_pulling { @seconds_into_turn += 1 }
   if @seconds_into_turn >= turn_seconds { (@ticket, @seconds_into_turn) = (now, 0) }
 

@@ -9,8 +9,9 @@ import ./roster { Entrant }
 import ./stage { Grade, Stage, meter }
 import ./trail { Trail }
 
-// An attack can be followed from this far behind, or as it comes from this far behind.
-const cover_range = 80 * meter
+// An attack can be followed while it's no farther ahead or behind than this.
+const cover_range_ahead = 80 * meter
+const cover_range_behind = 30 * meter
 
 pub type Command =
   | set_effort(Effort)
@@ -87,8 +88,9 @@ pub fn Race.attacker_near(self, id: Size) -> Size? {
   position = @riders[id].position
   nearest = try spots(@riders, @stage)
     .filter(spot => spot.id != id and @orders[spot.id].tactic is :attack(_))
+    .filter(spot => -cover_range_behind <= spot.position - position <= cover_range_ahead)
     .min_by(spot => (spot.position - position).abs())
-  if (nearest.position - position).abs() <= cover_range { nearest.id } else { none }
+  nearest.id
 }
 
 pub fn Race.command(edit self, id: Size, command: Command) {

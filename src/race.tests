@@ -80,9 +80,11 @@ test "an attack opens a gap out of the reserve, and a rider who follows it goes 
 }
 
 test "there has to be an attack to follow, and a kick to make one" {
-  var race = twins(50_000, 0, [500, 2, 0])
+  var race = twins(50_000, 0, [500, 2, 0, 40])
   race.command(0, :attack)
   expect race.command(1, :cover) fails Refusal.nobody_attacking
+  race.command(2, :attack)
+  expect race.attacker_near(1) == 2 and race.attacker_near(3) is none
   race.command(1, :eat)
   expect race.command(1, :attack) fails Refusal.no_kick
 }

@@ -1,7 +1,7 @@
 // The rivals: what each one sees, and the commands that they give as a result.
 import random { Rng }
 import ./motives { Calm, Mood, Outlook }
-import ./orders { Effort, attack_seconds }
+import ./orders { Effort }
 import ./race { Command, Race }
 import ./road { Group }
 import ./roster { player }
@@ -23,11 +23,10 @@ pub type Rivals {
 }
 
 // Part of the rivals' calm is the mood of the day, so some packs give a break too much rope.
-pub fn Rivals.new(count: Size, take rng: Rng) -> Rivals {
-  var dice = rng
-  day = dice.between(80, 140)
-  calms = List.filled_by(count, _ => Calm(day + dice.between(-20, 20)))
-  Rivals { moods: List.filled(count, Mood.waiting), calms, debts: List.filled(count, 0), rng: dice }
+pub fn Rivals.new(count: Size, edit rng: Rng) -> Rivals {
+  day = rng.between(80, 140)
+  calms = List.filled_by(count, _ => Calm(day + rng.between(-20, 20)))
+  Rivals { moods: List.filled(count, Mood.waiting), calms, debts: List.filled(count, 0), rng }
 }
 
 // Call this before each second of the race.
@@ -77,7 +76,7 @@ pub fn Rivals.worst_shirker(self, group: Group) -> Size {
 }
 
 // What a rival in the group at `at` can see.
-pub fn Rivals.outlook(self, race: Race, at: Size, id: Size) -> Outlook {
+fn Rivals.outlook(self, race: Race, at: Size, id: Size) -> Outlook {
   (group, rider) = (race.groups[at], race.riders[id])
   Outlook {
     talent: rider.entrant.talent,
@@ -125,9 +124,8 @@ fn Rivals.decide(edit self, edit race: Race, id: Size, outlook: Outlook) {
 // An attack is new for just one of each rival's thoughts, so each gets one chance to follow it.
 fn sees_new_attack(race: Race, id: Size) -> Bool {
   attacker = race.attacker_near(id) else return false
-  :attack(left) = race.orders[attacker].tactic else return false
   race.riders[attacker].position > race.riders[id].position - 15 * meter
-    and 1 <= attack_seconds - left <= seconds_per_thought
+    and 1 <= race.orders[attacker].seconds_into_attack <= seconds_per_thought
 }
 
 // A rival's command can be refused just as the player's can, and then they carry on as they were.

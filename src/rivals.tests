@@ -4,7 +4,8 @@ import ./stage { kilometer }
 // The player and three rivals, with one rider chasing this many meters behind.
 fn break_of_four(meters_left: Int, lead: Size) -> (Race, Rivals) {
   race = twins(lead + meters_left, 0, [lead, lead + 2, lead + 4, lead + 6, 0])
-  (race, Rivals { ..Rivals.new(5, random.new(1)), calms: List.filled(5, 100) })
+  var rng = random.new(1)
+  (race, Rivals { ..Rivals.new(5, edit rng), calms: List.filled(5, 100) })
 }
 
 fn ride(edit race: Race, edit rivals: Rivals, seconds: Int) {
@@ -65,4 +66,14 @@ test "rivals eat and sprint, and never steer the player" {
 
   expect race.riders[player].legs.gels == 3
   expect race.riders[1..].all(rider => rider.legs.gels < 3 and rider.activity is :attacking)
+}
+
+test "holding the attack key down doesn't hide the attack" {
+  var (race, rivals) = break_of_four(60_000, 500)
+  for _ in 0..10 {
+    race.command(player, :attack)
+    ride(edit race, edit rivals, 1)
+  }
+
+  expect race.orders.any(orders => orders.tactic is :cover(0, _))
 }
