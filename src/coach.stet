@@ -24,11 +24,16 @@ fn warning(game: Game, group: Group) -> Text? {
 
   if tactic is :attack(_) | :cover(_, _) or legs.seconds_of_eating > 0 { return none }
   if race.distance_left(player) < 500 * meter {
-    return "The line is near. A sprint lasts 15 seconds: a to go."
+    seconds = race.distance_left(player) / max(race.riders[player].speed, 1)
+    return "The line is {seconds} s away at this speed. a to sprint, for 15 s at a time."
   }
 
   if race.attacker_near(player) is some(id) {
     return "{race.riders[id].entrant.name} is attacking: f to follow, or let it go."
+  }
+
+  if legs.reserve_percent() < 15 and race.riders[player].watts > legs.threshold() {
+    return "Your reserve is nearly gone. Ease to 4 or below, or you'll blow up."
   }
 
   if is_losing_wheel(race) {

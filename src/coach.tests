@@ -18,6 +18,7 @@ test "the advice follows the player's orders" {
   game.command(:set_effort(:flat_out))
   game.command(:attack)
   expect hears(edit game, "Attacking", 1) and hears(edit game, "Alone", 20)
+  expect hears(edit game, "nearly gone", 200)
   expect hears(edit game, "blown up", 200) and advice(game).is_urgent
 }
 

@@ -87,7 +87,7 @@ fn doing(game: Game, group: Group) -> Run {
   } else if not group.members.any(id => race.orders[id].tactic is :work) {
     ("nobody working", paint.caution)
   } else if moods.has(:forcing) {
-    ("forcing the pace", paint.plain)
+    ("driving hard", paint.plain)
   } else if moods.has(:chasing) {
     ("chasing", paint.plain)
   } else {

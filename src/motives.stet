@@ -32,14 +32,14 @@ pub data Outlook {
   grievance: Size = 0,
 }
 
-pub table Mood | is_working: Bool | title: Str {
-  working      | true             | "working"
-  chasing      | true             | "chasing"
-  forcing      | true             | "forcing the pace"
-  waiting      | false            | "sitting in"
-  resting      | false            | "needs a rest"
-  refusing     | false            | "won't tow a passenger"
-  scheming     | false            | "playing for the win"
+pub table Mood | is_working: Bool {
+  working      | true
+  chasing      | true
+  forcing      | true  // setting their own pace on the last climb
+  waiting      | false
+  resting      | false
+  refusing     | false  // tired of a freeloader
+  scheming     | false  // saving themselves, since the break looks safe
 }
 
 pub fn Outlook.mood(self) -> Mood {

@@ -55,9 +55,9 @@ fn headline(race: Race, place: Size) -> Text {
 }
 
 fn margin(milliseconds: Int) -> Text {
-  if milliseconds < 50 { return "a tire's width" }
+  if milliseconds < 100 { return "less than a wheel" }
   if milliseconds < 10_000 {
-    "{words.tenths((milliseconds + 50) / 100)} s"
+    "{words.tenths(milliseconds / 100)} s"
   } else {
     words.clock(milliseconds / 1000)
   }
