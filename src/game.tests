@@ -1,4 +1,4 @@
-import ./stage { stages }
+import ./stage { kilometer, stages }
 
 test "the same seed gives the same race, and another gives another" {
   races = [7, 7, 8].map(seed => {
@@ -22,4 +22,48 @@ test "on every stage a break goes, everyone gets home, and doing nothing doesn't
 
   expect game.race.finishes.size == entrants.size and longest_lead > 60
   expect game.place() is some(place) and place > 3
+}
+
+// Follows the early break, takes turns in it, eats, and sprints.
+fn ride_sensibly(edit game: Game) {
+  race = game.race
+  group = race.groups[race.group_of(player) else return]
+  (rider, left) = (race.riders[player], race.distance_left(player))
+  is_on_last_climb = race.stage.last_climb_left(rider.position) is not none
+  commands: List<Command> = if left < 14 * rider.speed {
+    [:attack]
+  } else if race.orders[player].tactic is :cover(_, _) {
+    []
+  } else if group.is_pack() and left > 30 * kilometer and race.attacker_near(player) is not none {
+    [:cover]
+  } else if group.is_pack() or left < kilometer {
+    [:sit_in, :set_effort(:hard)]
+  } else {
+    [:work, :set_effort(if is_on_last_climb or left < 5 * kilometer { :limit } else { :tempo })]
+  }
+
+  wants_food = rider.legs.fuel_percent() < 70 and not is_on_last_climb and left > 5 * kilometer
+  for command in commands {
+    game.command(command) catch _ {}
+  }
+
+  if wants_food {
+    game.command(:eat) catch _ {}
+  }
+}
+
+test "every stage can be won, but the same plan doesn't always win it" {
+  set_time_limit(120s)
+  stage = stages[each(0..stages.size)]
+  places = List.filled_by(8, seed => {
+    var game = Game.new(stage, seed)
+    while game.place() is none {
+      ride_sensibly(edit game)
+      game.advance()
+    }
+
+    game.place()
+  })
+
+  expect 1 <= places.count(place => place == 1) < 8
 }

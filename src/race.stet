@@ -51,6 +51,11 @@ pub fn Race.new(stage: Stage, starters: [(Entrant, Size)]) -> Race {
 }
 
 fn spots(riders: [Rider], stage: Stage) -> List<Spot> {
+  // Nobody shelters behind a rider who isn't there.
+  claim every spot in result {
+    spot.id < riders.size and spot.position == riders[spot.id].position
+  }
+
   length = stage.length()
   List
     .filled_by(riders.size, id => Spot { id, position: riders[id].position })

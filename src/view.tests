@@ -146,3 +146,35 @@ test "the finish leads to a recap of the player's whole day" {
   _ = screen.press(key)
   expect screen.app.phase == phase and screen.app.seed == seed and screen.seconds() == 0
 }
+
+type Columns = Int where 0 <= it <= 250
+type Rows = Int where 0 <= it <= 70
+type Choices = List<u8> where it.size <= 40
+
+test "any keys can be pressed, on a screen of any size" (
+  columns: Columns,
+  rows: Rows,
+  choices: Choices,
+) {
+  var screen = Screen.racing((columns, rows))
+  for choice in choices {
+    events = screen.session.active_events()
+    screen.session.send_event(events[choice % events.size])
+    screen.wait(timer.beat)
+    if screen.session.has_quit() { break }
+  }
+
+  expect screen.text().lines().size <= rows
+}
+
+test "the recap can be drawn at any size" {
+  set_time_limit(120s)
+  var screen = Screen.racing()
+  screen.finish()
+  for size in [(0, 0), (1, 1), (11, 5), (13, 30), (60, 20), (700, 200)] {
+    screen.session.resize(size)
+    _ = screen.text()
+  }
+
+  expect screen.text().contains("The whole day")
+}
