@@ -55,7 +55,7 @@ fn headline(race: Race, place: Size) -> Text {
 }
 
 fn margin(milliseconds: Int) -> Text {
-  if milliseconds < 100 { return "less than a wheel" }
+  if milliseconds < 100 { return "less than a length" }
   if milliseconds < 10_000 {
     "{words.tenths(milliseconds / 100)} s"
   } else {
@@ -93,7 +93,7 @@ fn reading(chart: Chart, stretch: Stretch) -> (Int, Color) {
     }
     :shelter => (min(2 * stretch.saving / stretch.seconds, 100), :blue)
     :reserve => (stretch.lowest_reserve, paint.level_color(stretch.lowest_reserve))
-    :freshness => (stretch.freshness, paint.level_color(stretch.freshness))
+    :freshness => (stretch.freshness, :magenta)
   }
 }
 
