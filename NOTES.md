@@ -15,3 +15,27 @@ None. SPEC.md leaves the stages, the riders and the energy model to the builder.
 6. **The recap adds up.** All the strength that I spent is in it, once.
 7. **The clock doesn't change the race.** Nothing moves while it's paused, and speeding it up only
    makes the same race go by sooner.
+
+## Other rules that a player would notice
+- There are no teams. Each rival has a talent (raider, diesel, climber or finisher), and a form and
+  a temper that change with the day.
+- A gap of more than 15 m splits a group, and nine riders or more are a pack.
+- Shelter depends only on the distance to the riders ahead. The lanes in the close view are for show.
+- A turn lasts 30 seconds. Uphill, only the strongest workers get one, and elsewhere an easy turn is
+  skipped if anyone offers more.
+- Between turns, a worker holds the wheel at up to effort 4 even if their effort is lower.
+- If nobody in a group works, whoever is on the front rides at effort 1.
+- After an attack a rider goes on working, and after following one (25 seconds) they sit in. An
+  attack can be followed from 80 m behind it or 30 m ahead of it.
+- In a small group, only a turn at effort 3 or more counts as work, and half of a fair share is
+  enough. Nobody minds a freeloader uphill, and the pack forgets all debts.
+- A break feels safe with a lead of about 10 seconds, plus 9 for each kilometer left. The pack
+  chases once the gap passes about 3 seconds a kilometer, and more before a closing climb.
+- A rider who empties the reserve is held to 85% of their limit, and can't attack, until a quarter
+  of it is back. Eating holds a rider back in the same way for 20 seconds.
+- A gel is a fifth of a tank, and takes 400 seconds to digest. Only then can another be eaten, and
+  what doesn't fit in the tank is wasted.
+- The timer runs at 2, 5, 10, 20 or 60 times real time. Except at 60, it slows to at most 3 while
+  the player or someone near attacks, and in the last 500 m.
+- Quitting during a race asks first. When the player finishes, the rest of the race is run at once.
+- Going back to the menu moves on to the next day. Nothing is saved.
