@@ -25,7 +25,7 @@ All riding wears down your *freshness*, hard riding much faster, and that never 
 burns *fuel*. Your limit falls as you tire, and again if you go hungry.
 
 Following wheels all day is unlikely to win. Try going with an early attack, taking just enough
-turns to keep the break sweet, and saving your reserve for the end.
+turns to keep the break working, and saving your reserve for the end.
 
 ## What's proved
 - **Nobody gets free speed.** In every second of a race, each rider moves no faster than their own
@@ -36,9 +36,9 @@ turns to keep the break sweet, and saving your reserve for the end.
 - **Shelter.** At a steady 40 km/h or more on the flat, a close wheel saves at least a quarter of
   the effort. On 8% or more at up to 20 km/h, even a whole pack saves no more than 6%.
 - **Rivals' decisions, given what they see.** None chooses to work with under a fifth of their
-  reserve. None in a small group chooses to work off the climbs after towing someone for eight
-  minutes, or when leading by two minutes with 3 km to go. With good legs, no grievance, 10 km or
-  more to go and the chase within a minute, all of them work off the climbs.
+  reserve. None in a small group chooses to work off the climbs once someone has sat on for eight
+  minutes more than they have, or when leading by two minutes with 3 km to go. With good legs, no
+  grievance, 10 km or more to go and the chase within a minute, all of them work off the climbs.
 - **The recap's table adds up.** Its rows total the time, work and fatigue in the rider's ledger,
   and the ledger has all of their work and fatigue.
 - **A beat of the timer doesn't move the race** while it's paused, or while the help is open.

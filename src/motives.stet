@@ -1,6 +1,7 @@
 // Why a rival works, waits or attacks. A rival knows their own legs, the gaps and the distance
 // left, and nothing of anyone else's legs.
 import ./orders { Effort, turn_seconds }
+import ./road { smallest_pack }
 import ./roster { Talent }
 
 // A rival's temperament, in percent. The higher it is, the longer they leave a chase, the longer
@@ -43,19 +44,21 @@ pub table Mood | is_working: Bool {
 }
 
 pub fn Outlook.mood(self) -> Mood {
+  spec is_small = not @is_in_pack and 2 <= @group_size <= 8
+
   // Nobody works on empty legs.
   claim if @reserve_percent < 20 { not result.is_working }
 
   // Off the climbs, a small group won't tow anyone for eight minutes.
-  claim if @is_in_small_group() and not @is_climbing and @grievance >= 480 { not result.is_working }
+  claim if is_small and not @is_climbing and @grievance >= 480 { not result.is_working }
 
   // Nor does anyone in it work with a lead of two minutes and 3 km to go.
-  claim if @is_in_small_group() and @riders_ahead == 0 and @meters_left <= 3000 {
+  claim if is_small and @riders_ahead == 0 and @meters_left <= 3000 {
     if @gap_behind is some(gap) and gap >= 120 { not result.is_working }
   }
 
   // But with good legs, no grievance and the chase close behind, everyone does.
-  claim if @is_in_small_group() and @reserve_percent >= 50 and @freshness_percent >= 50 {
+  claim if is_small and @reserve_percent >= 50 and @freshness_percent >= 50 {
     if not @is_climbing
         and @meters_to_last_summit is none
         and @grievance == 0
@@ -71,7 +74,7 @@ pub fn Outlook.mood(self) -> Mood {
   if @is_in_pack { @mood_in_pack() } else { :working }
 }
 
-fn Outlook.is_in_small_group(self) -> Bool { not @is_in_pack and 2 <= @group_size <= 8 }
+fn Outlook.is_in_small_group(self) -> Bool { not @is_in_pack and 2 <= @group_size < smallest_pack }
 
 fn Outlook.needs_rest(self) -> Bool {
   @reserve_percent < (if @was_resting { 50 } else { 20 }) or @freshness_percent < 30

@@ -56,6 +56,11 @@ fn spots(riders: [Rider], stage: Stage) -> List<Spot> {
     spot.id < riders.size and spot.position == riders[spot.id].position
   }
 
+  // And everyone who is still racing is there.
+  claim every id, rider in riders {
+    if rider.position < stage.length() { result.has(Spot { id, position: rider.position }) }
+  }
+
   length = stage.length()
   List
     .filled_by(riders.size, id => Spot { id, position: riders[id].position })
@@ -107,6 +112,7 @@ pub fn Race.command(edit self, id: Size, command: Command) {
       and rider.speed == before.speed
       and rider.legs.reserve == before.legs.reserve
       and rider.legs.fatigue == before.legs.fatigue
+      and rider.ledger == before.ledger
   }
 
   if command is :attack | :cover and not @riders[id].legs.has_kick() { fail Refusal.no_kick }

@@ -67,7 +67,7 @@ pub fn Rider.ride(edit self, stroke: Stroke, grade: Grade, shelter: Shelter) {
 }
 
 pub fn Rider.eat(edit self) {
-  claim @position == old @position and @speed == old @speed
+  claim @position == old @position and @speed == old @speed and @ledger == old @ledger
   claim @legs.reserve == old @legs.reserve and @legs.fatigue == old @legs.fatigue
 
   @legs.eat()

@@ -6,7 +6,7 @@ import ./stage { meter }
 const longest_gap_in_group = 15 * meter
 
 // A group this large is a pack, and a smaller one is a break or some stragglers.
-const smallest_pack = 9
+pub const smallest_pack = 9
 
 // A rider who hasn't finished. `id` is their place in the roster.
 pub data Spot { id: Size, position: Size }
