@@ -1,4 +1,4 @@
-// Small races for the tests to share.
+// Small races for the tests to share, and ways to read them.
 import ./race { Race }
 import ./roster { Entrant, entrants, player }
 import ./stage { Grade, Stage, meter }
@@ -15,4 +15,10 @@ pub fn run_for(edit race: Race, seconds: Int) {
 // How many meters the first of these riders is ahead of the second.
 pub fn lead(race: Race, first: Size, second: Size) -> Int {
   (race.riders[first].position - race.riders[second].position) / meter
+}
+
+// The seconds in a gap as the screen shows it, such as "+2:19".
+pub fn shown_gap(text: Str) -> Int? {
+  (minutes, seconds) = (try text.strip_prefix("+")).cut(':')
+  60 * (try minutes.to_int()) + (try (try seconds).to_int())
 }

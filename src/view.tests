@@ -1,4 +1,5 @@
 // A Session runs the view with no terminal.
+import ./helpers { shown_gap }
 
 type Screen { app: App, session: ui.Session }
 
@@ -177,4 +178,56 @@ test "the recap can be drawn at any size" {
   }
 
   expect screen.text().contains("The whole day")
+}
+
+fn Screen.racing_on(stage: app.StageIndex, seed: Int) -> Screen {
+  var screen = Screen { ..Screen.new(), app: App.new(stage, seed) }
+  _ = screen.press("\r")
+  screen
+}
+
+// Rides until the race clock shows `time`, without drawing each beat.
+fn Screen.ride_until(edit self, time: Duration) {
+  while @seconds() < time.seconds() and @app.phase is :racing { @app.beat() }
+}
+
+// Checks the name, the size and the gap of each listed group. A gap may be 5 seconds out.
+fn Screen.expect_gaps(edit self, expected: [(Str, Duration)]) {
+  text = @text()
+  rows = text.lines().map(row => row.words().list()).filter(row => gap_in(row) is not none)
+  expect rows.map(row => "{row[1]} {row[2]}") == expected.map(((group, _)) => "{group}")
+  for at, (_, gap) in expected {
+    expect gap_in(rows[at]) is some(shown) and (shown - gap.seconds()).abs() <= 5
+  }
+}
+
+fn gap_in(row: [Str]) -> Int? { shown_gap(try row.get(3)) }
+
+test "the gaps hold steady as the winner and then the chasers finish" {
+  set_time_limit(120s)
+  var screen = Screen.racing_on(1, 3)
+  screen.ride_until(1h + 17m + 46s)
+  screen.expect_gaps([("Chase 4", 8s), ("Chase 1", 22s), ("Pack 18", 2m + 22s)])
+  screen.ride_until(1h + 18m + 10s)
+  screen.expect_gaps([("Pack 18", 2m + 19s)])
+  screen.ride_until(1h + 18m + 20s)
+  screen.expect_gaps([("Pack 18", 2m + 19s)])
+  screen.ride_until(1h + 19m + 2s)
+  screen.expect_gaps([("Chase 4", 2m + 21s), ("Pack 14", 2m + 24s)])
+  screen.finish()
+  expect screen.text().contains("24th of 24, 2:24 behind Arrieta.")
+}
+
+test "the last group on the road has its gap to the winner, and an arrow" {
+  set_time_limit(120s)
+  var screen = Screen.racing_on(0, 3)
+  screen.ride_until(1h + 28m + 30s)
+  screen.expect_gaps([("Chase 1", 1m + 32s), ("Pack 11", 4m + 45s)])
+  screen.ride_until(1h + 29m)
+  screen.expect_gaps([("Pack 11", 4m + 52s)])
+  screen.ride_until(1h + 31m)
+  screen.expect_gaps([("Pack 11", 5m + 20s)])
+  expect screen.text().contains("↑")
+  screen.finish()
+  expect screen.text().contains("24th of 24, 6:02 behind Arrieta.")
 }
