@@ -1,4 +1,6 @@
-import ./stage { stages }
+import ./helpers { shown_gap, twins }
+import ./orders { Effort }
+import ./stage { Grade, stages }
 
 test shown_groups {
   3, 1, 4 => [0, 1, 2]
@@ -15,4 +17,73 @@ test "a row has the group's size, its gap and what it's doing" {
   size = game.race.groups[0].size()
   expect rows[0].starts_with(" 1 Break    {size}          taking turns ")
   expect rows[1].starts_with(" 2 Pack    {24 - size}  +0:40 ↑ rolling along    YOU ")
+}
+
+// Every rider's position at every second, as timekeepers all along the road would have it.
+type Roadside { positions: List<List<Size>> = [] }
+
+fn Roadside.watch(edit self, race: Race) {
+  @positions.grow_to(race.riders.size, [])
+  for id, rider in race.riders { @positions[id].push(rider.position) }
+}
+
+// At the second `time`, how long it was since `front` had passed the spot where `back` was.
+fn Roadside.gap(self, front: Size, back: Size, time: Size) -> Int {
+  spot = @positions[back][time]
+  time - @positions[front].partition_point(position => position < spot)
+}
+
+fn Roadside.expect_true_gaps(self, race: Race) {
+  for at, group in race.groups {
+    front = race.finishes.first()?.id else race.groups[0].head()
+    (back, now) = (group.head(), race.seconds)
+    (text, arrow) = (gap_text(race, at), trend(race, at))
+    if back == front {
+      expect text == "" and arrow == " "
+      continue
+    }
+
+    gap = @gap(front, back, now)
+    expect shown_gap(text) is some(shown) and (shown - gap).abs() <= 5
+
+    // An arrow looks back 60 to 70 seconds. It has to show a clear change, and never the wrong one.
+    if now < 70 { continue }
+    growths = List.filled_by(10, more => gap - @gap(front, back, now - 60 - more))
+    if growths.all(growth => growth > 5) { expect arrow == "↑" }
+    if growths.all(growth => growth < -5) { expect arrow == "↓" }
+    if arrow == "↑" { expect growths.any(growth => growth >= 0) }
+    if arrow == "↓" { expect growths.any(growth => growth <= 0) }
+  }
+}
+
+type Day = Int where 0 <= it < 1000
+
+test "all through a stage, each gap and its arrow agree with a roadside clock" (day: Day) {
+  set_time_limit(120s)
+  var game = Game.new(stages[day % stages.size], day), roadside = Roadside {}
+  while not game.race.is_over() {
+    roadside.watch(game.race)
+    roadside.expect_true_gaps(game.race)
+    game.advance()
+  }
+}
+
+type Start = Int where 0 <= it <= 1000
+type Field = List<(Start, Effort)> where 2 <= it.size <= 5
+
+test "however the riders come home, each gap and its arrow agree with a roadside clock" (
+  grade: Grade,
+  field: Field,
+) {
+  var race = twins(1500, grade, field.map(((start, _)) => Size(start))), roadside = Roadside {}
+  for id, (_, effort) in field {
+    race.command(id, :set_effort(effort))
+    race.command(id, :work)
+  }
+
+  while not race.is_over() {
+    roadside.watch(race)
+    roadside.expect_true_gaps(race)
+    race.advance()
+  }
 }
