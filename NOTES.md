@@ -1,7 +1,11 @@
 # Notes
 
 ## Open questions
-None. SPEC.md leaves the stages, the riders and the energy model to the builder.
+- **Whose passing starts the clock, after the lead has changed hands?** A gap is timed from the rider
+  who leads now, or who won, and not from whoever was first past that spot. Just after a break is
+  caught, the other reading gives larger gaps, by 10 seconds on many days and sometimes by 40. The
+  ticket on gaps calls the winner the front of the race and keeps the earlier gaps as they were, so
+  that reading wasn't taken.
 
 ## Rules that must always hold
 1. **Nobody gets free speed.** Every rider, in the pack or out of it, goes only as fast as their
@@ -14,12 +18,17 @@ None. SPEC.md leaves the stages, the riders and the energy model to the builder.
    freeloader for long, and they quarrel once the break looks safe.
 6. **The recap adds up.** All the strength that I spent is in it, once.
 7. **The clock doesn't change the race.** Nothing moves while it's paused, and speeding it up only
-   makes the same race go by sooner.
+   makes the same race go by sooner. The same day and the same keys give the same race and result.
+8. **A gap means one thing all day.** To within 5 seconds, it's how long ago the front of the race
+   passed the spot where that group's first rider is now. Once someone has won, the front of the race
+   is the winner, and every group on the road has a gap.
 
 ## Other rules that a player would notice
 - There are no teams. Each rival has a talent (raider, diesel, climber or finisher), and a form and
   a temper that change with the day.
 - A gap of more than 15 m splits a group, and nine riders or more are a pack.
+- The arrow beside a gap shows that it has grown or shrunk by 2 seconds or more in about a minute.
+- Once the winner is home, rivals race for their places, by the gap to the first group on the road.
 - Shelter depends only on the distance to the riders ahead. The lanes in the close view are for show.
 - A turn lasts 30 seconds. Uphill, only the strongest workers get one, and elsewhere an easy turn is
   skipped if anyone offers more.

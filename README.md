@@ -48,6 +48,8 @@ turns to keep the break working, and saving your reserve for the end.
   what you would from the same efforts.
 - What rivals see (the groups, the gaps and who has been sitting on), and how their decisions become
   turns, attacks and chases.
+- That each gap on the screen is within 5 seconds of a roadside clock, before and after the winner
+  finishes, and that its arrow points the right way.
 - That everyone finishes, that each stage can be won, and that the timer's speed doesn't change the
   race.
 - The keys and everything that's drawn, including the recap's charts.

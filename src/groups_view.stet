@@ -48,25 +48,22 @@ fn group_runs(game: Game, at: Size) -> List<Run> {
 fn title(race: Race, at: Size) -> Str {
   group = race.groups[at]
   if group.is_pack() { return "Pack" }
-  if at == 0 and race.finishes.is_empty() {
+  if is_leading(race, at) {
     return if group.size() == 1 { "Leader" } else { "Break" }
   }
 
   if race.groups[..at].any(ahead => ahead.is_pack()) { "Dropped" } else { "Chase" }
 }
 
-// Once the winner is home, the first group's gap is the time since then.
-fn gap_text(race: Race, at: Size) -> Text {
-  if race.finishes.first() is some(winner) {
-    return "+{words.clock(race.seconds - winner.milliseconds / 1000 + race.gap(0, at))}"
-  }
+fn is_leading(race: Race, at: Size) -> Bool { race.groups[at].head() == race.leader() }
 
-  if at == 0 { "" } else { "+{words.clock(race.gap(0, at))}" }
+fn gap_text(race: Race, at: Size) -> Text {
+  if is_leading(race, at) { "" } else { "+{words.clock(race.gap_to_leader(at))}" }
 }
 
 fn trend(race: Race, at: Size) -> Str {
-  if at == 0 { return " " }
-  match race.gap_growth(0, at) {
+  if is_leading(race, at) { return " " }
+  match race.gap_growth(at) {
     ..=-2 => "↓"
     2.. => "↑"
     else => " "

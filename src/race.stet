@@ -32,7 +32,7 @@ pub data Finish { id: Size, milliseconds: Int }
 pub type Race {
   pub readonly stage: Stage,
   pub readonly seconds: Size = 0,
-  // These three have an item for each rider, by id.
+  // These three have an item for each rider, by id. A trail ends with the second of its finish.
   pub readonly riders: List<Rider>,
   pub readonly orders: List<Orders>,
   trails: List<Trail>,
@@ -82,15 +82,30 @@ pub fn Race.shelter_saving(self, id: Size) -> Int {
   if in_the_wind == 0 { 0 } else { 100 * (in_the_wind - sheltered) / in_the_wind }
 }
 
-// The seconds by which the group at `back` trails the one at `front`, head to head.
+// The seconds by which the group at `back` trails the one at `front`, head to head. Both are still
+// racing, so once someone has won, `gap(0, at)` isn't the gap to the front of the race.
 pub fn Race.gap(self, front: Size, back: Size) -> Int {
   @trails[@groups[front].head()].seconds_since(@riders[@groups[back].head()].position)
 }
 
-// The seconds that `gap` has grown by in about the last minute.
-pub fn Race.gap_growth(self, front: Size, back: Size) -> Int {
-  (position, seconds_ago) = @trails[@groups[back].head()].a_minute_ago()
-  @gap(front, back) - (@trails[@groups[front].head()].seconds_since(position) - seconds_ago)
+// The rider at the front of the race, who is the winner once there is one.
+pub fn Race.leader(self) -> Size { @finishes.first()?.id else @groups[0].head() }
+
+// How long ago the leader passed the spot where the group at `at` has its first rider.
+pub fn Race.gap_to_leader(self, at: Size) -> Int {
+  @seconds_since_leader(@riders[@groups[at].head()].position)
+}
+
+// The seconds that `gap_to_leader` has grown by in about the last minute.
+pub fn Race.gap_growth(self, at: Size) -> Int {
+  (position, seconds_ago) = @trails[@groups[at].head()].a_minute_ago()
+  @gap_to_leader(at) - (@seconds_since_leader(position) - seconds_ago)
+}
+
+// A winner's trail ends at their finish, so the time since then is added.
+fn Race.seconds_since_leader(self, point: Size) -> Int {
+  trail = @trails[@leader()]
+  trail.seconds_since(point) + @seconds - trail.seconds
 }
 
 // The nearest other rider whose attack this one could follow.
@@ -144,10 +159,13 @@ pub fn Race.advance(edit self) {
 
   ride_all(edit @riders, strokes, @stage)
   @seconds += 1
+  for group in @groups {
+    for id in group.members { @trails[id].pass_second(@riders[id].position) }
+  }
+
   @record_finishes()
   @groups = road.groups(spots(@riders, @stage))
   for id, edit orders in @orders { orders.pass_second(@seconds, pacesetters.has(id)) }
-  for id, edit trail in @trails { trail.pass_second(@riders[id].position) }
 }
 
 // Whether a rider has paid for a second, on the road that was under them and behind the wheels that

@@ -3,7 +3,7 @@
 const seconds_per_mark = 10
 
 // `marks` has a position for every tenth second, starting with the first.
-pub type Trail { marks: List<Size>, position: Size, seconds: Size = 0 }
+pub type Trail { marks: List<Size>, position: Size, pub readonly seconds: Size = 0 }
 
 pub fn Trail.new(start: Size) -> Trail { Trail { marks: [start], position: start } }
 
