@@ -231,3 +231,22 @@ test "the last group on the road has its gap to the winner, and an arrow" {
   screen.finish()
   expect screen.text().contains("24th of 24, 6:02 behind Arrieta.")
 }
+
+test "the recap's last line says what became of the reserve" {
+  set_time_limit(120s)
+  (first_attack, attacks, last_line) = each(
+    (1h + 8m, 2, "You crossed the line with 48% of your reserve unspent."),
+    (1h + 28m + 10s, 2, "You kept something for the finish, and you used it."),
+    (1h + 22m, 4, "You had only 16% of your reserve left for the last kilometer."),
+    (0s, 0, "You crossed the line with 100% of your reserve unspent."),
+  )
+
+  var screen = Screen.racing_on(0, 5)
+  for attack in 0..attacks {
+    screen.ride_until(first_attack + 15s * attack)
+    _ = screen.press("a")
+  }
+
+  screen.finish()
+  expect screen.text().lines()[22].trim() == last_line
+}
