@@ -2,7 +2,7 @@
 import ./ledger { Activity, Ledger }
 import ./race { Race }
 import ./roster { player }
-import ./stage { meter }
+import ./stage { kilometer, meter }
 
 const stretch_length = 100 * meter
 
@@ -15,8 +15,13 @@ pub data Stretch {
   freshness: Size = 100,
 }
 
-// The day from start to finish, for the recap's charts.
-pub type Diary { stretches: List<Stretch> = [], pub readonly seconds_blown: Size = 0 }
+// The day from start to finish, for the recap's charts and its last line.
+pub type Diary {
+  stretches: List<Stretch> = [],
+  pub readonly seconds_blown: Size = 0,
+  // The percentage of the reserve that was left at the first second with 1 km or less to go.
+  pub readonly reserve_kept: Int? = none,
+}
 
 pub fn Diary.new() -> Diary { Diary {} }
 
@@ -34,6 +39,9 @@ pub fn Diary.record(edit self, race: Race) {
   })
 
   if rider.legs.is_blown { @seconds_blown += 1 }
+  if @reserve_kept is none and race.distance_left(player) <= kilometer {
+    @reserve_kept = rider.legs.reserve_percent()
+  }
 }
 
 fn Stretch.add(edit self, other: Stretch) {
@@ -52,6 +60,22 @@ pub fn Diary.between(self, from: Size, to: Size) -> Stretch {
   }
 
   total
+}
+
+// What became of the reserve in the last kilometer.
+pub type Finale = used | unspent | too_little
+
+// Judges by the percentage that was `kept` for the last kilometer, and that was `left` at the line.
+pub fn finale(kept: Int, left: Int) -> Finale {
+  // The praise goes to all who spent a real part of their reserve there without holding most of it
+  // back, and to nobody else.
+  claim (result is :used) == (kept - left >= 15 and left <= 60)
+
+  // Nobody is blamed for leaving a reserve that was nearly gone, or for lacking one that they had.
+  claim if result is :unspent { left >= 20 }
+  claim if result is :too_little { kept < 35 and left < 20 }
+
+  if left > 60 { :unspent } else { :used }
 }
 
 // A row of the recap's table. The fatigue is in tenths of a percent.

@@ -17,6 +17,13 @@ test "the diary shows where on the road the effort was made" {
   expect second.freshness < first.freshness and first.saving == 0
 }
 
+test "the last kilometer starts with exactly 1 km to go" {
+  (meters, kept) = each((1001, none), (1000, some(100)))
+  var diary = Diary.new()
+  diary.record(twins(meters, 0, [0]))
+  expect diary.reserve_kept == kept
+}
+
 test "rounding loses nothing from the columns" {
   var ledger = Ledger.new()
   for activity in Activity.all { ledger.record_second(activity, 600, 1400, 0) }

@@ -168,10 +168,14 @@ fn regret(you: Rider, diary: Diary) -> Text {
     return "You blew up, and rode for {words.clock(diary.seconds_blown)} with no kick at all."
   }
 
-  reserve = you.legs.reserve_percent()
-  if reserve > 60 {
-    "You crossed the line with {reserve}% of your reserve unspent."
-  } else {
-    "You kept something for the finish, and you used it."
+  kept = diary.reserve_kept else panic("a finisher has ridden the last kilometer")
+  finale_in_a_line(kept, you.legs.reserve_percent())
+}
+
+fn finale_in_a_line(kept: Int, left: Int) -> Text {
+  match recap.finale(kept, left) {
+    :used => "You kept something for the finish, and you used it."
+    :unspent => "You crossed the line with {left}% of your reserve unspent."
+    :too_little => "You had only {kept}% of your reserve left for the last kilometer."
   }
 }
