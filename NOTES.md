@@ -22,6 +22,7 @@
 8. **A gap means one thing all day.** To within 5 seconds, it's how long ago the front of the race
    passed the spot where that group's first rider is now. Once someone has won, the front of the race
    is the winner, and every group on the road has a gap.
+9. **The recap says that I used my reserve at the finish only if I did.**
 
 ## Other rules that a player would notice
 - There are no teams. Each rival has a talent (raider, diesel, climber or finisher), and a form and
@@ -47,4 +48,11 @@
 - The timer runs at 2, 5, 10, 20 or 60 times real time. Except at 60, it slows to at most 3 while
   the player or someone near attacks, and in the last 500 m.
 - Quitting during a race asks first. When the player finishes, the rest of the race is run at once.
+- The recap's last line is about hunger at the finish, or else about being blown for over 30 seconds.
+  Otherwise it goes by K, the reserve at the first second with 1 km or less to go, and L, the reserve
+  at the line, in whole percent as the gauge shows them. The first of these that applies is shown:
+  - L is over 60: "You crossed the line with L% of your reserve unspent."
+  - K is at least 15 more than L: "You kept something for the finish, and you used it."
+  - L is 20 or more: "You crossed the line with L% of your reserve unspent."
+  - Otherwise: "You had only K% of your reserve left for the last kilometer."
 - Going back to the menu moves on to the next day. Nothing is saved.

@@ -41,6 +41,9 @@ turns to keep the break working, and saving your reserve for the end.
   grievance, 10 km or more to go and the chase within a minute, all of them work off the climbs.
 - **The recap's table adds up.** Its rows total the time, work and fatigue in the rider's ledger,
   and the ledger has all of their work and fatigue.
+- **The recap's praise is earned.** Given your reserve with 1 km to go and at the line, its verdict
+  is that you used it just when it fell by 15 points or more, to 60% or less. Otherwise it's unspent
+  if 20% or more was left, and too little if not.
 - **A beat of the timer doesn't move the race** while it's paused, or while the help is open.
 
 ## What's only tested
@@ -52,6 +55,7 @@ turns to keep the break working, and saving your reserve for the end.
   finishes, and that its arrow points the right way.
 - That everyone finishes, that each stage can be won, and that the timer's speed doesn't change the
   race.
+- That the recap takes those two readings of the reserve at the right moments, and words its verdict.
 - The keys and everything that's drawn, including the recap's charts.
 
 Indexes and number ranges that the compiler couldn't prove are checked as the program runs.

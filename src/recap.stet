@@ -75,7 +75,9 @@ pub fn finale(kept: Int, left: Int) -> Finale {
   claim if result is :unspent { left >= 20 }
   claim if result is :too_little { kept < 35 and left < 20 }
 
-  if left > 60 { :unspent } else { :used }
+  if left > 60 { return :unspent }
+  if kept >= left + 15 { return :used }
+  if left >= 20 { :unspent } else { :too_little }
 }
 
 // A row of the recap's table. The fatigue is in tenths of a percent.
