@@ -13,9 +13,9 @@ test finale_in_a_line {
 
 test "the last line goes by what the gauge showed, wherever the effort was made" (
   grade: Grade,
-  efforts: [Effort; 4],
+  efforts: [Effort; 6],
 ) {
-  var race = twins(2000, grade, [0]), diary = Diary.new(), gauge = List<Int>()
+  var race = twins(3000, grade, [0]), diary = Diary.new(), gauge = List<Int>()
   while not race.is_over() {
     race.command(player, :set_effort(efforts[race.riders[player].position / (500 * meter)]))
     race.advance()
@@ -33,4 +33,16 @@ test "the last line goes by what the gauge showed, wherever the effort was made"
     expect last_line == finale_in_a_line(kept, left)
     if last_line.contains("you used it") { expect left <= kept - 15 }
   }
+}
+
+test "hunger and then blowing up come before any word on the reserve" {
+  (meters, start) = each((2000, "You blew up"), (20_000, "Hunger cost you"))
+  var race = twins(meters, 80, [0]), diary = Diary.new()
+  race.command(player, :set_effort(:flat_out))
+  while not race.is_over() {
+    race.advance()
+    diary.record(race)
+  }
+
+  expect diary.seconds_blown > 30 and regret(race.riders[player], diary).starts_with(start)
 }
