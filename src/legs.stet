@@ -3,6 +3,7 @@
 // A rider can hold their *threshold* without touching the *reserve*. Each watt above it comes out
 // of the reserve, which refills below it. All riding adds *fatigue* and burns *fuel*, and either of
 // those can lower the threshold.
+import ./legs_rules { can_give, has_eaten, has_pedaled, is_fresh }
 import ./physics { Watts }
 
 // Fatigue and fuel are counted in millionths of this.
@@ -42,13 +43,19 @@ pub type Legs {
   pub readonly seconds_of_eating: Size = 0,
 }
   claim @reserve <= @physique.reserve
+  claim if @reserve == 0 { @is_blown }
+  claim if @is_blown { @reserve < @physique.reserve / 4 }
 
 pub table MealRefusal | message: Str {
   no_gels             | "Your pockets are empty."
   still_full          | "The last gel hasn't gone down yet."
 }
 
-pub fn Legs.new(physique: Physique) -> Legs { Legs { physique, reserve: physique.reserve } }
+pub fn Legs.new(physique: Physique) -> Legs {
+  claim is_fresh(result) and result.physique == physique
+
+  Legs { physique, reserve: physique.reserve }
+}
 
 pub fn Legs.reserve_percent(self) -> Int { @reserve * 100 / @physique.reserve }
 pub fn Legs.fuel_percent(self) -> Int { @fuel * 100 / whole }
@@ -58,6 +65,8 @@ fn Legs.freshness(self) -> Share { max(whole - @fatigue, 0) }
 
 // The threshold now. Fatigue can take a quarter of it, and so can hunger.
 pub fn Legs.threshold(self) -> Watts {
+  spec lost = min(@fatigue, 1_000_000) / 4 + max(250_000 - @fuel, 0)
+  claim result == @physique.threshold * (1_000_000 - lost) / 1_000_000
   claim 150 <= result <= @physique.threshold
 
   hunger = max(hungry_fuel - @fuel, 0)
@@ -69,6 +78,7 @@ pub fn Legs.has_kick(self) -> Bool { not @is_blown and @seconds_of_eating == 0 }
 // The most that these legs can give in the next second. The kick fades as the reserve drains, and
 // fatigue can halve it.
 pub fn Legs.max_watts(self) -> Watts {
+  claim can_give(self, result) and not can_give(self, result + 1)
   claim result <= @threshold() + @reserve
 
   if not @has_kick() { return @threshold() * limited_effort / 100 }
@@ -79,19 +89,7 @@ pub fn Legs.max_watts(self) -> Watts {
 // Pedals for a second.
 pub fn Legs.pedal(edit self, watts: Watts) {
   require watts <= @max_watts()
-  spec excess = watts - (old @threshold())
-
-  // Every watt above the threshold comes out of the reserve, and easing off refills it.
-  claim if excess >= 0 { @reserve == old @reserve - excess }
-  claim if excess < 0 { @reserve > old @reserve or @reserve == @physique.reserve }
-
-  // Rest gives back no more than it saved, so surging and resting can't beat riding evenly.
-  claim @reserve <= old @reserve - excess
-
-  // Fatigue stays, and riding at half the threshold or more always adds to it.
-  claim @fatigue >= old @fatigue
-  claim if 2 * watts >= (old @threshold()) { @fatigue > old @fatigue }
-  claim @physique == old @physique
+  claim has_pedaled(old self, self, watts)
 
   threshold = @threshold()
   if watts >= threshold {
@@ -104,6 +102,12 @@ pub fn Legs.pedal(edit self, watts: Watts) {
   @is_blown = @reserve == 0 or (@is_blown and @reserve < @physique.reserve / 4)
 
   effort = watts * 100 / threshold
+
+  // These keep the proof quick.
+  prove if 2 * watts >= threshold { effort >= 50 and effort * effort * effort >= 125_000 }
+  prove if watts >= threshold { effort >= 100 and effort * effort * effort >= 1_000_000 }
+  prove if watts >= 2 * threshold { effort >= 200 and effort * effort * effort >= 8_000_000 }
+
   @fatigue += fatigue_at_threshold * effort * effort * effort / 1_000_000
   @burn_and_digest(fuel_at_threshold * effort * min(effort, 100) / 10_000)
 }
@@ -121,8 +125,8 @@ pub fn Legs.meal_refusal(self) -> MealRefusal? {
 }
 
 pub fn Legs.eat(edit self) {
-  // Food is only fuel. It gives back neither the reserve nor the day's freshness.
-  claim @reserve == old @reserve and @fatigue == old @fatigue and @physique == old @physique
+  claim succeeds == (old @gels > 0 and old @undigested == 0)
+  claim if succeeds { has_eaten(old self, self) } else { self == old self }
 
   if @meal_refusal() is some(refusal) { fail refusal }
   @gels -= 1
