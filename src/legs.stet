@@ -112,6 +112,15 @@ pub fn Legs.pedal(edit self, watts: Watts) {
   @burn_and_digest(fuel_at_threshold * effort * min(effort, 100) / 10_000)
 }
 
+// The legs after a second at `watts`, or none if they can't give that much. Claims use this to say
+// that nothing else has a say in what a second costs.
+pub fn Legs.after_pedaling(self, watts: Watts) -> Legs? {
+  if watts > @max_watts() { return none }
+  var after = copy self
+  after.pedal(watts)
+  after
+}
+
 // What's digested while the tank is full goes to waste.
 fn Legs.burn_and_digest(edit self, burned: Size) {
   digested = min(@undigested, digestion_per_second)

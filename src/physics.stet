@@ -30,6 +30,7 @@ pub data Conditions { mass: Mass, speed: Speed, grade: Grade, shelter: Shelter }
 pub fn shelter_behind(distance: Int, riders: Size) -> Shelter {
   require nearest_wheel <= distance <= farthest_wheel and riders >= 1
   claim if distance <= close_wheel { result >= 35 }
+  claim result <= 31 + 4 * riders and 9000 * result <= 55 * (12_000 - distance)
 
   full = 35 + 4 * min(riders - 1, 5)
   full * (farthest_wheel - max(distance, close_wheel)) / (farthest_wheel - close_wheel)
@@ -41,12 +42,20 @@ pub fn drag(speed: Speed) -> Int { speed * speed * speed * 18 / 100_000 }
 // The microjoules that it takes to ride the next second at `speed`. It's negative if the rider
 // would have to brake.
 pub fn Conditions.cost(self, speed: Speed) -> Int {
+  // Rounding aside, this is the textbook's sum of speeding up, climbing, rolling and drag.
+  spec exact = 5_000_000 * @mass * (speed * speed - @speed * @speed)
+    + 98_100_000 * @mass * (@grade + 4) * speed
+    + 18 * speed * speed * speed * (100 - @shelter)
+  claim (10_000_000 * result - exact).abs() < 40_000_000
+
   acceleration = @mass * (speed * speed - @speed * @speed) / 2
   lift = @mass * 981 * (@grade + rolling_grade) * speed / 100
   acceleration + lift + drag(speed) * (100 - @shelter) / 100
 }
 
 pub fn Conditions.can_afford(self, speed: Speed, watts: Watts) -> Bool {
+  claim result == (@cost(speed) <= watts * 1_000_000)
+
   @cost(speed) <= watts * microjoules_per_joule
 }
 
@@ -78,6 +87,9 @@ pub fn Conditions.speed_from(self, watts: Watts) -> Speed {
 // The speed from these watts, for a rider who brakes rather than pass `limit`.
 pub fn Conditions.braked_speed(self, watts: Watts, limit: Size?) -> Speed {
   claim @can_afford(result, watts)
+
+  // Nobody loses speed that they've paid for, unless they brake to their own limit.
+  claim result == @speed_from(watts) or (limit == result and result < @speed_from(watts))
 
   fastest = @speed_from(watts)
   if limit is some(slower) and slower < fastest and @can_afford(slower, watts) { return slower }

@@ -3,7 +3,7 @@
 import ./orders { Effort, Orders, attack_seconds, cover_seconds }
 import ./paceline { Field }
 import ./physics { Conditions }
-import ./rider { Rider, Stroke, is_paid_for }
+import ./rider { Rider, Stroke, has_only_eaten, is_paid_for }
 import ./road { Group, Spot }
 import ./roster { Entrant }
 import ./stage { Grade, Stage, meter }
@@ -119,16 +119,20 @@ pub fn Race.attacker_near(self, id: Size) -> Size? {
 }
 
 pub fn Race.command(edit self, id: Size, command: Command) {
-  // No command moves anyone, or gives them back any strength.
-  claim @riders.size == (old @riders).size
-  claim every at, rider in @riders {
-    before = (old @riders)[at]
-    rider.position == before.position
-      and rider.speed == before.speed
-      and rider.legs.reserve == before.legs.reserve
-      and rider.legs.fatigue == before.legs.fatigue
-      and rider.ledger == before.ledger
+  // No command moves anyone or changes their body, and only eating changes their legs.
+  claim is_same_moment(old self, self)
+  claim if command is :eat and succeeds {
+    has_only_eaten((old @riders)[id], @riders[id])
+  } else {
+    @riders == old @riders
   }
+
+  // It's only for the rider who gives it, and if it's refused then nothing has changed.
+  claim every other in 0..@riders.size {
+    if other != id { @riders[other] == (old @riders)[other] }
+  }
+
+  claim if fails { self == old self }
 
   if command is :attack | :cover and not @riders[id].legs.has_kick() { fail Refusal.no_kick }
 
@@ -146,10 +150,21 @@ pub fn Race.command(edit self, id: Size, command: Command) {
   }
 }
 
+// Whether no time has passed, so that orders and a gel are all that can differ.
+pub spec fn is_same_moment(before: Race, after: Race) -> Bool {
+  after == Race { ..before, riders: after.riders, orders: after.orders }
+    and after.riders.size == before.riders.size
+    and after.orders.size == before.orders.size
+    and every id, rider in after.riders {
+      rider == before.riders[id] or has_only_eaten(before.riders[id], rider)
+    }
+}
+
 // Runs the race for a second.
 pub fn Race.advance(edit self) {
   claim every id in 0..@riders.size { has_ridden_fairly(old @riders, id, @riders[id], @stage) }
   claim @riders.size == (old @riders).size
+  claim @stage == old @stage and @seconds == old @seconds + 1
 
   conditions = conditions_of(@riders, @stage)
   field = Field { riders: @riders, orders: @orders, conditions }

@@ -2,6 +2,7 @@
 // a rival, or the pack from a break.
 import ./ledger { Activity, Ledger }
 import ./legs { Legs }
+import ./legs_rules { has_eaten, has_pedaled, is_fresh }
 import ./physics { Conditions, Shelter, Speed, Watts, microjoules_per_joule }
 import ./roster { Entrant }
 import ./stage { Grade }
@@ -24,29 +25,70 @@ pub type Rider {
 }
   // The ledger accounts for all of the day's fatigue, once.
   claim @ledger.entries.sum(entry => entry.fatigue) == @legs.fatigue
+  claim @legs.physique == @entrant.physique
 
 pub fn Rider.new(entrant: Entrant, position: Size) -> Rider {
+  claim is_on_start_line(result, entrant, position)
+
   Rider { entrant, legs: Legs.new(entrant.physique), position }
 }
 
 pub fn Rider.conditions(self, grade: Grade, shelter: Shelter) -> Conditions {
+  claim result.mass == @entrant.mass and result.speed == @speed
+  claim result.grade == grade and result.shelter == shelter
+
   Conditions { mass: @entrant.mass, speed: @speed, grade, shelter }
 }
 
+// Everyone starts fresh, with an empty ledger and at the same speed.
+pub spec fn is_on_start_line(rider: Rider, entrant: Entrant, position: Int) -> Bool {
+  rider.entrant == entrant
+    and rider.position == position
+    and rider.speed == 9000
+    and is_fresh(rider.legs)
+    and rider.ledger.seconds() == 0
+    and rider.ledger.joules() == 0
+}
+
 // Whether a second took a rider from `before` to `after` with everything paid for: the distance by
-// the speed, the speed by the watts, and any watts above the threshold by the reserve.
+// the speed, the speed by the watts, and the watts by the legs, at the price that anyone pays.
 pub spec fn is_paid_for(before: Rider, after: Rider, grade: Grade, shelter: Shelter) -> Bool {
-  after.position == before.position + after.speed
+  after.entrant == before.entrant
+    and after.position == before.position + after.speed
     and before.conditions(grade, shelter).can_afford(after.speed, after.watts)
-    and after.legs.reserve <= before.legs.reserve + before.legs.threshold() - after.watts
-    and after.legs.fatigue >= before.legs.fatigue
+    and has_pedaled(before.legs, after.legs, after.watts)
+    and before.legs.after_pedaling(after.watts) == after.legs
+    and after.shelter == shelter
+    and is_recorded(before, after)
+}
+
+// The ledger has the second once, under what the rider was doing.
+spec fn is_recorded(before: Rider, after: Rider) -> Bool {
+  (was, now) = (before.ledger.spent_on(after.activity), after.ledger.spent_on(after.activity))
+  after.ledger.seconds() == before.ledger.seconds() + 1
     and after.ledger.joules() == before.ledger.joules() + after.watts
+    and now.seconds == was.seconds + 1
+    and now.joules == was.joules + after.watts
+    and now.fatigue == was.fatigue + after.legs.fatigue - before.legs.fatigue
+}
+
+// Whether a gel is all that has changed.
+pub spec fn has_only_eaten(before: Rider, after: Rider) -> Bool {
+  has_eaten(before.legs, after.legs)
+    and after.entrant == before.entrant
+    and after.position == before.position
+    and after.ledger == before.ledger
+    and after.speed == before.speed
+    and after.watts == before.watts
+    and after.shelter == before.shelter
+    and after.activity == before.activity
 }
 
 // Rides for a second.
 pub fn Rider.ride(edit self, stroke: Stroke, grade: Grade, shelter: Shelter) {
   claim is_paid_for(old self, self, grade, shelter)
   claim @watts == min(stroke.watts, (old @legs).max_watts())
+  claim @activity == stroke.activity
 
   conditions = @conditions(grade, shelter)
   watts = min(stroke.watts, @legs.max_watts())
@@ -67,8 +109,26 @@ pub fn Rider.ride(edit self, stroke: Stroke, grade: Grade, shelter: Shelter) {
 }
 
 pub fn Rider.eat(edit self) {
-  claim @position == old @position and @speed == old @speed and @ledger == old @ledger
-  claim @legs.reserve == old @legs.reserve and @legs.fatigue == old @legs.fatigue
+  claim succeeds == (old @legs.gels > 0 and old @legs.undigested == 0)
+  claim if succeeds { has_only_eaten(old self, self) } else { self == old self }
 
   @legs.eat()
+}
+
+// Two riders with the same weight, legs and speed get just the same from the same effort, whatever
+// their names and talents, wherever they are and however they got there.
+pub fn is_same_for_both(
+  take one: Rider,
+  take other: Rider,
+  stroke: Stroke,
+  grade: Grade,
+  shelter: Shelter,
+) -> Bool {
+  require one.entrant.mass == other.entrant.mass
+  require one.legs == other.legs and one.speed == other.speed
+  claim result
+
+  one.ride(stroke, grade, shelter)
+  other.ride(stroke, grade, shelter)
+  one.watts == other.watts and one.legs == other.legs and one.speed == other.speed
 }

@@ -42,8 +42,23 @@ pub fn shelter_at(spots: [Spot], position: Size) -> Shelter {
 
   claim if any spot in spots { meter <= spot.position - position <= 3 * meter } { result >= 35 }
 
+  // It takes several wheels, one of them close, to give much.
+  claim result <= 31 + 4 * spots.count(spot => meter <= spot.position - position <= 12 * meter)
+  claim if result > 0 {
+    any spot in spots {
+      distance = spot.position - position
+      distance >= meter and 9 * meter * result <= 55 * (12 * meter - distance)
+    }
+  }
+
   var nearest = farthest_wheel, count = 0
-  for spot in spots {
+  for at, spot in spots {
+    invariant nearest_wheel <= nearest <= farthest_wheel
+    invariant if count == 0 { nearest == farthest_wheel }
+    invariant if count > 0 {
+      any ahead in spots[..at] { ahead.position - position == nearest }
+    }
+
     distance = spot.position - position
     if nearest_wheel <= distance <= farthest_wheel {
       nearest = min(nearest, distance)

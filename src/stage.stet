@@ -11,7 +11,7 @@ pub type Grade = Int where -150 <= it <= 150
 pub const climbing_grade = 40
 
 // A stretch of road with one grade. `summit` names the top of the climb that it ends, if any.
-data Section { meters: Int, grade: Grade, summit: Text = "" }
+data Section { meters: Size, grade: Grade, summit: Text = "" }
 
 pub data Summit { name: Text, position: Int }
 
@@ -78,16 +78,34 @@ pub const stages: List<Stage> = [
 ]
 
 // A road with one grade from end to end, for trying out a rule by itself.
-pub fn Stage.even(meters: Int, grade: Grade) -> Stage {
+pub fn Stage.even(meters: Size, grade: Grade) -> Stage {
   Stage { name: "Test", description: "", start_altitude: 0, sections: [Section { meters, grade }] }
 }
 
-pub fn Stage.length(self) -> Int { @sections.sum(section => section.meters) * meter }
+// Where the section at `at` starts, which is where the one before it ends.
+spec fn Stage.start_of(self, at: Int) -> Int {
+  require 0 <= at <= @sections.size
+
+  1000 * @sections[..at].sum(section => section.meters)
+}
+
+pub fn Stage.length(self) -> Int {
+  claim result == @start_of(@sections.size)
+
+  @sections.sum(section => section.meters) * meter
+}
 
 // The road is level beyond the finish.
 pub fn Stage.grade_at(self, position: Int) -> Grade {
+  claim every at, section in @sections {
+    if @start_of(at) <= position < @start_of(at + 1) { result == section.grade }
+  }
+
   var end = 0
-  for section in @sections {
+  for at, section in @sections {
+    invariant end == @start_of(at)
+    invariant every before in 0..at { @start_of(before + 1) <= position }
+
     end += section.meters * meter
     if position < end { return section.grade }
   }
