@@ -1,5 +1,6 @@
 // A race, a second at a time. It doesn't know which rider is the player: everyone steers by
 // `Race.command`, and only `Race.advance` moves them.
+import ./group_rules { is_grouped }
 import ./orders { Effort, Orders, attack_seconds, cover_seconds }
 import ./paceline { Field }
 import ./physics { Conditions }
@@ -41,19 +42,38 @@ pub type Race {
   // Those who aren't, the winner first.
   pub readonly finishes: List<Finish> = [],
 }
+  claim @orders.size == @riders.size and @trails.size == @riders.size
+  claim is_grouped(@groups, @riders, @stage)
 
 // Each rider starts at the position that's beside them.
 pub fn Race.new(stage: Stage, starters: [(Entrant, Size)]) -> Race {
   riders = starters.map(((entrant, position)) => Rider.new(entrant, position))
-  groups = road.groups(spots(riders, stage))
+  groups = groups_of(riders, stage)
   trails = riders.map(rider => Trail.new(rider.position))
   Race { stage, riders, orders: List.filled(riders.size, Orders {}), trails, groups }
+}
+
+fn groups_of(riders: [Rider], stage: Stage) -> List<Group> {
+  claim is_grouped(result, riders, stage)
+
+  racing = spots(riders, stage)
+  prove every spot in racing {
+    road.position_of(racing, spot.id) == riders[spot.id].position
+  }
+
+  road.groups(racing)
 }
 
 fn spots(riders: [Rider], stage: Stage) -> List<Spot> {
   // Nobody shelters behind a rider who isn't there.
   claim every spot in result {
-    spot.id < riders.size and spot.position == riders[spot.id].position
+    spot.id < riders.size
+      and spot.position == riders[spot.id].position
+      and spot.position < stage.length()
+  }
+
+  claim every later, spot in result {
+    every earlier in 0..later { result[earlier].id < spot.id }
   }
 
   // And everyone who is still racing is there.
@@ -178,8 +198,8 @@ pub fn Race.advance(edit self) {
     for id in group.members { @trails[id].pass_second(@riders[id].position) }
   }
 
-  @record_finishes()
-  @groups = road.groups(spots(@riders, @stage))
+  @finishes += finishers(@groups, @riders, @stage, @seconds)
+  @groups = groups_of(@riders, @stage)
   for id, edit orders in @orders { orders.pass_second(@seconds, pacesetters.has(id)) }
 }
 
@@ -203,17 +223,18 @@ fn ride_all(edit riders: List<Rider>, strokes: [Stroke], stage: Stage) {
   }
 }
 
-// Times those who have just crossed the line, by how far beyond it their speed took them.
-fn Race.record_finishes(edit self) {
+// Times those in `groups` who have just crossed the line, by how far beyond it their speed took
+// them.
+fn finishers(groups: [Group], riders: [Rider], stage: Stage, seconds: Size) -> List<Finish> {
   var finishes = List<Finish>()
-  for id, rider in @riders {
-    beyond = rider.position - @stage.length()
-    if beyond >= 0 and @group_of(id) is not none {
-      finishes.push(Finish { id, milliseconds: @seconds * 1000 - beyond * 1000 / rider.speed })
+  for id, rider in riders {
+    beyond = rider.position - stage.length()
+    if beyond >= 0 and groups.any(group => group.members.has(id)) {
+      finishes.push(Finish { id, milliseconds: seconds * 1000 - beyond * 1000 / rider.speed })
     }
   }
 
-  @finishes += finishes.sorted_by(finish => finish.milliseconds)
+  finishes.sorted_by(finish => finish.milliseconds)
 }
 
 fn conditions_of(riders: [Rider], stage: Stage) -> List<Conditions> {

@@ -18,10 +18,84 @@ pub fn Group.head(self) -> Size { @members[0] }
 pub fn Group.size(self) -> Size { @members.size }
 pub fn Group.is_pack(self) -> Bool { @size() >= smallest_pack }
 
+pub spec fn position_of(spots: [Spot], id: Size) -> Int {
+  opaque
+
+  spots.first_where(spot => spot.id == id)?.position else 0
+}
+
+// Each of these riders is listed once, and is within 15 m behind the one before.
+pub spec fn is_line(members: [Size], spots: [Spot]) -> Bool {
+  (every later, id in members { not members[..later].has(id) }) and every at in 1..members.size {
+    0 <= position_of(spots, members[at - 1]) - position_of(spots, members[at]) <= 15 * meter
+  }
+}
+
+pub spec fn is_clear_of(front: [Size], back: [Size], spots: [Spot]) -> Bool {
+  every one in front {
+    every other in back {
+      position_of(spots, one) - position_of(spots, other) > 15 * meter
+    }
+  }
+}
+
 // Returns the groups from the front of the race to the back.
 pub fn groups(spots: [Spot]) -> List<Group> {
+  proved require every later, spot in spots {
+    every earlier in 0..later { spots[earlier].id != spot.id }
+  }
+
+  claim every spot in spots {
+    any group in result { group.members.has(spot.id) }
+  }
+
+  claim every group in result {
+    every id in group.members {
+      any spot in spots { spot.id == id }
+    }
+  }
+
+  claim every group in result { is_line(group.members, spots) }
+  claim every back, group in result {
+    every front in 0..back { is_clear_of(result[front].members, group.members, spots) }
+  }
+
+  prove every spot in spots { position_of(spots, spot.id) == spot.position }
+  in_order = spots.sorted_by(spot => -spot.position)
+  prove every spot in in_order { position_of(spots, spot.id) == spot.position }
+  prove every later, spot in in_order {
+    every earlier in 0..later {
+      in_order[earlier].id != spot.id and in_order[earlier].position >= spot.position
+    }
+  }
+
   var found = List<Group>(), members = List<Size>(), last_position = 0
-  for spot in spots.sorted_by(spot => -spot.position) {
+  for at, spot in in_order {
+    invariant members.size <= at and (at == 0) == members.is_empty()
+    invariant if at == 0 { found.is_empty() } else { last_position == in_order[at - 1].position }
+    invariant every place, id in members { id == in_order[at - members.size + place].id }
+    invariant is_line(members, spots)
+    invariant every done in in_order[..at] {
+      members.has(done.id) or any group in found { group.members.has(done.id) }
+    }
+
+    invariant every group in found {
+      every id in group.members {
+        any seen in spots { seen.id == id }
+      }
+    }
+
+    invariant every group in found { is_line(group.members, spots) }
+    invariant every back, group in found {
+      every front in 0..back { is_clear_of(found[front].members, group.members, spots) }
+    }
+
+    invariant every group in found {
+      every id in group.members {
+        position_of(spots, id) - in_order[at - members.size].position > 15 * meter
+      }
+    }
+
     if not members.is_empty() and last_position - spot.position > longest_gap_in_group {
       found.push(Group { members: replace(edit members, []) })
     }
