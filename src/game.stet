@@ -2,7 +2,8 @@
 // the same race.
 import random { Rng }
 import ./paceline
-import ./race { Command, Race }
+import ./race { Command, Race, has_only_commanded, is_fair_second, is_left_alone, is_same_moment }
+import ./rider { Rider, is_on_start_line }
 import ./rivals { Rivals }
 import ./roster { Entrant, entrants, player }
 import ./stage { Stage }
@@ -16,6 +17,15 @@ const form_watts = 8
 pub type Game { pub readonly race: Race, pub readonly rivals: Rivals }
 
 pub fn Game.new(stage: Stage, seed: Int) -> Game {
+  claim result.race.stage == stage and result.race.seconds == 0
+  claim result.race.riders.size == entrants.size
+
+  // Everyone starts fresh and as the roster has them, apart from a rival's form on the day.
+  claim every id, rider in result.race.riders {
+    is_on_start_line(rider, rider.entrant, rider.position)
+      and is_in_form(entrants[id], rider.entrant, if id == player { 0 } else { 8 })
+  }
+
   var rng = random.new(seed)
   var grid = List.filled_by(entrants.size, id => id).filter(id => id != player)
   rng.shuffle(edit grid)
@@ -23,8 +33,14 @@ pub fn Game.new(stage: Stage, seed: Int) -> Game {
 
   var starters = entrants.map(entrant => (entrant, Size(0)))
   for place, id in grid {
+    invariant starters.size == entrants.size
+    invariant every other, starter in starters {
+      is_in_form(entrants[other], starter.0, if other == player { 0 } else { 8 })
+    }
+
     if id != player {
-      starters[id].0.physique.threshold += rng.between(-form_watts, form_watts)
+      starters[id].0.physique.threshold =
+        entrants[id].physique.threshold + rng.between(-form_watts, form_watts)
     }
 
     starters[id].1 = paceline.distance_back(grid.size - 1) - paceline.distance_back(place)
@@ -33,12 +49,47 @@ pub fn Game.new(stage: Stage, seed: Int) -> Game {
   Game { race: Race.new(stage, starters), rivals: Rivals.new(entrants.size, edit rng) }
 }
 
-pub fn Game.command(edit self, command: Command) { @race.command(player, command) }
+spec fn is_in_form(listed: Entrant, today: Entrant, watts: Int) -> Bool {
+  today == Entrant { ..listed, physique: today.physique }
+    and today.physique.reserve == listed.physique.reserve
+    and (today.physique.threshold - listed.physique.threshold).abs() <= watts
+}
+
+pub fn Game.command(edit self, command: Command) {
+  claim has_only_commanded(old @race, @race, player) and @rivals == old @rivals
+
+  @race.command(player, command)
+}
 
 // Runs the race for a second.
 pub fn Game.advance(edit self) {
+  // All that the rivals' thinking does to the race is to set their own orders and eat their own
+  // gels. Then everyone pays for the second.
+  claim any ready: Race {
+    is_same_moment(old @race, ready)
+      and is_left_alone(old @race, ready, player)
+      and is_fair_second(ready, @race)
+  }
+
+  // So however they think, nobody gets lighter, stronger, fresher or better fed, or jumps ahead.
+  claim @race.seconds == old @race.seconds + 1 and @race.riders.size == (old @race.riders).size
+  claim every id, rider in @race.riders { has_gained_nothing((old @race.riders)[id], rider) }
+
   @rivals.think(edit @race)
   @race.advance()
+}
+
+spec fn has_gained_nothing(before: Rider, after: Rider) -> Bool {
+  after.entrant == before.entrant
+    and after.legs.physique == before.legs.physique
+    and after.legs.fatigue >= before.legs.fatigue
+    and after.legs.gels <= before.legs.gels
+    and food(after) <= food(before)
+    and before.position <= after.position <= before.position + after.speed
+}
+
+spec fn food(rider: Rider) -> Int {
+  rider.legs.fuel + rider.legs.undigested + 200_000 * rider.legs.gels
 }
 
 // Where the player finished, counting from 1.

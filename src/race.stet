@@ -4,7 +4,7 @@ import ./group_rules { is_grouped }
 import ./orders { Effort, Orders, attack_seconds, cover_seconds }
 import ./paceline { Field }
 import ./physics { Conditions }
-import ./rider { Rider, Stroke, has_only_eaten, is_paid_for }
+import ./rider { Rider, Stroke, has_only_eaten, is_on_start_line, is_paid_for }
 import ./road { Group, Spot }
 import ./roster { Entrant }
 import ./stage { Grade, Stage, meter }
@@ -47,6 +47,9 @@ pub type Race {
 
 // Each rider starts at the position that's beside them.
 pub fn Race.new(stage: Stage, starters: [(Entrant, Size)]) -> Race {
+  claim result.stage == stage and result.seconds == 0 and result.riders.size == starters.size
+  claim every id, rider in result.riders { is_on_start_line(rider, starters[id].0, starters[id].1) }
+
   riders = starters.map(((entrant, position)) => Rider.new(entrant, position))
   groups = groups_of(riders, stage)
   trails = riders.map(rider => Trail.new(rider.position))
@@ -140,18 +143,14 @@ pub fn Race.attacker_near(self, id: Size) -> Size? {
 
 pub fn Race.command(edit self, id: Size, command: Command) {
   // No command moves anyone or changes their body, and only eating changes their legs.
-  claim is_same_moment(old self, self)
+  claim has_only_commanded(old self, self, id)
   claim if command is :eat and succeeds {
     has_only_eaten((old @riders)[id], @riders[id])
   } else {
     @riders == old @riders
   }
 
-  // It's only for the rider who gives it, and if it's refused then nothing has changed.
-  claim every other in 0..@riders.size {
-    if other != id { @riders[other] == (old @riders)[other] }
-  }
-
+  // If it's refused, nothing has changed.
   claim if fails { self == old self }
 
   if command is :attack | :cover and not @riders[id].legs.has_kick() { fail Refusal.no_kick }
@@ -180,11 +179,20 @@ pub spec fn is_same_moment(before: Race, after: Race) -> Bool {
     }
 }
 
+// Whether all that has changed is this one rider's orders, or a gel of theirs.
+pub spec fn has_only_commanded(before: Race, after: Race, id: Size) -> Bool {
+  is_same_moment(before, after) and every other in 0..after.riders.size {
+    if other != id { is_left_alone(before, after, other) }
+  }
+}
+
+pub spec fn is_left_alone(before: Race, after: Race, id: Size) -> Bool {
+  after.riders.get(id) == before.riders.get(id) and after.orders.get(id) == before.orders.get(id)
+}
+
 // Runs the race for a second.
 pub fn Race.advance(edit self) {
-  claim every id in 0..@riders.size { has_ridden_fairly(old @riders, id, @riders[id], @stage) }
-  claim @riders.size == (old @riders).size
-  claim @stage == old @stage and @seconds == old @seconds + 1
+  claim is_fair_second(old self, self)
 
   conditions = conditions_of(@riders, @stage)
   field = Field { riders: @riders, orders: @orders, conditions }
@@ -201,6 +209,16 @@ pub fn Race.advance(edit self) {
   @finishes += finishers(@groups, @riders, @stage, @seconds)
   @groups = groups_of(@riders, @stage)
   for id, edit orders in @orders { orders.pass_second(@seconds, pacesetters.has(id)) }
+}
+
+// Whether one second has passed on the same road, and every rider has paid for it.
+pub spec fn is_fair_second(before: Race, after: Race) -> Bool {
+  after.stage == before.stage
+    and after.seconds == before.seconds + 1
+    and after.riders.size == before.riders.size
+    and every id, rider in after.riders {
+      has_ridden_fairly(before.riders, id, rider, before.stage)
+    }
 }
 
 // Whether a rider has paid for a second, on the road that was under them and behind the wheels that

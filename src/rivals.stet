@@ -2,7 +2,7 @@
 import random { Rng }
 import ./motives { Calm, Mood, Outlook }
 import ./orders { Effort }
-import ./race { Command, Race }
+import ./race { Command, Race, has_only_commanded, is_left_alone, is_same_moment }
 import ./road { Group }
 import ./roster { player }
 import ./stage { climbing_grade, meter }
@@ -31,9 +31,16 @@ pub fn Rivals.new(count: Size, edit rng: Rng) -> Rivals {
 
 // Call this before each second of the race.
 pub fn Rivals.think(edit self, edit race: Race) {
+  // Rivals can only do what the player can, and only to themselves.
+  claim is_same_moment(old race, race) and is_left_alone(old race, race, player)
+
   for at, group in copy race.groups {
+    invariant is_same_moment(old race, race) and is_left_alone(old race, race, player)
+
     @count_turns(race, group)
     for id in group.members {
+      invariant is_same_moment(old race, race) and is_left_alone(old race, race, player)
+
       if id == player { continue }
       if @should_sprint(race, id) {
         attempt(edit race, id, :attack)
@@ -106,6 +113,8 @@ fn Rivals.should_sprint(self, race: Race, id: Size) -> Bool {
 }
 
 fn Rivals.decide(edit self, edit race: Race, id: Size, outlook: Outlook) {
+  claim has_only_commanded(old race, race, id)
+
   mood = outlook.mood()
   @moods[id] = mood
   attempt(edit race, id, :set_effort(outlook.effort(mood)))
@@ -130,5 +139,7 @@ fn sees_new_attack(race: Race, id: Size) -> Bool {
 
 // A rival's command can be refused just as the player's can, and then they carry on as they were.
 fn attempt(edit race: Race, id: Size, command: Command) {
+  claim has_only_commanded(old race, race, id)
+
   race.command(id, command) catch _ {}
 }
