@@ -5,6 +5,7 @@ import ./lanes { Lanes }
 import ./legs { MealRefusal }
 import ./race { Command, Refusal }
 import ./recap { Diary }
+import ./replay { Move }
 import ./roster { player }
 import ./stage { meter, stages }
 import ./timer { Timer }
@@ -27,7 +28,12 @@ pub type App {
   pub timer: Timer = Timer.new(),
   // Why the last command was refused.
   pub refusal: Text = "",
+  // The player's commands, each with the second of the race at which it was given.
+  moves: ProofOnly<List<Move>> = proof_only([]),
 }
+  // The race follows from the stage, the day and those commands. So the timer has no say in it.
+  claim replay.game_at(stages[@stage], @seed, @moves, @game.race.seconds) == @game
+  claim every move in @moves { move.second <= @game.race.seconds }
 
 // Starts at the menu, with the riders on the start line of this stage.
 pub fn App.new(stage: StageIndex, seed: Int) -> App {
@@ -49,6 +55,9 @@ pub fn App.ride_again(edit self) {
 }
 
 pub fn App.command(edit self, command: Command) {
+  claim @moves == old @moves + [Move { second: old @game.race.seconds, command }]
+
+  @moves = proof_only(@moves + [Move { second: @game.race.seconds, command }])
   @refusal.clear()
   @game.command(command) catch e {
     @refusal = match e {
@@ -69,6 +78,13 @@ pub fn App.is_tense(self) -> Bool {
 // Call this at each of the timer's beats.
 pub fn App.beat(edit self) {
   claim if old @timer.is_paused or old @phase != :racing { identical(@game, old @game) }
+  claim @moves == old @moves and @stage == old @stage and @seed == old @seed
+
+  // Until the player finishes, the race runs for just as long as the timer says.
+  claim if @phase is :racing and not old @timer.is_paused {
+    10 * (@game.race.seconds - old @game.race.seconds) + @timer.tenths
+      == old @timer.tenths + (old @timer).rate((old self).is_tense())
+  }
 
   if @phase is not :racing { return }
   for _ in 0..@timer.tick(@is_tense()) {
@@ -83,6 +99,16 @@ pub fn App.beat(edit self) {
 
 // The rest of the field comes home at once, so that the recap has the whole result.
 fn App.finish(edit self, place: Size) {
+  claim @moves == old @moves and @stage == old @stage and @seed == old @seed
+
   while not @game.race.is_over() { @game.advance() }
   @phase = :finished(place)
+}
+
+// Whatever their timers have done, two rides with the same commands at the same seconds of the same
+// day are the same race.
+pub proof fn timer_never_changes_the_race(one: App, other: App) {
+  require one.stage == other.stage and one.seed == other.seed and one.moves == other.moves
+  require one.game.race.seconds == other.game.race.seconds
+  claim one.game == other.game
 }

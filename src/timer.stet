@@ -10,7 +10,7 @@ pub type Timer {
   pub readonly is_paused: Bool = false,
   setting: Size = 2,
   // The part of a second that has gone by but hasn't been raced yet.
-  tenths: Size = 0,
+  pub readonly tenths: Size = 0,
 }
   claim @setting < rates.size and @tenths < 10
 
@@ -24,6 +24,8 @@ pub fn Timer.chosen_rate(self) -> Size { rates[@setting] }
 
 // The timer slows at a moment that needs quick hands, unless it's at its fastest.
 pub fn Timer.rate(self, is_tense: Bool) -> Size {
+  claim 2 <= result <= @chosen_rate()
+
   if is_tense and @setting < rates.size - 1 {
     min(@chosen_rate(), slow_motion_rate)
   } else {
@@ -33,7 +35,12 @@ pub fn Timer.rate(self, is_tense: Bool) -> Size {
 
 // Returns how many seconds to race in this beat.
 pub fn Timer.tick(edit self, is_tense: Bool) -> Size {
-  claim if old @is_paused { result == 0 }
+  claim if old @is_paused { result == 0 and self == old self }
+
+  // No time is lost or made up, and a running timer never stands still.
+  claim if not old @is_paused {
+    10 * result + @tenths == old @tenths + (old self).rate(is_tense)
+  }
 
   if @is_paused { return 0 }
   tenths = @tenths + @rate(is_tense)

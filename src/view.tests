@@ -148,6 +148,21 @@ test "the finish leads to a recap of the player's whole day" {
   expect screen.app.phase == phase and screen.app.seed == seed and screen.seconds() == 0
 }
 
+test "a faster timer, with pauses, leads to the same commentary and recap" {
+  set_time_limit(120s)
+  var slow = Screen.racing(), fast = Screen.racing()
+  _ = slow.press("ta-")
+  while slow.app.phase is :racing { slow.app.beat() }
+  _ = fast.press("ta++")
+  fast.ride_until(10m)
+  _ = fast.press(" ")
+  fast.wait(1s)
+  _ = fast.press(" ")
+  fast.finish()
+  expect slow.app.commentary.lines == fast.app.commentary.lines
+  expect slow.app.diary == fast.app.diary and slow.text() == fast.text()
+}
+
 type Columns = Int where 0 <= it <= 250
 type Rows = Int where 0 <= it <= 70
 type Choices = List<u8> where it.size <= 40
