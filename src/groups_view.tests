@@ -46,6 +46,13 @@ fn Roadside.expect_true_gaps(self, race: Race) {
     gap = @gap(front, back, now)
     expect shown_gap(text) is some(shown) and (shown - gap).abs() <= 5
 
+    // Rivals go by the gaps to the first group on the road, and to the next one.
+    if at > 0 {
+      for ahead in [0, at - 1] {
+        expect (race.gap(ahead, at) - @gap(race.groups[ahead].head(), back, now)).abs() <= 5
+      }
+    }
+
     // An arrow looks back 60 to 70 seconds. It has to show a clear change, and never the wrong one.
     if now < 70 { continue }
     growths = List.filled_by(10, more => gap - @gap(front, back, now - 60 - more))

@@ -44,6 +44,15 @@ pub type Race {
 }
   claim @orders.size == @riders.size and @trails.size == @riders.size
   claim is_grouped(@groups, @riders, @stage)
+  claim every id, trail in @trails {
+    trail.position == @riders[id].position
+      and trail.seconds <= @seconds
+      and if trail.position < @stage.length() { trail.seconds == @seconds }
+  }
+
+  claim every finish in @finishes {
+    finish.id < @riders.size and @riders[finish.id].position >= @stage.length()
+  }
 
 // Each rider starts at the position that's beside them.
 pub fn Race.new(stage: Stage, starters: [(Entrant, Size)]) -> Race {
@@ -105,9 +114,20 @@ pub fn Race.shelter_saving(self, id: Size) -> Int {
   if in_the_wind == 0 { 0 } else { 100 * (in_the_wind - sheltered) / in_the_wind }
 }
 
+// Whether it's within 10 of the seconds since one rider passed the spot where the other is now.
+pub spec fn Race.is_gap(self, front: Size, back: Size, seconds: Int) -> Bool {
+  require front < @riders.size and back < @riders.size
+
+  spot = @riders[back].position
+  if spot >= @riders[front].position { return seconds == 0 }
+  seconds >= 0 and @trails[front].has_passed_near(spot, @seconds - seconds)
+}
+
 // The seconds by which the group at `back` trails the one at `front`, head to head. Both are still
 // racing, so once someone has won, `gap(0, at)` isn't the gap to the front of the race.
 pub fn Race.gap(self, front: Size, back: Size) -> Int {
+  claim @is_gap(@groups[front].head(), @groups[back].head(), result)
+
   @trails[@groups[front].head()].seconds_since(@riders[@groups[back].head()].position)
 }
 
@@ -116,6 +136,9 @@ pub fn Race.leader(self) -> Size { @finishes.first()?.id else @groups[0].head() 
 
 // How long ago the leader passed the spot where the group at `at` has its first rider.
 pub fn Race.gap_to_leader(self, at: Size) -> Int {
+  spec leader = if @finishes.is_empty() { @groups[0].head() } else { @finishes[0].id }
+  claim @is_gap(leader, @groups[at].head(), result)
+
   @seconds_since_leader(@riders[@groups[at].head()].position)
 }
 
@@ -193,6 +216,7 @@ pub spec fn is_left_alone(before: Race, after: Race, id: Size) -> Bool {
 // Runs the race for a second.
 pub fn Race.advance(edit self) {
   claim is_fair_second(old self, self)
+  claim are_extended(old @trails, @trails, @riders, @stage.length())
 
   conditions = conditions_of(@riders, @stage)
   field = Field { riders: @riders, orders: @orders, conditions }
@@ -202,10 +226,7 @@ pub fn Race.advance(edit self) {
 
   ride_all(edit @riders, strokes, @stage)
   @seconds += 1
-  for group in @groups {
-    for id in group.members { @trails[id].pass_second(@riders[id].position) }
-  }
-
+  extend_trails(edit @trails, @riders, @stage.length())
   @finishes += finishers(@groups, @riders, @stage, @seconds)
   @groups = groups_of(@riders, @stage)
   for id, edit orders in @orders { orders.pass_second(@seconds, pacesetters.has(id)) }
@@ -241,9 +262,40 @@ fn ride_all(edit riders: List<Rider>, strokes: [Stroke], stage: Stage) {
   }
 }
 
+// A trail is where its rider has really been, so it gains their position for each second that they
+// start short of the line.
+spec fn are_extended(before: [Trail], after: [Trail], riders: [Rider], length: Int) -> Bool {
+  before.size == after.size == riders.size and every id, was in before {
+    if was.position < length {
+      after[id].path == was.path + [riders[id].position]
+    } else {
+      after[id] == was
+    }
+  }
+}
+
+fn extend_trails(edit trails: List<Trail>, riders: [Rider], length: Int) {
+  proved require trails.size == riders.size
+  proved require every id, trail in trails { trail.position <= riders[id].position }
+  claim are_extended(old trails, trails, riders, length)
+  claim every id, was in old trails {
+    if was.position < length {
+      trails[id].position == riders[id].position and trails[id].seconds == was.seconds + 1
+    }
+  }
+
+  for id, edit trail in trails {
+    if trail.position < length { trail.pass_second(riders[id].position) }
+  }
+}
+
 // Times those in `groups` who have just crossed the line, by how far beyond it their speed took
 // them.
 fn finishers(groups: [Group], riders: [Rider], stage: Stage, seconds: Size) -> List<Finish> {
+  claim every finish in result {
+    finish.id < riders.size and riders[finish.id].position >= stage.length()
+  }
+
   var finishes = List<Finish>()
   for id, rider in riders {
     beyond = rider.position - stage.length()

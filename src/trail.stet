@@ -2,19 +2,49 @@
 
 const seconds_per_mark = 10
 
-// `marks` has a position for every tenth second, starting with the first.
-pub type Trail { marks: List<Size>, position: Size, pub readonly seconds: Size = 0 }
+pub type Trail {
+  pub readonly position: Size,
+  pub readonly seconds: Size = 0,
+  // Where the rider was at every second, of which `marks` keeps every tenth.
+  pub readonly path: ProofOnly<List<Size>>,
+  marks: List<Size>,
+}
+  claim @path.size == @seconds + 1 and @path[@seconds] == @position
+  claim every later, position in @path {
+    every earlier in 0..later { @path[earlier] <= position }
+  }
+  claim @marks.size == @seconds / seconds_per_mark + 1
+  claim every at, mark in @marks { mark == @path[at * seconds_per_mark] }
 
-pub fn Trail.new(start: Size) -> Trail { Trail { marks: [start], position: start } }
+pub fn Trail.new(start: Size) -> Trail {
+  claim result.path == [start]
+
+  Trail { position: start, path: proof_only([start]), marks: [start] }
+}
 
 pub fn Trail.pass_second(edit self, position: Size) {
+  proved require position >= @position
+  claim @path == old @path + [position]
+
   @position = position
   @seconds += 1
+  @path = proof_only(@path + [position])
   if @seconds % seconds_per_mark == 0 { @marks.push(position) }
+}
+
+// Whether the rider passed `point` within 10 seconds of this second of the race. Any point behind
+// their start was passed at once.
+pub spec fn Trail.has_passed_near(self, point: Int, second: Int) -> Bool {
+  (if point < @path[0] { second == 0 }) and every passed in 0..@seconds {
+    if @path[passed] <= point < @path[passed + 1] { (second - passed).abs() < 10 }
+  }
 }
 
 // How long ago the rider passed `point`, or 0 if they haven't.
 pub fn Trail.seconds_since(self, point: Size) -> Int {
+  claim result >= 0
+  claim if point < @position { @has_passed_near(point, @seconds - result) } else { result == 0 }
+
   if point >= @position { return 0 }
   next = @marks.partition_point(mark => mark <= point)
   if next == 0 { return @seconds }
