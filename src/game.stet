@@ -15,6 +15,7 @@ const starting_place = 8
 const form_watts = 8
 
 pub type Game { pub readonly race: Race, pub readonly rivals: Rivals }
+  claim @rivals.debts.size == @race.riders.size
 
 pub fn Game.new(stage: Stage, seed: Int) -> Game {
   claim result.race.stage == stage and result.race.seconds == 0

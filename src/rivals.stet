@@ -3,6 +3,7 @@ import random { Rng }
 import ./motives { Calm, Mood, Outlook }
 import ./orders { Effort }
 import ./race { Command, Race, has_only_commanded, is_left_alone, is_same_moment }
+import ./rivals_rules { is_counted, is_true_outlook }
 import ./road { Group }
 import ./roster { player }
 import ./stage { climbing_grade, meter }
@@ -18,12 +19,15 @@ pub type Rivals {
   pub readonly moods: List<Mood>,
   calms: List<Calm>,
   // The seconds that a rider has spent in a small group without repaying them on the front.
-  debts: List<Size>,
+  pub readonly debts: List<Size>,
   rng: Rng,
 }
+  claim @moods.size == @calms.size == @debts.size
 
 // Part of the rivals' calm is the mood of the day, so some packs give a break too much rope.
 pub fn Rivals.new(count: Size, edit rng: Rng) -> Rivals {
+  claim result.debts.size == count and every debt in result.debts { debt == 0 }
+
   day = rng.between(80, 140)
   calms = List.filled_by(count, _ => Calm(day + rng.between(-20, 20)))
   Rivals { moods: List.filled(count, Mood.waiting), calms, debts: List.filled(count, 0), rng }
@@ -31,15 +35,22 @@ pub fn Rivals.new(count: Size, edit rng: Rng) -> Rivals {
 
 // Call this before each second of the race.
 pub fn Rivals.think(edit self, edit race: Race) {
+  proved require @debts.size == race.riders.size
+
   // Rivals can only do what the player can, and only to themselves.
   claim is_same_moment(old race, race) and is_left_alone(old race, race, player)
+  claim @debts.size == (old @debts).size
+  claim every at in 0..race.groups.size { is_counted(old race, at, old @debts, @debts) }
 
+  @count_all_turns(race)
+  spec counted = @debts
   for at, group in copy race.groups {
     invariant is_same_moment(old race, race) and is_left_alone(old race, race, player)
+    invariant @debts == counted
 
-    @count_turns(race, group)
     for id in group.members {
       invariant is_same_moment(old race, race) and is_left_alone(old race, race, player)
+      invariant @debts == counted
 
       if id == player { continue }
       if @should_sprint(race, id) {
@@ -51,9 +62,32 @@ pub fn Rivals.think(edit self, edit race: Race) {
   }
 }
 
+fn Rivals.count_all_turns(edit self, race: Race) {
+  proved require @debts.size == race.riders.size
+  claim @debts.size == (old @debts).size and @moods == old @moods
+  claim every at in 0..race.groups.size { is_counted(race, at, old @debts, @debts) }
+
+  for at in 0..race.groups.size {
+    invariant @debts.size == (old @debts).size
+    invariant every done in 0..at { is_counted(race, done, old @debts, @debts) }
+    invariant every later in at..race.groups.size {
+      every id in race.groups[later].members { @debts[id] == (old @debts)[id] }
+    }
+
+    @count_turns(race, at)
+  }
+}
+
 // Half of a fair share of the work is enough to stay out of debt, but a soft turn counts for
 // nothing.
-fn Rivals.count_turns(edit self, race: Race, group: Group) {
+fn Rivals.count_turns(edit self, race: Race, at: Size) {
+  proved require @debts.size == race.riders.size and at < race.groups.size
+  claim @debts.size == (old @debts).size and is_counted(race, at, old @debts, @debts)
+  claim every id, debt in @debts {
+    if not race.groups[at].members.has(id) { debt == (old @debts)[id] }
+  }
+
+  group = race.groups[at]
   if group.is_pack() {
     for id in group.members { @debts[id] = 0 }
     return
@@ -61,7 +95,20 @@ fn Rivals.count_turns(edit self, race: Race, group: Group) {
 
   if race.grade_under(group.head()) >= climbing_grade { return }
   puller = group.members.first_where(id => is_pulling_properly(race, id)) else return
-  for id in group.members {
+  for place, id in group.members {
+    invariant @debts.size == (old @debts).size
+    invariant every other, debt in @debts {
+      before = (old @debts)[other]
+      debt
+        == if not group.members[..place].has(other) {
+          before
+        } else if other == puller {
+          max(before - 2 * (group.members.size - 1), 0)
+        } else {
+          before + 1
+        }
+    }
+
     @debts[id] = if id == puller {
       max(@debts[id] - 2 * (group.size() - 1), 0)
     } else {
@@ -84,6 +131,10 @@ pub fn Rivals.worst_shirker(self, group: Group) -> Size {
 
 // What a rival in the group at `at` can see.
 fn Rivals.outlook(self, race: Race, at: Size, id: Size) -> Outlook {
+  proved require @debts.size == race.riders.size
+  claim is_true_outlook(result, race, @debts, at, id)
+  claim result.calm == @calms[id] and result.was_resting == (@moods[id] is :resting)
+
   (group, rider) = (race.groups[at], race.riders[id])
   Outlook {
     talent: rider.entrant.talent,

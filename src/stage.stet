@@ -89,14 +89,25 @@ spec fn Stage.start_of(self, at: Int) -> Int {
   1000 * @sections[..at].sum(section => section.meters)
 }
 
+pub spec fn Stage.finish_line(self) -> Int { @start_of(@sections.size) }
+
+// The grade of the first section that ends beyond this position.
+pub spec fn Stage.slope(self, position: Int) -> Int {
+  opaque
+
+  at = range_list(0, @sections.size).find_where(at => position < @start_of(at + 1)) else return 0
+  @sections[at].grade
+}
+
 pub fn Stage.length(self) -> Int {
-  claim result == @start_of(@sections.size)
+  claim result == @finish_line()
 
   @sections.sum(section => section.meters) * meter
 }
 
 // The road is level beyond the finish.
 pub fn Stage.grade_at(self, position: Int) -> Grade {
+  claim result == @slope(position)
   claim every at, section in @sections {
     if @start_of(at) <= position < @start_of(at + 1) { result == section.grade }
   }

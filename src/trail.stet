@@ -32,11 +32,10 @@ pub fn Trail.pass_second(edit self, position: Size) {
   if @seconds % seconds_per_mark == 0 { @marks.push(position) }
 }
 
-// Whether the rider passed `point` within 10 seconds of this second of the race. Any point behind
-// their start was passed at once.
+// Whether the rider passed `point` within 10 seconds of this second of the race.
 pub spec fn Trail.has_passed_near(self, point: Int, second: Int) -> Bool {
-  (if point < @path[0] { second == 0 }) and every passed in 0..@seconds {
-    if @path[passed] <= point < @path[passed + 1] { (second - passed).abs() < 10 }
+  every at, position in @path {
+    (if at <= second - 10 { position <= point }) and (if at >= second + 10 { position > point })
   }
 }
 
