@@ -171,13 +171,14 @@ fn Rivals.decide(edit self, edit race: Race, id: Size, outlook: Outlook) {
   attempt(edit race, id, :set_effort(outlook.effort(mood)))
   if race.orders[id].tactic is :attack(_) | :cover(_, _) { return }
 
+  // This comes first, so that it stands if an attack or a chase is refused for want of a kick.
+  attempt(edit race, id, if mood.is_working { :work } else { :sit_in })
   if sees_new_attack(race, id) and @rng.below(1000) < outlook.cover_chance() {
     attempt(edit race, id, :cover)
   } else if @rng.below(1000) < outlook.attack_chance(mood) {
     attempt(edit race, id, :attack)
-  } else {
-    attempt(edit race, id, if mood.is_working { :work } else { :sit_in })
-    if outlook.wants_food(race.riders[id].legs.fuel_percent()) { attempt(edit race, id, :eat) }
+  } else if outlook.wants_food(race.riders[id].legs.fuel_percent()) {
+    attempt(edit race, id, :eat)
   }
 }
 

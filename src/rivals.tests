@@ -77,3 +77,18 @@ test "holding the attack key down doesn't hide the attack" {
 
   expect race.orders.any(orders => orders.tactic is :cover(0, _))
 }
+
+test "a rival who is fed up stops working, even if they've no kick to follow an attack with" {
+  var (race, rivals) = break_of_four(60_000, 500)
+  rivals.rng = random.new(each(0..10))
+  ride(edit race, edit rivals, 20)
+  for id in 1..4 { race.command(id, :eat) }
+  rivals.debts[player] = 600
+  race.command(player, :attack)
+  for _ in 0..2 * seconds_per_thought {
+    ride(edit race, edit rivals, 1)
+    for id in 1..4 {
+      if rivals.moods[id] is :refusing { expect race.orders[id].tactic is :sit_in }
+    }
+  }
+}
