@@ -2,9 +2,12 @@
 // the same race.
 import random { Rng }
 import ./paceline
-import ./race { Command, Race, has_only_commanded, is_fair_second, is_left_alone, is_same_moment }
+import ./race {
+  Command, Race, has_only_commanded, is_fair_second, is_left_alone, is_obeyed, is_same_moment,
+}
 import ./rider { Rider, is_on_start_line }
 import ./rivals { Rivals }
+import ./rivals_rules { have_decided, is_counted }
 import ./roster { Entrant, entrants, player }
 import ./stage { Stage }
 
@@ -58,18 +61,28 @@ spec fn is_in_form(listed: Entrant, today: Entrant, watts: Int) -> Bool {
 
 pub fn Game.command(edit self, command: Command) {
   claim has_only_commanded(old @race, @race, player) and @rivals == old @rivals
+  claim if succeeds {
+    is_obeyed((old @race.orders)[player], @race.orders[player], command)
+  } else {
+    self == old self
+  }
 
   @race.command(player, command)
 }
 
 // Runs the race for a second.
 pub fn Game.advance(edit self) {
-  // All that the rivals' thinking does to the race is to set their own orders and eat their own
-  // gels. Then everyone pays for the second.
+  // All that the rivals' thinking does to the race is to set their own orders, for their own
+  // reasons, and eat their own gels. Then everyone pays for the second.
   claim any ready: Race {
     is_same_moment(old @race, ready)
       and is_left_alone(old @race, ready, player)
+      and have_decided(old @race, @rivals.debts, @rivals.moods, ready.orders)
       and is_fair_second(ready, @race)
+  }
+
+  claim every at in 0..(old @race.groups).size {
+    is_counted(old @race, at, old @rivals.debts, @rivals.debts)
   }
 
   // So however they think, nobody gets lighter, stronger, fresher or better fed, or jumps ahead.

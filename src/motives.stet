@@ -47,7 +47,7 @@ pub fn Outlook.mood(self) -> Mood {
   spec is_small = not @is_in_pack and 2 <= @group_size <= 8
 
   // Nobody works on empty legs.
-  claim if @reserve_percent < 20 { not result.is_working }
+  claim if @reserve_percent < 20 or @freshness_percent < 30 { not result.is_working }
 
   // Off the climbs, a small group won't tow anyone for eight minutes.
   claim if is_small and not @is_climbing and @grievance >= 480 { not result.is_working }
@@ -117,6 +117,11 @@ fn Outlook.mood_on_last_climb(self) -> Mood {
 }
 
 pub fn Outlook.effort(self, mood: Mood) -> Effort {
+  // A rival who works in a small group takes real turns, unless the road is going down.
+  claim if mood.is_working and not @is_in_pack and not @is_descending {
+    result is not :easy | :steady
+  }
+
   if @group_size > 1 and not mood.is_working { return @wheel_effort() }
 
   // Watts buy little speed downhill, so that's the place to recover.

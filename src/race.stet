@@ -120,7 +120,15 @@ pub spec fn Race.is_gap(self, front: Size, back: Size, seconds: Int) -> Bool {
 
   spot = @riders[back].position
   if spot >= @riders[front].position { return seconds == 0 }
-  seconds >= 0 and @trails[front].has_passed_near(spot, @seconds - seconds)
+  0 <= seconds <= @seconds and @trails[front].has_passed_near(spot, @seconds - seconds)
+}
+
+// Whether one rider was already past the spot where the other is now, this many seconds ago.
+pub spec fn Race.was_past(self, front: Size, back: Size, seconds_ago: Int) -> Bool {
+  require front < @riders.size and back < @riders.size
+
+  @trails[front].path.get(@seconds - seconds_ago) is some(position)
+    and position > @riders[back].position
 }
 
 // The seconds by which the group at `back` trails the one at `front`, head to head. Both are still
@@ -173,8 +181,12 @@ pub fn Race.command(edit self, id: Size, command: Command) {
     @riders == old @riders
   }
 
-  // If it's refused, nothing has changed.
-  claim if fails { self == old self }
+  claim if succeeds { is_obeyed((old @orders)[id], @orders[id], command) } else { self == old self }
+
+  // Anyone may always choose their effort and whether to work, and attack if they have a kick.
+  spec legs = (old @riders).get(id)?.legs
+  claim if command is :set_effort(_) | :sit_in | :work | :take_front { succeeds }
+  claim if command is :attack { succeeds == (legs?.has_kick() else false) }
 
   if command is :attack | :cover and not @riders[id].legs.has_kick() { fail Refusal.no_kick }
 
@@ -189,6 +201,18 @@ pub fn Race.command(edit self, id: Size, command: Command) {
       @orders[id].tactic = :cover(attacker, cover_seconds)
     }
     :eat => @riders[id].eat()
+  }
+}
+
+pub spec fn is_obeyed(before: Orders, after: Orders, command: Command) -> Bool {
+  match command {
+    :set_effort(effort) => after == Orders { ..before, effort }
+    :sit_in => after == Orders { ..before, tactic: :sit_in }
+    :work => after == Orders { ..before, tactic: :work }
+    :take_front => after.tactic is :work and after.effort == before.effort and after.ticket < 0
+    :attack => after == Orders { ..before, tactic: :attack(15) }
+    :cover => after.tactic is :cover(_, 25) and after == Orders { ..before, tactic: after.tactic }
+    :eat => after == before
   }
 }
 

@@ -1,9 +1,11 @@
 // The rivals: what each one sees, and the commands that they give as a result.
+part proofs/rivals
+
 import random { Rng }
 import ./motives { Calm, Mood, Outlook }
-import ./orders { Effort }
-import ./race { Command, Race, has_only_commanded, is_left_alone, is_same_moment }
-import ./rivals_rules { is_counted, is_true_outlook }
+import ./orders { Effort, Orders }
+import ./race { Command, Race, has_only_commanded, is_left_alone, is_obeyed, is_same_moment }
+import ./rivals_rules { has_decided, have_decided, is_counted, is_reasonable, is_true_outlook }
 import ./road { Group }
 import ./roster { player }
 import ./stage { climbing_grade, meter }
@@ -41,24 +43,37 @@ pub fn Rivals.think(edit self, edit race: Race) {
   claim is_same_moment(old race, race) and is_left_alone(old race, race, player)
   claim @debts.size == (old @debts).size
   claim every at in 0..race.groups.size { is_counted(old race, at, old @debts, @debts) }
+  claim have_decided(old race, @debts, @moods, race.orders)
 
   @count_all_turns(race)
   spec counted = @debts
   for at, group in copy race.groups {
-    invariant is_same_moment(old race, race) and is_left_alone(old race, race, player)
-    invariant @debts == counted
+    invariant @debts == counted and is_part_way(old race, race, counted, @moods, at, 0)
 
-    for id in group.members {
-      invariant is_same_moment(old race, race) and is_left_alone(old race, race, player)
-      invariant @debts == counted
+    for place, id in group.members {
+      invariant @debts == counted and is_part_way(old race, race, counted, @moods, at, place)
 
-      if id == player { continue }
-      if @should_sprint(race, id) {
-        attempt(edit race, id, :attack)
-      } else if (race.seconds + id) % seconds_per_thought == 0 {
-        @decide(edit race, id, @outlook(race, at, id))
-      }
+      spec before = race
+      spec moods = @moods
+      if id != player { @think_as(edit race, at, id) }
+      proof one_more_has_thought(old race, before, race, counted, moods, @moods, at, place)
     }
+  }
+}
+
+fn Rivals.think_as(edit self, edit race: Race, at: Size, id: Size) {
+  proved require @debts.size == race.riders.size
+  proved require at < race.groups.size and race.groups[at].members.has(id)
+  claim has_only_commanded(old race, race, id) and @debts == old @debts
+  claim @moods == (old @moods).with_item_at(id, @moods[id])
+  claim has_decided(old race, @debts, at, id, @moods[id], race.orders[id])
+
+  if @should_sprint(race, id) {
+    attempt(edit race, id, :attack)
+  } else if (race.seconds + id) % seconds_per_thought == 0 {
+    outlook = @outlook(race, at, id)
+    proof true_outlook_is_reasonable(outlook, race, @debts, at, id)
+    @decide(edit race, id, outlook)
   }
 }
 
@@ -160,11 +175,25 @@ fn Rivals.outlook(self, race: Race, at: Size, id: Size) -> Outlook {
 
 // A calm rider leaves it later.
 fn Rivals.should_sprint(self, race: Race, id: Size) -> Bool {
+  claim if result {
+    race.stage.finish_line() - race.riders[id].position <= 18 * race.riders[id].speed
+  }
+
   race.distance_left(id) <= race.riders[id].speed * sprint_seconds * 200 / (100 + @calms[id])
 }
 
 fn Rivals.decide(edit self, edit race: Race, id: Size, outlook: Outlook) {
-  claim has_only_commanded(old race, race, id)
+  spec was = (old race.orders)[id]
+  claim has_only_commanded(old race, race, id) and @debts == old @debts
+  claim @moods == (old @moods).with_item_at(id, outlook.mood())
+  claim race.orders[id].effort == outlook.effort(outlook.mood())
+  claim if was.tactic is :attack(_) | :cover(_, _) {
+    race.orders[id].tactic == was.tactic
+  } else if race.orders[id].tactic is :attack(_) | :cover(_, _) {
+    outlook.reserve_percent >= 45
+  } else {
+    (race.orders[id].tactic is :work) == outlook.mood().is_working
+  }
 
   mood = outlook.mood()
   @moods[id] = mood
@@ -192,6 +221,8 @@ fn sees_new_attack(race: Race, id: Size) -> Bool {
 // A rival's command can be refused just as the player's can, and then they carry on as they were.
 fn attempt(edit race: Race, id: Size, command: Command) {
   claim has_only_commanded(old race, race, id)
+  claim is_obeyed((old race.orders)[id], race.orders[id], command)
+    or (command is :attack | :cover | :eat and race == old race)
 
   race.command(id, command) catch _ {}
 }

@@ -1,6 +1,9 @@
-// What rivals see and how they keep count, stated of the race itself.
-import ./motives { Outlook }
+// What rivals see, how they keep count and what they decide, stated of the race itself.
+import ./motives { Mood, Outlook }
+import ./orders { Orders }
 import ./race { Race }
+import ./roster { player }
+import ./stage { kilometer }
 
 spec fn is_uphill(race: Race, id: Size) -> Bool {
   require id < race.riders.size
@@ -68,4 +71,72 @@ pub spec fn is_true_outlook(
     })
     and (every other in members { debts[other] <= debts[id] + outlook.grievance })
     and any other in members { debts[other] == debts[id] + outlook.grievance }
+}
+
+// Whether every rival whose time has come has thought, so that they now have these moods and
+// orders, and the rest have carried on. A rival who may be sprinting for the line is left out.
+pub spec fn have_decided(race: Race, debts: [Size], moods: [Mood], orders: [Orders]) -> Bool {
+  require debts.size == moods.size == orders.size == race.riders.size
+
+  every at, group in race.groups {
+    every id in group.members { has_decided(race, debts, at, id, moods[id], orders[id]) }
+  }
+}
+
+pub spec fn has_decided(
+  race: Race,
+  debts: [Size],
+  at: Size,
+  id: Size,
+  mood: Mood,
+  orders: Orders,
+) -> Bool {
+  require at < race.groups.size and id < race.riders.size and debts.size == race.riders.size
+
+  rider = race.riders[id]
+  if id == player or race.stage.finish_line() - rider.position <= 18 * rider.speed { return true }
+  if (race.seconds + id) % 4 != 0 { return orders == race.orders[id] }
+  is_reasonable(race, debts, at, id, mood) and is_acted_on(race, at, id, mood, orders)
+}
+
+// The reasons to work or not, for a rival in the group at `at`.
+pub spec fn is_reasonable(race: Race, debts: [Size], at: Size, id: Size, mood: Mood) -> Bool {
+  require at < race.groups.size and id < race.riders.size and debts.size == race.riders.size
+
+  (legs, members) = (race.riders[id].legs, race.groups[at].members)
+  if 5 * legs.reserve < legs.physique.reserve or legs.fatigue > 700_000 {
+    return not mood.is_working
+  }
+
+  if members.size < 2 or members.size > 8 { return true }
+
+  is_fed_up = any other in members { debts[other] >= debts[id] + 480 }
+  if is_fed_up and not is_uphill(race, id) { return not mood.is_working }
+  chasers = race.groups.get(at + 1) else return true
+
+  left = race.stage.finish_line() - race.riders[id].position
+  is_leading = at == 0 and race.finishes.is_empty()
+  if is_leading and left <= 3 * kilometer and race.was_past(members[0], chasers.members[0], 130) {
+    return not mood.is_working
+  }
+
+  has_good_legs = 2 * legs.reserve >= legs.physique.reserve and legs.fatigue <= 500_000
+  is_content = every other in members { debts[other] <= debts[id] }
+  is_hunted = left >= 10 * kilometer and not race.was_past(members[0], chasers.members[0], 50)
+  if has_good_legs and is_content and is_hunted and not is_uphill(race, id) { mood.is_working }
+}
+
+// An attack or a chase is seen through, and it takes 45% of the reserve to start one. Anyone else
+// works just when they're in the mood to, and in a small group their turns are real ones.
+pub spec fn is_acted_on(race: Race, at: Size, id: Size, mood: Mood, orders: Orders) -> Bool {
+  require at < race.groups.size and id < race.riders.size
+
+  (rider, was) = (race.riders[id], race.orders[id].tactic)
+  if was is :attack(_) | :cover(_, _) { return orders.tactic == was }
+  may_be_soft = race.groups[at].members.size >= 9 or race.stage.slope(rider.position) <= -40
+  match orders.tactic {
+    :attack(_) | :cover(_, _) => 100 * rider.legs.reserve >= 45 * rider.legs.physique.reserve
+    :sit_in => not mood.is_working
+    :work => mood.is_working and (may_be_soft or orders.effort is not :easy | :steady)
+  }
 }

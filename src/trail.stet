@@ -41,7 +41,7 @@ pub spec fn Trail.has_passed_near(self, point: Int, second: Int) -> Bool {
 
 // How long ago the rider passed `point`, or 0 if they haven't.
 pub fn Trail.seconds_since(self, point: Size) -> Int {
-  claim result >= 0
+  claim 0 <= result <= @seconds
   claim if point < @position { @has_passed_near(point, @seconds - result) } else { result == 0 }
 
   if point >= @position { return 0 }
