@@ -3,7 +3,8 @@
 import random { Rng }
 import ./paceline
 import ./race {
-  Command, Race, has_only_commanded, is_fair_second, is_left_alone, is_obeyed, is_same_moment,
+  Command, Race, has_only_commanded, is_fair_second, is_left_alone, is_obeyed, is_ridden_as_ordered,
+  is_same_moment,
 }
 import ./rider { Rider, is_on_start_line }
 import ./rivals { Rivals }
@@ -73,11 +74,12 @@ pub fn Game.command(edit self, command: Command) {
 // Runs the race for a second.
 pub fn Game.advance(edit self) {
   // All that the rivals' thinking does to the race is to set their own orders, for their own
-  // reasons, and eat their own gels. Then everyone pays for the second.
+  // reasons, and eat their own gels. Then everyone rides as they've ordered, and pays for it.
   claim any ready: Race {
     is_same_moment(old @race, ready)
       and is_left_alone(old @race, ready, player)
       and have_decided(old @race, @rivals.debts, @rivals.moods, ready.orders)
+      and is_ridden_as_ordered(ready, @race.riders)
       and is_fair_second(ready, @race)
   }
 

@@ -32,6 +32,8 @@ pub data Orders {
 }
 
 pub fn Effort.watts(self, legs: Legs) -> Size {
+  claim result <= legs.max_watts()
+
   min(legs.threshold() * @percent_of_threshold / 100, legs.max_watts())
 }
 

@@ -1,6 +1,7 @@
 // How orders become pedaling. In each group one rider sets the pace, and the others try to hold a
 // place in the line behind. This only chooses what each rider attempts, and moves nobody.
 import ./orders { Effort, Orders }
+import ./paceline_rules { Bunch }
 import ./physics { Conditions, Speed }
 import ./rider { Rider, Stroke }
 import ./road { Group }
@@ -20,8 +21,29 @@ const cover_closing_speed = 3000
 // The race as it stands. Each list has an item for every rider.
 pub data Field { riders: [Rider], orders: [Orders], conditions: [Conditions] }
 
+pub spec fn Field.has(self, group: Group) -> Bool {
+  @riders.size == @orders.size == @conditions.size and every later, id in group.members {
+    id < @riders.size and not group.members[..later].has(id)
+  }
+}
+
+pub spec fn Field.bunch(self, group: Group) -> Bunch {
+  is_climbing = @conditions.get(group.members[0]) is some(head) and head.grade >= 40
+  Bunch { members: group.members, riders: @riders, orders: @orders, is_climbing }
+}
+
 // The worker whose turn it is, or none if nobody near the front is willing.
 pub fn Field.pacesetter(self, group: Group) -> Size? {
+  proved require @has(group)
+  spec bunch = @bunch(group)
+  claim if result is some(chosen) {
+    group.members.has(chosen) and bunch.is_ready(chosen) and every other in group.members {
+      not (bunch.is_ready(other) and bunch.goes_before(other, chosen))
+    }
+  } else {
+    every other in group.members { not bunch.is_ready(other) }
+  }
+
   queue = @queue(group)
   front = try queue.map(id => @riders[id].position).max()
   id = try queue.first_where(id => @orders[id].tactic is :work and @is_near(id, front))
@@ -33,6 +55,25 @@ fn Field.is_near(self, id: Size, position: Int) -> Bool { position - @riders[id]
 // The line as it should be: the workers in the order of their turns, and then those who sit in. A
 // worker who would slow the group down waits behind the others.
 fn Field.queue(self, group: Group) -> List<Size> {
+  proved require @has(group)
+  claim every id in result {
+    group.members.has(id) and @orders[id].tactic is :work | :sit_in
+  }
+
+  claim every id in group.members {
+    if @orders[id].tactic is :work | :sit_in { result.has(id) }
+  }
+
+  claim every later, id in result {
+    every earlier in 0..later { result[earlier] != id }
+  }
+
+  claim every later, id in result {
+    every earlier in 0..later {
+      if @orders[id].tactic is :work { not @bunch(group).goes_before(id, result[earlier]) }
+    }
+  }
+
   workers = group.members.filter(id => @orders[id].tactic is :work)
   sitters = group.members.filter(id => @orders[id].tactic is :sit_in)
   is_climbing = @conditions[group.head()].grade >= climbing_grade
@@ -48,9 +89,30 @@ fn Field.offer(self, id: Size, is_climbing: Bool) -> Int {
   min(effort.percent_of_threshold, Effort.steady.percent_of_threshold)
 }
 
+// Whether this stroke is as the rider ordered. Only someone who follows a wheel ever brakes.
+pub spec fn Field.is_chosen(self, group: Group, id: Size, stroke: Stroke) -> Bool {
+  require id < @riders.size and id < @orders.size
+
+  @bunch(group).is_as_ordered(id, stroke.activity, stroke.watts)
+    and (stroke.speed_limit is none or stroke.activity is :sheltering | :covering)
+}
+
 // Sets the stroke of each rider in the group.
 pub fn Field.choose_strokes(self, group: Group, edit strokes: [Stroke]) {
-  for id in group.members {
+  proved require @has(group) and strokes.size == @riders.size
+  claim every id, stroke in strokes {
+    if group.members.has(id) { @is_chosen(group, id, stroke) } else { stroke == (old strokes)[id] }
+  }
+
+  for at, id in group.members {
+    invariant every other, stroke in strokes {
+      if group.members[..at].has(other) and @orders[other].tactic is :attack(_) | :cover(_, _) {
+        @is_chosen(group, other, stroke)
+      } else {
+        stroke == (old strokes)[other]
+      }
+    }
+
     match @orders[id].tactic {
       :attack(_) => strokes[id] = Stroke {
         watts: @riders[id].legs.max_watts(),
@@ -64,10 +126,24 @@ pub fn Field.choose_strokes(self, group: Group, edit strokes: [Stroke]) {
   queue = @queue(group)
   leader = @pacesetter(group) else queue.max_by(id => @riders[id].position) else return
   strokes[leader] = @leading_stroke(leader, is_alone: queue.size == 1)
+  prove if queue.size > 1 {
+    queue[0] != queue[1] and group.members.has(queue[0]) and group.members.has(queue[1])
+  }
+
+  prove @is_chosen(group, leader, strokes[leader])
 
   // A rider who can't reach their place leaves it to the next, so the line closes up past them.
   var place = 1
-  for id in queue {
+  spec led = copy strokes
+  for at, id in queue {
+    invariant every other, stroke in strokes {
+      if other != leader and queue[..at].has(other) {
+        @is_chosen(group, other, stroke)
+      } else {
+        stroke == led[other]
+      }
+    }
+
     if id == leader { continue }
     position = @riders[leader].position - distance_back(place)
     strokes[id] = @following_stroke(id, position, @riders[leader].speed)

@@ -3,8 +3,9 @@
 import ./group_rules { is_grouped }
 import ./orders { Effort, Orders, attack_seconds, cover_seconds }
 import ./paceline { Field }
+import ./paceline_rules { Bunch }
 import ./physics { Conditions }
-import ./rider { Rider, Stroke, has_only_eaten, is_on_start_line, is_paid_for }
+import ./rider { Rider, Stroke, has_only_eaten, is_on_start_line, is_paid_for, is_unbraked }
 import ./road { Group, Spot }
 import ./roster { Entrant }
 import ./stage { Grade, Stage, meter }
@@ -239,16 +240,17 @@ pub spec fn is_left_alone(before: Race, after: Race, id: Size) -> Bool {
 
 // Runs the race for a second.
 pub fn Race.advance(edit self) {
-  claim is_fair_second(old self, self)
+  claim is_fair_second(old self, self) and is_ridden_as_ordered(old self, @riders)
   claim are_extended(old @trails, @trails, @riders, @stage.length())
 
   conditions = conditions_of(@riders, @stage)
   field = Field { riders: @riders, orders: @orders, conditions }
-  var strokes = List.filled(@riders.size, Stroke { watts: 0, activity: :alone })
-  for group in @groups { field.choose_strokes(group, edit strokes) }
+  prove every group in @groups { field.has(group) and field.bunch(group) == @bunch(group) }
+  strokes = choose_all_strokes(field, @groups)
   pacesetters = @groups.filter_map(group => field.pacesetter(group))
 
   ride_all(edit @riders, strokes, @stage)
+  prove is_ridden_as_ordered(old self, @riders)
   @seconds += 1
   extend_trails(edit @trails, @riders, @stage.length())
   @finishes += finishers(@groups, @riders, @stage, @seconds)
@@ -266,6 +268,24 @@ pub spec fn is_fair_second(before: Race, after: Race) -> Bool {
     }
 }
 
+// Whether everyone in `after` has spent the second as their orders said. Only someone who follows a
+// wheel may have braked.
+pub spec fn is_ridden_as_ordered(before: Race, after: [Rider]) -> Bool {
+  after.size == before.riders.size and every group in before.groups {
+    every id in group.members {
+      (was, rider) = (before.riders[id], after[id])
+      before.bunch(group).is_as_ordered(id, rider.activity, rider.watts)
+        and (rider.activity is :sheltering | :covering
+          or is_unbraked(was, rider, before.stage.slope(was.position)))
+    }
+  }
+}
+
+spec fn Race.bunch(self, group: Group) -> Bunch {
+  is_climbing = @riders.get(group.members[0]) is some(head) and @stage.slope(head.position) >= 40
+  Bunch { members: group.members, riders: @riders, orders: @orders, is_climbing }
+}
+
 // Whether a rider has paid for a second, on the road that was under them and behind the wheels that
 // were ahead. One who had finished stays as they were.
 spec fn has_ridden_fairly(before: [Rider], id: Size, after: Rider, stage: Stage) -> Bool {
@@ -275,9 +295,44 @@ spec fn has_ridden_fairly(before: [Rider], id: Size, after: Rider, stage: Stage)
   is_paid_for(before[id], after, stage.grade_at(position), shelter)
 }
 
+fn choose_all_strokes(field: Field, groups: [Group]) -> List<Stroke> {
+  proved require every group in groups { field.has(group) }
+  proved require every later, group in groups {
+    every earlier in 0..later {
+      every id in group.members { not groups[earlier].members.has(id) }
+    }
+  }
+
+  claim result.size == field.riders.size
+  claim every group in groups {
+    every id in group.members { field.is_chosen(group, id, result[id]) }
+  }
+
+  var strokes = List.filled(field.riders.size, Stroke { watts: 0, activity: :alone })
+  for at, group in groups {
+    invariant strokes.size == field.riders.size
+    invariant every done in groups[..at] {
+      every id in done.members { field.is_chosen(done, id, strokes[id]) }
+    }
+
+    field.choose_strokes(group, edit strokes)
+  }
+
+  strokes
+}
+
 fn ride_all(edit riders: List<Rider>, strokes: [Stroke], stage: Stage) {
+  proved require strokes.size == riders.size
   claim riders.size == (old riders).size
   claim every id in 0..riders.size { has_ridden_fairly(old riders, id, riders[id], stage) }
+  claim every id, was in old riders {
+    if was.position < stage.length() {
+      riders[id].activity == strokes[id].activity
+        and riders[id].watts == min(strokes[id].watts, was.legs.max_watts())
+        and (strokes[id].speed_limit is not none
+          or is_unbraked(was, riders[id], stage.slope(was.position)))
+    }
+  }
 
   racing = spots(riders, stage)
   for id, edit rider in riders {
@@ -332,6 +387,9 @@ fn finishers(groups: [Group], riders: [Rider], stage: Stage, seconds: Size) -> L
 }
 
 fn conditions_of(riders: [Rider], stage: Stage) -> List<Conditions> {
+  claim result.size == riders.size
+  claim every id, rider in riders { result[id].grade == stage.slope(rider.position) }
+
   racing = spots(riders, stage)
   riders.map(rider => {
     rider.conditions(stage.grade_at(rider.position), road.shelter_at(racing, rider.position))

@@ -62,6 +62,12 @@ pub spec fn is_paid_for(before: Rider, after: Rider, grade: Grade, shelter: Shel
     and is_recorded(before, after)
 }
 
+// Whether the watts wouldn't have paid for any more speed than the rider got.
+pub spec fn is_unbraked(before: Rider, after: Rider, grade: Grade) -> Bool {
+  after.speed == 30_000
+    or not before.conditions(grade, after.shelter).can_afford(after.speed + 1, after.watts)
+}
+
 // The ledger has the second once, under what the rider was doing.
 spec fn is_recorded(before: Rider, after: Rider) -> Bool {
   (was, now) = (before.ledger.spent_on(after.activity), after.ledger.spent_on(after.activity))
@@ -89,6 +95,7 @@ pub fn Rider.ride(edit self, stroke: Stroke, grade: Grade, shelter: Shelter) {
   claim is_paid_for(old self, self, grade, shelter)
   claim @watts == min(stroke.watts, (old @legs).max_watts())
   claim @activity == stroke.activity
+  claim if stroke.speed_limit is none { is_unbraked(old self, self, grade) }
 
   conditions = @conditions(grade, shelter)
   watts = min(stroke.watts, @legs.max_watts())

@@ -95,6 +95,8 @@ pub spec fn Stage.finish_line(self) -> Int { @start_of(@sections.size) }
 pub spec fn Stage.slope(self, position: Int) -> Int {
   opaque
 
+  claim -150 <= result <= 150
+
   at = range_list(0, @sections.size).find_where(at => position < @start_of(at + 1)) else return 0
   @sections[at].grade
 }
