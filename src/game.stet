@@ -3,8 +3,8 @@
 import random { Rng }
 import ./paceline
 import ./race {
-  Command, Race, has_only_commanded, is_fair_second, is_left_alone, is_obeyed, is_ridden_as_ordered,
-  is_same_moment,
+  Command, Race, has_only_commanded, have_orders_aged, is_fair_second, is_left_alone, is_obeyed,
+  is_ridden_as_ordered, is_same_moment,
 }
 import ./rider { Rider, is_on_start_line }
 import ./rivals { Rivals }
@@ -81,6 +81,7 @@ pub fn Game.advance(edit self) {
       and have_decided(old @race, @rivals.debts, @rivals.moods, ready.orders)
       and is_ridden_as_ordered(ready, @race.riders)
       and is_fair_second(ready, @race)
+      and have_orders_aged(ready, @race)
   }
 
   claim every at in 0..(old @race.groups).size {

@@ -39,6 +39,8 @@ pub fn Effort.watts(self, legs: Legs) -> Size {
 
 // The most to spend on holding a wheel. Someone who offers soft turns still means to stay in line.
 pub fn Orders.wheel_effort(self) -> Effort {
+  claim result == @effort or (@tactic is :work and result is :limit)
+
   if @tactic is :work and @effort.percent_of_threshold < 100 { :limit } else { @effort }
 }
 
@@ -47,7 +49,33 @@ pub fn Orders.take_front(edit self, now: Size) {
   (@tactic, @ticket, @seconds_into_turn) = (:work, -1 - now, 0)
 }
 
+// What a second does to orders. A turn ends after 30 seconds on the front, which sends the rider to
+// the back of the queue, and only the end of an attack puts someone to work without their asking.
+pub spec fn has_aged(before: Orders, after: Orders, now: Int, was_pulling: Bool) -> Bool {
+  pulled = before.seconds_into_turn + if was_pulling { 1 } else { 0 }
+  after.effort == before.effort and match before.tactic {
+    :sit_in | :work => after.tactic == before.tactic
+      and if pulled >= 30 {
+        after.ticket == now and after.seconds_into_turn == 0
+      } else {
+        after.ticket == before.ticket and after.seconds_into_turn == pulled
+      }
+    :attack(left) => if left > 1 {
+      after.tactic == :attack(left - 1)
+    } else {
+      after.tactic is :work
+    }
+    :cover(id, left) => if left > 1 {
+      after.tactic == :cover(id, left - 1)
+    } else {
+      after.tactic is :sit_in
+    }
+  }
+}
+
 pub fn Orders.pass_second(edit self, now: Size, is_pulling: Bool) {
+  claim has_aged(old self, self, now, is_pulling)
+
   @seconds_into_attack = if @tactic is :attack(_) { @seconds_into_attack + 1 } else { 0 }
   if is_pulling { @seconds_into_turn += 1 }
   if @seconds_into_turn >= turn_seconds { (@ticket, @seconds_into_turn) = (now, 0) }

@@ -33,7 +33,7 @@ pub spec fn Field.bunch(self, group: Group) -> Bunch {
 }
 
 // The worker whose turn it is, or none if nobody near the front is willing.
-pub fn Field.pacesetter(self, group: Group) -> Size? {
+fn Field.pacesetter(self, group: Group) -> Size? {
   proved require @has(group)
   spec bunch = @bunch(group)
   claim if result is some(chosen) {

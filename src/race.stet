@@ -1,7 +1,7 @@
 // A race, a second at a time. It doesn't know which rider is the player: everyone steers by
 // `Race.command`, and only `Race.advance` moves them.
 import ./group_rules { is_grouped }
-import ./orders { Effort, Orders, attack_seconds, cover_seconds }
+import ./orders { Effort, Orders, attack_seconds, cover_seconds, has_aged }
 import ./paceline { Field }
 import ./paceline_rules { Bunch }
 import ./physics { Conditions }
@@ -241,13 +241,13 @@ pub spec fn is_left_alone(before: Race, after: Race, id: Size) -> Bool {
 // Runs the race for a second.
 pub fn Race.advance(edit self) {
   claim is_fair_second(old self, self) and is_ridden_as_ordered(old self, @riders)
+  claim have_orders_aged(old self, self)
   claim are_extended(old @trails, @trails, @riders, @stage.length())
 
   conditions = conditions_of(@riders, @stage)
   field = Field { riders: @riders, orders: @orders, conditions }
   prove every group in @groups { field.has(group) and field.bunch(group) == @bunch(group) }
   strokes = choose_all_strokes(field, @groups)
-  pacesetters = @groups.filter_map(group => field.pacesetter(group))
 
   ride_all(edit @riders, strokes, @stage)
   prove is_ridden_as_ordered(old self, @riders)
@@ -255,7 +255,10 @@ pub fn Race.advance(edit self) {
   extend_trails(edit @trails, @riders, @stage.length())
   @finishes += finishers(@groups, @riders, @stage, @seconds)
   @groups = groups_of(@riders, @stage)
-  for id, edit orders in @orders { orders.pass_second(@seconds, pacesetters.has(id)) }
+  for id, edit orders in @orders {
+    is_pulling = orders.tactic is :work and @riders[id].activity is :leading | :alone
+    orders.pass_second(@seconds, is_pulling)
+  }
 }
 
 // Whether one second has passed on the same road, and every rider has paid for it.
@@ -278,6 +281,13 @@ pub spec fn is_ridden_as_ordered(before: Race, after: [Rider]) -> Bool {
         and (rider.activity is :sheltering | :covering
           or is_unbraked(was, rider, before.stage.slope(was.position)))
     }
+  }
+}
+
+pub spec fn have_orders_aged(before: Race, after: Race) -> Bool {
+  after.orders.size == before.orders.size and every id, orders in before.orders {
+    was_pulling = orders.tactic is :work and after.riders[id].activity is :leading | :alone
+    has_aged(orders, after.orders[id], after.seconds, was_pulling)
   }
 }
 
