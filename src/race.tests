@@ -1,4 +1,5 @@
 import ./helpers { lead, run_for, twins }
+import ./roster { entrants }
 
 fn line_of_four(grade: Int) -> Race { twins(50_000, grade, [6, 4, 2, 0]) }
 
@@ -120,4 +121,33 @@ test "whatever the orders, everyone finishes once" (
   run_for(edit race, 500)
   expect race.finishes.map(finish => finish.id).sorted() == [0, 1, 2, 3]
   expect race.finishes.map(finish => finish.milliseconds).is_sorted()
+}
+
+type RosterId = Int where 0 <= it < entrants.size
+
+// The claims bound what a follower spends, but leave the paceline to choose within that bound.
+test "the same riders with other names, talents and ids ride the same race" (
+  grade: stage.Grade,
+  bodies: [RosterId; 4],
+  commands: List<(RiderId, Command)>,
+) {
+  starters = List.filled_by(4, id => (entrants[bodies[id]], Size(2 * id * meter)))
+  renamed = starters.map(
+    ((entrant, start)) => (Entrant { ..entrant, name: "Twin", talent: :diesel }, start)
+  )
+
+  // A rider who starts on the finish line takes the player's id, and no part in the race.
+  course = Stage.even(2000, grade)
+  var race = Race.new(course, starters)
+  var other = Race.new(course, [(entrants[0], Size(course.length()))] + renamed)
+  for (id, command) in commands {
+    race.command(id, command) catch _ {}
+    other.command(id + 1, command) catch _ {}
+    run_for(edit race, 7)
+    run_for(edit other, 7)
+    for at, rider in race.riders {
+      twin = other.riders[at + 1]
+      expect rider.position == twin.position and rider.legs == twin.legs
+    }
+  }
 }
