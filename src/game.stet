@@ -3,8 +3,8 @@
 import random { Rng }
 import ./paceline
 import ./race {
-  Command, Race, has_only_commanded, have_orders_aged, is_fair_second, is_left_alone, is_obeyed,
-  is_ridden_as_ordered, is_same_moment,
+  Command, Race, has_only_commanded, has_timed_finishers, have_orders_aged, is_fair_second,
+  is_left_alone, is_obeyed, is_ridden_as_ordered, is_same_moment,
 }
 import ./rider { Rider, is_on_start_line }
 import ./rivals { Rivals }
@@ -25,9 +25,10 @@ pub fn Game.new(stage: Stage, seed: Int) -> Game {
   claim result.race.stage == stage and result.race.seconds == 0
   claim result.race.riders.size == entrants.size
 
-  // Everyone starts fresh and as the roster has them, apart from a rival's form on the day.
+  // Everyone starts fresh, within 26 m, and as the roster has them but for a rival's form that day.
   claim every id, rider in result.race.riders {
     is_on_start_line(rider, rider.entrant, rider.position)
+      and rider.position <= 26_000
       and is_in_form(entrants[id], rider.entrant, if id == player { 0 } else { 8 })
   }
 
@@ -41,6 +42,7 @@ pub fn Game.new(stage: Stage, seed: Int) -> Game {
     invariant starters.size == entrants.size
     invariant every other, starter in starters {
       is_in_form(entrants[other], starter.0, if other == player { 0 } else { 8 })
+        and starter.1 <= 26_000
     }
 
     if id != player {
@@ -82,6 +84,7 @@ pub fn Game.advance(edit self) {
       and is_ridden_as_ordered(ready, @race.riders)
       and is_fair_second(ready, @race)
       and have_orders_aged(ready, @race)
+      and has_timed_finishers(ready, @race)
   }
 
   claim every at in 0..(old @race.groups).size {

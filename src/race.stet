@@ -241,7 +241,7 @@ pub spec fn is_left_alone(before: Race, after: Race, id: Size) -> Bool {
 // Runs the race for a second.
 pub fn Race.advance(edit self) {
   claim is_fair_second(old self, self) and is_ridden_as_ordered(old self, @riders)
-  claim have_orders_aged(old self, self)
+  claim have_orders_aged(old self, self) and has_timed_finishers(old self, self)
   claim are_extended(old @trails, @trails, @riders, @stage.length())
 
   conditions = conditions_of(@riders, @stage)
@@ -289,6 +289,18 @@ pub spec fn have_orders_aged(before: Race, after: Race) -> Bool {
     was_pulling = orders.tactic is :work and after.riders[id].activity is :leading | :alone
     has_aged(orders, after.orders[id], after.seconds, was_pulling)
   }
+}
+
+// The result so far stands, and whoever has just crossed the line is added to it.
+pub spec fn has_timed_finishers(before: Race, after: Race) -> Bool {
+  before.finishes.is_prefix_of(after.finishes)
+    and are_timed(
+      after.finishes[before.finishes.size..],
+      before.groups,
+      after.riders,
+      after.stage,
+      after.seconds,
+    )
 }
 
 spec fn Race.bunch(self, group: Group) -> Bunch {
@@ -378,15 +390,47 @@ fn extend_trails(edit trails: List<Trail>, riders: [Rider], length: Int) {
   }
 }
 
+// Whether these are just the riders of `groups` who are now past the line, each once, in the order
+// that they crossed it, and timed to the millisecond.
+spec fn are_timed(
+  finishes: [Finish],
+  groups: [Group],
+  riders: [Rider],
+  stage: Stage,
+  seconds: Int,
+) -> Bool {
+  (every finish in finishes {
+    riders.get(finish.id) is some(rider)
+      and rider.position >= stage.finish_line()
+      and rider.speed > 0
+      and finish.milliseconds
+        == 1000 * seconds - 1000 * (rider.position - stage.finish_line()) / rider.speed
+      and any group in groups { group.members.has(finish.id) }
+  })
+    and (every id, rider in riders {
+      if rider.position >= stage.finish_line() and any group in groups { group.members.has(id) } {
+        any finish in finishes { finish.id == id }
+      }
+    })
+    and every later, finish in finishes {
+      every earlier in finishes[..later] {
+        earlier.id != finish.id and earlier.milliseconds <= finish.milliseconds
+      }
+    }
+}
+
 // Times those in `groups` who have just crossed the line, by how far beyond it their speed took
 // them.
 fn finishers(groups: [Group], riders: [Rider], stage: Stage, seconds: Size) -> List<Finish> {
-  claim every finish in result {
-    finish.id < riders.size and riders[finish.id].position >= stage.length()
-  }
+  claim are_timed(result, groups, riders, stage, seconds)
 
   var finishes = List<Finish>()
   for id, rider in riders {
+    invariant every finish in finishes { finish.id < id }
+    invariant every later, finish in finishes {
+      every earlier in 0..later { finishes[earlier].id < finish.id }
+    }
+
     beyond = rider.position - stage.length()
     if beyond >= 0 and groups.any(group => group.members.has(id)) {
       finishes.push(Finish { id, milliseconds: seconds * 1000 - beyond * 1000 / rider.speed })
