@@ -27,6 +27,17 @@ pub fn Diary.new() -> Diary { Diary {} }
 
 // Call this after each of the player's seconds.
 pub fn Diary.record(edit self, race: Race) {
+  spec legs = race.riders[player].legs
+  claim @seconds_blown == old @seconds_blown + if legs.is_blown { 1 } else { 0 }
+
+  // The reserve is read once, at the first second with 1 km or less to go.
+  spec left = race.stage.finish_line() - race.riders[player].position
+  claim if old @reserve_kept is none and left <= 1_000_000 {
+    @reserve_kept == 100 * legs.reserve / legs.physique.reserve
+  } else {
+    @reserve_kept == old @reserve_kept
+  }
+
   rider = race.riders[player]
   at = rider.position / stretch_length
   @stretches.grow_to(at + 1, Stretch {})

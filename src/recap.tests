@@ -17,6 +17,19 @@ test "the diary shows where on the road the effort was made" {
   expect second.freshness < first.freshness and first.saving == 0
 }
 
+test "the diary shows what shelter saved, which is a lot on the flat and little on a climb" {
+  (grade, low, high) = each((0, 28, 35), (90, 1, 4))
+  var race = twins(50_000, grade, [0, 2]), diary = Diary.new()
+  race.command(1, :take_front)
+  for _ in 0..300 {
+    race.advance()
+    diary.record(race)
+  }
+
+  day = diary.between(0, 50 * kilometer)
+  expect low <= day.saving / day.seconds <= high
+}
+
 test "the last kilometer starts with exactly 1 km to go" {
   (meters, kept) = each((1001, none), (1000, some(100)))
   var diary = Diary.new()

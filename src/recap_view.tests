@@ -46,3 +46,17 @@ test "hunger and then blowing up come before any word on the reserve" {
 
   expect diary.seconds_blown > 30 and regret(race.riders[player], diary).starts_with(start)
 }
+
+test "blowing up is only mentioned after more than 30 seconds of it" {
+  var race = twins(2000, 80, [0]), diary = Diary.new()
+  while race.distance_left(player) > kilometer { race.advance() }
+  while diary.seconds_blown <= 30 and not race.is_over() {
+    race.command(player, :attack) catch _ {}
+    race.advance()
+    diary.record(race)
+    is_mentioned = regret(race.riders[player], diary).starts_with("You blew up")
+    expect is_mentioned == (diary.seconds_blown == 31)
+  }
+
+  expect diary.seconds_blown == 31
+}

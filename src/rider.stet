@@ -97,6 +97,11 @@ pub fn Rider.ride(edit self, stroke: Stroke, grade: Grade, shelter: Shelter) {
   claim @activity == stroke.activity
   claim if stroke.speed_limit is none { is_unbraked(old self, self, grade) }
 
+  // Shelter is credited with what the same speed would have cost more in the wind.
+  claim @ledger.joules_saved - old @ledger.joules_saved
+    == (old self).conditions(grade, 0).watts_for(@speed)
+      - (old self).conditions(grade, shelter).watts_for(@speed)
+
   conditions = @conditions(grade, shelter)
   watts = min(stroke.watts, @legs.max_watts())
   speed = conditions.braked_speed(watts, stroke.speed_limit)

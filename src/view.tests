@@ -1,5 +1,6 @@
 // A Session runs the view with no terminal.
 import ./helpers { shown_gap }
+import ./ledger { Activity, Spending }
 
 type Screen { app: App, session: ui.Session }
 
@@ -264,4 +265,57 @@ test "the recap's last line says what became of the reserve" {
 
   screen.finish()
   expect screen.text().lines()[22].trim() == last_line
+}
+
+// The time, the kilojoules and the tenths of fatigue in a row of the recap's table.
+fn recap_row(text: Str, title: Str) -> (Text, Int, Int) {
+  row = text.lines().first_where(row => row.starts_with(" {title}")) else panic("it's missing")
+  cells = row.trim_prefix(" {title}").words().list()
+  (some(kilojoules), some(fatigue)) = (
+    cells[1].to_int(),
+    cells[2].replace(".", "").trim_suffix("%").to_int(),
+  ) else panic("it isn't a row of numbers")
+  (cells[0], kilojoules, fatigue)
+}
+
+test "the recap's table shows what the player spent, as a second-by-second tally has it" {
+  set_time_limit(120s)
+  var screen = Screen.racing_on(2, 4), tally = [Spending {}; 5]
+
+  // At its slowest, the timer never races more than a second in a beat.
+  _ = screen.press("--")
+  while screen.app.phase is :racing {
+    (seconds, fatigue) = (screen.seconds(), screen.app.game.race.riders[player].legs.fatigue)
+    screen.app.beat()
+    if screen.seconds() == seconds { continue }
+
+    you = screen.app.game.race.riders[player]
+    edit spent = tally[Int(you.activity)]
+    spent.seconds += 1
+    spent.joules += you.watts
+    spent.fatigue += you.legs.fatigue - fatigue
+
+    // This does a little of everything.
+    screen.app.command(match seconds {
+      ..=1199 => :cover
+      1800 => :take_front
+      2400 => :attack
+      else => continue
+    })
+  }
+
+  text = screen.text()
+  for activity in Activity.all {
+    (spent, (time, kilojoules, fatigue)) = (tally[Int(activity)], recap_row(text, activity.title))
+    expect spent.seconds > 0 and time == words.clock(spent.seconds)
+    expect (1000 * kilojoules - spent.joules).abs() < 1000
+    expect (1000 * fatigue - spent.fatigue).abs() < 1000
+  }
+
+  expect recap_row(text, "The whole day")
+    == (
+      words.clock(tally.sum(spent => spent.seconds)),
+      tally.sum(spent => spent.joules) / 1000,
+      tally.sum(spent => spent.fatigue) / 1000,
+    )
 }
