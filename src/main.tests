@@ -19,6 +19,15 @@ test "q quits, and the terminal is put back" {
   expect Stdout.out.contains("Reserve")
 }
 
+test "--seed rides the day that the recap then names" {
+  run_as_written()
+  set_time_limit(120s)
+  Env.arguments = ["--seed", "4321"]
+  Stdin.after(1s, "\r++")
+  Stdin.after(3m, "q")
+  expect main() == 0 and Stdout.out.contains("4321")
+}
+
 test "Ctrl-C isn't a success" {
   run_as_written()
   Stdin.after(1s, "\x03")

@@ -90,6 +90,12 @@ test "there has to be an attack to follow, and a kick to make one" {
   expect race.command(1, :attack) fails Refusal.no_kick
 }
 
+test "an attack can be followed from 80 m behind it to 30 m ahead of it" {
+  var race = twins(50_000, 0, [100, 19, 20, 130, 131])
+  race.command(0, :attack)
+  expect [1, 2, 3, 4].map(id => race.attacker_near(id)) == [none, some(0), some(0), none]
+}
+
 test "riders who finish in the same second are placed by who crossed the line first" {
   var race = twins(100, 0, [95, 97])
   race.advance()

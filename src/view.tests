@@ -55,6 +55,57 @@ test "a faster timer shows the same race" {
   expect slow.seconds() == 300 and slow.app.game.race.riders == fast.app.game.race.riders
 }
 
+test "the timer slows for an attack nearby, for the player's own and for the last 500 m" {
+  set_time_limit(120s)
+  var screen = Screen.racing(), reasons = Set<Text>()
+  while screen.app.phase is :racing {
+    if screen.seconds() >= 1h.seconds() and not reasons.has("own") { _ = screen.press("a") }
+    race = screen.app.game.race
+    reason = if race.distance_left(player) <= 500_000 {
+      "finish"
+    } else if race.orders[player].tactic is :attack(_) {
+      "own"
+    } else if race.attacker_near(player) is not none {
+      "nearby"
+    } else {
+      "none"
+    }
+
+    reasons.add(reason)
+    expect screen.app.timer.rate(screen.app.is_tense()) == if reason == "none" { 10 } else { 3 }
+    screen.app.beat()
+  }
+
+  expect reasons.size == 4
+}
+
+test "each gauge shows its own part of the legs" {
+  var screen = Screen.racing()
+  _ = screen.press("t")
+  screen.ride_until(5m)
+  _ = screen.press("a")
+  screen.ride_until(5m + 15s)
+  legs = screen.app.game.race.riders[player].legs
+  percents = [legs.reserve_percent(), legs.freshness_percent(), legs.fuel / 10_000]
+  expect Set.of(percents).size == 3
+
+  text = screen.text()
+  row = text.lines().first_where(row => row.starts_with(" Reserve")) else panic("it's missing")
+  expect row.words()
+      .filter(word => word is "Reserve" | "Freshness" | "Fuel" or word.ends_with("%"))
+      .join(" ")
+    == "Reserve {percents[0]}% Freshness {percents[1]}% Fuel {percents[2]}%"
+}
+
+test "riding a day again gives the same race" {
+  var screen = Screen.racing_on(2, 9)
+  screen.ride_until(10m)
+  first = copy screen.app.game.race.riders
+  screen.app.ride_again()
+  screen.ride_until(10m)
+  expect screen.app.stage == 2 and screen.app.game.race.riders == first
+}
+
 test "each key gives its command" {
   var screen = Screen.racing()
   for at, title in ["easy", "steady", "tempo", "limit", "hard", "flat out"] {
