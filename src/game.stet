@@ -39,7 +39,6 @@ pub fn Game.new(stage: Stage, seed: Int) -> Game {
 
   var starters = entrants.map(entrant => (entrant, Size(0)))
   for place, id in grid {
-    invariant starters.size == entrants.size
     invariant every other, starter in starters {
       is_in_form(entrants[other], starter.0, if other == player { 0 } else { 8 })
         and starter.1 <= 26_000

@@ -197,7 +197,6 @@ pub fn Race.advance(edit self) {
 
   conditions = conditions_of(@riders, @stage)
   field = Field { riders: @riders, orders: @orders, conditions }
-  prove every group in @groups { field.has(group) and field.bunch(group) == @bunch(group) }
   strokes = choose_all_strokes(field, @groups)
 
   ride_all(edit @riders, strokes, @stage)
@@ -226,14 +225,7 @@ fn choose_all_strokes(field: Field, groups: [Group]) -> List<Stroke> {
   }
 
   var strokes = List.filled(field.riders.size, Stroke { watts: 0, activity: :alone })
-  for at, group in groups {
-    invariant strokes.size == field.riders.size
-    invariant every done in groups[..at] {
-      every id in done.members { field.is_chosen(done, id, strokes[id]) }
-    }
-
-    field.choose_strokes(group, edit strokes)
-  }
+  for group in groups { field.choose_strokes(group, edit strokes) }
 
   strokes
 }

@@ -48,9 +48,8 @@ pub fn Rivals.think(edit self, edit race: Race) {
   @count_all_turns(race)
   spec counted = @debts
   for at, group in copy race.groups {
-    invariant @debts == counted and is_part_way(old race, race, counted, @moods, at, 0)
-
     for place, id in group.members {
+      // Those ahead have decided, and nothing has happened to the rest.
       invariant @debts == counted and is_part_way(old race, race, counted, @moods, at, place)
 
       spec before = race

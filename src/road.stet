@@ -60,7 +60,6 @@ pub fn groups(spots: [Spot]) -> List<Group> {
     every front in 0..back { is_clear_of(result[front].members, group.members, spots) }
   }
 
-  prove every spot in spots { position_of(spots, spot.id) == spot.position }
   in_order = spots.sorted_by(spot => -spot.position)
   prove every spot in in_order { position_of(spots, spot.id) == spot.position }
   prove every later, spot in in_order {
@@ -74,18 +73,10 @@ pub fn groups(spots: [Spot]) -> List<Group> {
     invariant members.size <= at and (at == 0) == members.is_empty()
     invariant if at == 0 { found.is_empty() } else { last_position == in_order[at - 1].position }
     invariant every place, id in members { id == in_order[at - members.size + place].id }
-    invariant is_line(members, spots)
     invariant every done in in_order[..at] {
       members.has(done.id) or any group in found { group.members.has(done.id) }
     }
 
-    invariant every group in found {
-      every id in group.members {
-        any seen in spots { seen.id == id }
-      }
-    }
-
-    invariant every group in found { is_line(group.members, spots) }
     invariant every back, group in found {
       every front in 0..back { is_clear_of(found[front].members, group.members, spots) }
     }
@@ -127,7 +118,6 @@ pub fn shelter_at(spots: [Spot], position: Size) -> Shelter {
 
   var nearest = farthest_wheel, count = 0
   for at, spot in spots {
-    invariant nearest_wheel <= nearest <= farthest_wheel
     invariant if count == 0 { nearest == farthest_wheel }
     invariant if count > 0 {
       any ahead in spots[..at] { ahead.position - position == nearest }

@@ -18,13 +18,6 @@ proof fn true_outlook_is_reasonable(
 
   legs = race.riders[id].legs
   prove (5 * legs.reserve < legs.physique.reserve) == (outlook.reserve_percent < 20)
-  prove (2 * legs.reserve >= legs.physique.reserve) == (outlook.reserve_percent >= 50)
-  if outlook.gap_behind is some(gap) {
-    (front, back) = (race.groups[at].members[0], race.groups[at + 1].members[0])
-    prove race.riders[front].position > race.riders[back].position
-    prove if race.was_past(front, back, 130) { gap >= 120 }
-    prove if not race.was_past(front, back, 50) { gap <= 60 }
-  }
 }
 
 // Everyone ahead of `place` in the group at `at` has thought, and the rest are as they started.
@@ -95,13 +88,4 @@ proof fn others_make_no_difference(
   require is_same_moment(start, race) and is_left_alone(start, race, id)
   require has_decided(race, debts, at, id, mood, orders)
   claim has_decided(start, debts, at, id, mood, orders)
-
-  prove race.riders[id] == start.riders[id] and race.orders[id] == start.orders[id]
-  prove race.groups == start.groups and race.stage == start.stage
-
-  if at + 1 < start.groups.size {
-    (front, back) = (start.groups[at].members[0], start.groups[at + 1].members[0])
-    prove race.was_past(front, back, 130) == start.was_past(front, back, 130)
-    prove race.was_past(front, back, 50) == start.was_past(front, back, 50)
-  }
 }
