@@ -97,9 +97,17 @@ pub spec fn Field.is_chosen(self, group: Group, id: Size, stroke: Stroke) -> Boo
     and (stroke.speed_limit is none or stroke.activity is :sheltering | :covering)
 }
 
+// Whether someone is on the front of the group's line, if it has one.
+pub spec fn Field.is_led(self, group: Group, strokes: [Stroke]) -> Bool {
+  if any id in group.members { @bunch(group).is_in_line(id) } {
+    any id in group.members { strokes.get(id)?.activity is some(:leading | :alone) }
+  }
+}
+
 // Sets the stroke of each rider in the group.
 pub fn Field.choose_strokes(self, group: Group, edit strokes: [Stroke]) {
   proved require @has(group) and strokes.size == @riders.size
+  claim @is_led(group, strokes)
   claim every id, stroke in strokes {
     if group.members.has(id) { @is_chosen(group, id, stroke) } else { stroke == (old strokes)[id] }
   }

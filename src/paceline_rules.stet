@@ -7,7 +7,7 @@ import ./rider { Rider }
 // A group as it stands. `riders` and `orders` have an item for everyone in the race.
 pub spec data Bunch { members: [Size], riders: [Rider], orders: [Orders], is_climbing: Bool }
 
-spec fn Bunch.is_in_line(self, id: Size) -> Bool {
+pub spec fn Bunch.is_in_line(self, id: Size) -> Bool {
   @orders.get(id)?.tactic is some(:sit_in | :work)
 }
 

@@ -220,6 +220,7 @@ fn choose_all_strokes(field: Field, groups: [Group]) -> List<Stroke> {
   }
 
   claim result.size == field.riders.size
+  claim every group in groups { field.is_led(group, result) }
   claim every group in groups {
     every id in group.members { field.is_chosen(group, id, result[id]) }
   }

@@ -20,11 +20,13 @@ spec fn has_ridden_fairly(before: [Rider], id: Size, after: Rider, stage: Stage)
   is_paid_for(before[id], after, stage.grade_at(position), shelter)
 }
 
-// Whether everyone in `after` has spent the second as their orders said. Only someone who follows a
-// wheel may have braked.
+// Whether everyone in `after` has spent the second as their orders said, and someone has led each
+// line. Only someone who follows a wheel may have braked.
 pub spec fn is_ridden_as_ordered(before: Race, after: [Rider]) -> Bool {
   after.size == before.riders.size and every group in before.groups {
-    every id in group.members {
+    has_line = any id in group.members { before.bunch(group).is_in_line(id) }
+    is_led = any id in group.members { after[id].activity is :leading | :alone }
+    (is_led or not has_line) and every id in group.members {
       (was, rider) = (before.riders[id], after[id])
       before.bunch(group).is_as_ordered(id, rider.activity, rider.watts)
         and (rider.activity is :sheltering | :covering
