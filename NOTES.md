@@ -6,6 +6,9 @@
   caught, the other reading gives larger gaps, by 10 seconds on many days and sometimes by 40. The
   ticket on gaps calls the winner the front of the race and keeps the earlier gaps as they were, so
   that reading wasn't taken.
+- **Should spent legs stop a rival at once?** Rule 5 is applied each time that a rival thinks. So one
+  can work for up to 3 seconds more, and one who is sprinting for the line doesn't think again.
+  Sitting in there would drop them to effort 1 on the front, so that was left as it is.
 
 ## Rules that must always hold
 1. **Nobody gets free speed.** Every rider, in the pack or out of it, goes only as fast as their
@@ -29,6 +32,8 @@
   a temper that change with the day.
 - A gap of more than 15 m splits a group, and nine riders or more are a pack.
 - The arrow beside a gap shows that it has grown or shrunk by 2 seconds or more in about a minute.
+- A rival thinks every 4 seconds, and sprints for the last 11 to 17. If they have no kick for an
+  attack or for following one, they work or sit in as their mood says.
 - Once the winner is home, rivals race for their places, by the gap to the first group on the road.
 - Shelter depends only on the distance to the riders ahead. The lanes in the close view are for show.
 - A turn lasts 30 seconds. Uphill, only the strongest workers get one, and elsewhere an easy turn is

@@ -28,35 +28,65 @@ Following wheels all day is unlikely to win. Try going with an early attack, tak
 turns to keep the break working, and saving your reserve for the end.
 
 ## What's proved
-- **Nobody gets free speed.** In every second of a race, each rider moves no faster than their own
-  watts pay for, on the grade under them and behind the riders who are really there. Watts above the
-  limit come out of the reserve. No command moves a rider or gives back reserve or freshness.
+The rules on racing are proved of the step that the game really takes, in which the rivals think and
+then everyone rides.
+
+- **Nobody gets free speed.** In every second, each rider moves no faster than their own watts pay
+  for by the textbook's formula, on the grade under them and behind the riders who are really there.
+  All start at one speed, no more than 26 m apart, and are timed at the line by the same rule.
+- **Nobody gets lighter, stronger or fed for nothing.** Everyone starts fresh with the roster's body,
+  give or take 8 W for a rival's form, and keeps that mass and physique. Fuel only comes from
+  digesting one of three gels. A command can only change that rider's orders or eat their gel, and
+  rivals never touch yours.
+- **Nobody rides beyond their legs.** The watts are within the limit and the kick, or within 85% of
+  the limit for a rider who is blown or eating. Watts above the limit come out of the reserve.
 - **The reserve recovers and fatigue stays.** Riding below the limit refills a drained reserve, by
-  no more than it saved. Fatigue never falls.
+  no more than it saved. Fatigue never falls. Riding at half the limit or more always adds to it,
+  and burns fuel if there's any. How fast the reserve refills is only tested, and the fatigue and
+  fuel have a proved minimum but only a tested amount.
+- **Everyone pays by the same rules.** What a second costs depends only on the legs and the watts.
+  Two riders with the same mass, legs and speed get just the same from the same effort, grade and
+  shelter. Only someone who is following a wheel or an attack ever brakes.
 - **Shelter.** At a steady 40 km/h or more on the flat, a close wheel saves at least a quarter of
   the effort. On 8% or more at up to 20 km/h, even a whole pack saves no more than 6%.
-- **Rivals' decisions, given what they see.** None chooses to work with under a fifth of their
-  reserve. None in a small group chooses to work off the climbs once someone has sat on for eight
-  minutes more than they have, or when leading by two minutes with 3 km to go. With good legs, no
-  grievance, 10 km or more to go and the chase within a minute, all of them work off the climbs.
+- **Groups and gaps.** Everyone who is still racing is in one group, in order, and groups split at
+  15 m. The gaps that are worked out for the rivals and for the screen are within 10 seconds of how
+  long ago the rider ahead passed that spot.
+- **Rivals' reasons.** Each rival decides every fourth second, from their real legs, group, gaps and
+  distance left, and a count of who has been sitting on that follows the rules in NOTES.md. None
+  chooses to work with under a fifth of their reserve, or under 30% freshness. None in a small group
+  does off the climbs once someone owes eight minutes more than they do, or anywhere when it leads
+  by over 2:10 with 3 km or less to go. With half their reserve and freshness, nobody owing more
+  than they do, 10 km or more to go and the chase within 50 seconds, all of them choose to work off
+  the climbs. This leaves out a rival who is within 18 seconds of the line, and may be sprinting.
+- **A choice becomes a turn, or a refusal.** Unless they're attacking or following an attack, a rival
+  who has just decided works or sits in as they chose. Whenever a worker is within 3.5 m of the head
+  of the line, a worker leads it at their own effort. Off the climbs, none goes before another there
+  who is earlier in the queue and offers more than effort 1. A turn ends after 30 seconds. Someone
+  who sits in only leads others for want of a worker, and then at effort 1.
+- **The timer doesn't change the race.** The race always follows from the stage, the day, and your
+  commands with the race seconds at which you gave them, however the timer was sped up or paused. A
+  beat doesn't move it while it's paused, or while the help is open.
 - **The recap's table adds up.** Its rows total the time, work and fatigue in the rider's ledger,
-  and the ledger has all of their work and fatigue.
+  and the ledger has each of their seconds once, with its work and fatigue, under what they were
+  doing.
 - **The recap's praise is earned.** Given your reserve with 1 km to go and at the line, its verdict
   is that you used it just when it fell by 15 points or more, to 60% or less. Otherwise it's unspent
-  if 20% or more was left, and too little if not.
-- **A beat of the timer doesn't move the race** while it's paused, or while the help is open.
+  if 20% or more was left, and too little if not. The diary takes the first of those readings at the
+  first second that it's shown with 1 km or less to go.
 
 ## What's only tested
-- That the cost of a speed matches the textbook's formula, and that a rival with your body gets just
-  what you would from the same efforts.
-- What rivals see (the groups, the gaps and who has been sitting on), and how their decisions become
-  turns, attacks and chases.
-- That each gap on the screen is within 5 seconds of a roadside clock, before and after the winner
-  finishes, and that its arrow points the right way.
-- That everyone finishes, that each stage can be won, and that the timer's speed doesn't change the
-  race.
-- That the recap takes those two readings of the reserve at the right moments, and words its verdict.
-- The keys and everything that's drawn, including the recap's charts.
+- That a rider who follows a wheel spends what's needed to hold it, whoever they are. It's only
+  proved that they stay within their effort. Also which of several workers leads uphill.
+- When rivals attack, follow, sprint and eat, when the pack chases, what they see of the last climb,
+  and what they choose between the cases above.
+- That each gap is within 5 seconds of a roadside clock, before and after the winner finishes, that
+  the screen shows it, and that its arrow points the right way.
+- That everyone finishes, that each stage can be won, and when the timer slows.
+- That the diary is shown every second, that the recap shows your own table and words its verdict,
+  and that the timer's speed doesn't change the recap or the commentary.
+- The keys, `--seed` and everything that's drawn, including the gauges and the recap's charts.
 
-Indexes and number ranges that the compiler couldn't prove are checked as the program runs.
-slow/whole_stage.py rides a whole stage in the built program that `PROGRAM` names.
+The proofs are about steps that end, so they don't rule out a panic. Indexes and number ranges that
+the compiler couldn't prove are checked as the program runs. slow/whole_stage.py rides a whole stage
+in the built program that `PROGRAM` names.
