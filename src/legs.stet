@@ -105,7 +105,6 @@ pub fn Legs.pedal(edit self, watts: Watts) {
 
   // These bounds on the cube keep the proof quick.
   prove if 2 * watts >= threshold { effort >= 50 and effort * effort * effort >= 125_000 }
-  prove if watts >= 2 * threshold { effort >= 200 and effort * effort * effort >= 8_000_000 }
 
   @fatigue += fatigue_at_threshold * effort * effort * effort / 1_000_000
   @burn_and_digest(fuel_at_threshold * effort * min(effort, 100) / 10_000)

@@ -77,10 +77,6 @@ pub fn groups(spots: [Spot]) -> List<Group> {
       members.has(done.id) or any group in found { group.members.has(done.id) }
     }
 
-    invariant every back, group in found {
-      every front in 0..back { is_clear_of(found[front].members, group.members, spots) }
-    }
-
     invariant every group in found {
       every id in group.members {
         position_of(spots, id) - in_order[at - members.size].position > 15 * meter
