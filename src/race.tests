@@ -80,6 +80,21 @@ test "an attack opens a gap out of the reserve, and a rider who follows it goes 
   expect race.riders[1].legs.reserve_percent() < 70
 }
 
+test "once an attack is over, the rider is on the front of whoever followed it" {
+  (command, effort) = each((Command.sit_in, Effort.easy), (Command.work, Effort.flat_out))
+  var race = twins(50_000, 0, [2, 0])
+  race.command(0, :set_effort(:flat_out))
+  race.command(0, :attack)
+  race.command(1, :cover)
+  run_for(edit race, 5)
+  race.command(0, command)
+  ordered = effort.watts(race.riders[0].legs)
+  race.advance()
+  expect race.riders[1].activity is :covering and race.riders[1].shelter > 0
+  expect race.riders[0].watts == ordered
+  expect race.riders[0].activity is :leading
+}
+
 test "there has to be an attack to follow, and a kick to make one" {
   var race = twins(50_000, 0, [500, 2, 0, 40])
   race.command(0, :attack)
