@@ -33,6 +33,14 @@ spec fn Bunch.is_owed_turn(self, id: Size) -> Bool {
   }
 }
 
+// Nobody else is in the line, and nobody has followed this rider's attack and is still with them.
+spec fn Bunch.is_alone(self, id: Size) -> Bool {
+  every other in @members {
+    (other == id or not @is_in_line(other))
+      and not (@orders.get(other)?.tactic is some(:cover(wheel, _)) and wheel == id)
+  }
+}
+
 // Whether a second of this activity, at these watts, is what the rider's orders call for.
 pub spec fn Bunch.is_as_ordered(self, id: Size, activity: Activity, watts: Int) -> Bool {
   require id < @riders.size and id < @orders.size
@@ -40,7 +48,7 @@ pub spec fn Bunch.is_as_ordered(self, id: Size, activity: Activity, watts: Int) 
   (legs, orders) = (@riders[id].legs, @orders[id])
   if orders.tactic is :attack(_) { return activity is :attacking and watts == legs.max_watts() }
   if orders.tactic is :cover(_, _) { return activity is :covering }
-  if every other in @members { other == id or not @is_in_line(other) } {
+  if @is_alone(id) {
     return activity is :alone and watts == orders.effort.watts(legs)
   }
 
