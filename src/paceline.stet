@@ -133,7 +133,8 @@ pub fn Field.choose_strokes(self, group: Group, edit strokes: [Stroke]) {
 
   queue = @queue(group)
   leader = @pacesetter(group) else queue.max_by(id => @riders[id].position) else return
-  strokes[leader] = @leading_stroke(leader, is_alone: queue.size == 1)
+  is_alone = queue.size == 1 and not @is_followed(group, leader)
+  strokes[leader] = @leading_stroke(leader, is_alone)
   prove if queue.size > 1 {
     queue[0] != queue[1] and group.members.has(queue[0]) and group.members.has(queue[1])
   }
@@ -157,6 +158,11 @@ pub fn Field.choose_strokes(self, group: Group, edit strokes: [Stroke]) {
     strokes[id] = @following_stroke(id, position, @riders[leader].speed)
     if @is_near(id, position) { place += 1 }
   }
+}
+
+// Those who followed an attack stay on that wheel, and out of the line, for a while after it ends.
+fn Field.is_followed(self, group: Group, id: Size) -> Bool {
+  group.members.any(other => @orders[other].tactic is :cover(wheel, _) and wheel == id)
 }
 
 pub fn distance_back(place: Size) -> Int {
