@@ -1,3 +1,4 @@
+import ./helpers { freeload }
 import ./stage { stages }
 
 // Rides until the advice has these words, and says whether that was within so many seconds.
@@ -34,4 +35,17 @@ test "a player whose effort is too low for a climb is warned" {
   var game = Game.new(stages[2], 1)
   game.command(:set_effort(:steady))
   expect hears(edit game, "losing the wheel", 1200)
+}
+
+test "a freeloader isn't told to take a turn once the pack has caught the break" {
+  var game = Game.new(stages[0], 7), was_resented = false
+  while game.race.seconds < 50m.seconds() {
+    freeload(edit game)
+    if advice(game).text.contains("They won't work until you do") {
+      was_resented = true
+      expect not game.race.groups.any(group => group.is_pack() and group.members.has(player))
+    }
+  }
+
+  expect was_resented
 }

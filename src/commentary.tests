@@ -16,3 +16,20 @@ test "the commentary tells a stage's story, and doesn't repeat itself" {
   expect story.count(news => news.text.starts_with("First over Col des Ânes")) == 1
   expect story.size < 50 and commentary.lines.size == lines_kept
 }
+
+// The latest news once the race clock shows `time`, on a day when the player presses no key.
+fn news_at(stage: stage.Stage, day: Int, time: Duration) -> List<News> {
+  var game = Game.new(stage, day), commentary = Commentary.new()
+  while game.race.seconds < time.seconds() {
+    game.advance()
+    commentary.observe(game)
+  }
+
+  commentary.lines
+}
+
+test "a rider who attacks because they're tired of towing isn't then blamed for it" {
+  news = news_at(stages[0], 13, 1h + 3m + 5s)
+  expect news.any(item => item.text == "McCrae attacks!")
+  expect not news.any(item => item.text.ends_with("towing McCrae."))
+}

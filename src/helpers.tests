@@ -1,5 +1,6 @@
 // Small races for the tests to share, and ways to read them.
-import ./race { Race }
+import ./game { Game }
+import ./race { Command, Race }
 import ./roster { Entrant, entrants, player }
 import ./stage { Grade, Stage, meter }
 
@@ -10,6 +11,26 @@ pub fn twins(road_meters: Int, grade: Grade, starts: [Size]) -> Race {
 
 pub fn run_for(edit race: Race, seconds: Int) {
   for _ in 0..seconds { race.advance() }
+}
+
+// Rides a second in which the player follows any attack, eats, and never takes a turn.
+pub fn freeload(edit game: Game) {
+  race = game.race
+  group = race.groups[race.group_of(player) else panic("the player is still racing")]
+  var commands: List<Command> = if race.orders[player].tactic is :cover(_, _) {
+    []
+  } else if race.attacker_near(player) is not none {
+    [:cover]
+  } else {
+    [:set_effort(if group.size() == 1 { :limit } else { :hard })]
+  }
+
+  if race.riders[player].legs.fuel_percent() < 70 { commands.push(:eat) }
+  for command in commands {
+    game.command(command) catch _ {}
+  }
+
+  game.advance()
 }
 
 // How many meters the first of these riders is ahead of the second.
