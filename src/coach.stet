@@ -10,12 +10,13 @@ pub data Advice { text: Text, is_urgent: Bool = false }
 
 pub fn advice(game: Game) -> Advice {
   race = game.race
-  group = race.groups[race.group_of(player) else return Advice { text: "Finished." }]
-  if warning(game, group) is some(text) { return Advice { text, is_urgent: true } }
-  Advice { text: doing(race, group) }
+  at = race.group_of(player) else return Advice { text: "Finished." }
+  if warning(game, at) is some(text) { return Advice { text, is_urgent: true } }
+  Advice { text: doing(race, race.groups[at]) }
 }
 
-fn warning(game: Game, group: Group) -> Text? {
+// `at` is the player's group.
+fn warning(game: Game, at: Size) -> Text? {
   race = game.race
   (legs, tactic) = (race.riders[player].legs, race.orders[player].tactic)
   if legs.is_blown {
@@ -40,11 +41,10 @@ fn warning(game: Game, group: Group) -> Text? {
     return "You're losing the wheel. Raise your effort, or let it go."
   }
 
-  if tactic is :sit_in and is_resented(game, group) {
-    return "They won't work until you do: t to take a turn."
-  }
+  is_resented = game.rivals.freeloader(race, at) == player
+  if tactic is :sit_in and is_resented { return "They won't work until you do: t to take a turn." }
 
-  if is_resented(game, group) and race.orders[player].effort is :easy | :steady {
+  if is_resented and race.orders[player].effort is :easy | :steady {
     return "They don't count a turn as soft as that. Make it tempo (3) or more."
   }
 
@@ -61,11 +61,6 @@ fn is_losing_wheel(race: Race) -> Bool {
   rider.activity is :sheltering
     and rider.shelter < 30
     and rider.watts >= orders.wheel_effort().watts(rider.legs)
-}
-
-fn is_resented(game: Game, group: Group) -> Bool {
-  game.rivals.worst_shirker(group) == player
-    and group.members.any(id => id != player and game.rivals.moods[id] is :refusing)
 }
 
 fn doing(race: Race, group: Group) -> Text {

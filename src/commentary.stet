@@ -50,7 +50,7 @@ fn Commentary.stories(self, game: Game) -> List<(Topic, Text)> {
   race = game.race
   var found = List<(Topic, Text)>()
   for at, group in race.groups {
-    if at == 0 or group.members.has(player) { found += group_stories(game, group) }
+    if at == 0 or group.members.has(player) { found += group_stories(game, at) }
     if group.is_pack() and race.gap(0, at) >= 20 and count_in_mood(game, group, :chasing) >= 3 {
       found.push((:chase, "The pack lines out and starts to chase."))
     }
@@ -76,8 +76,8 @@ fn Commentary.stories(self, game: Game) -> List<(Topic, Text)> {
   found
 }
 
-fn group_stories(game: Game, group: Group) -> List<(Topic, Text)> {
-  race = game.race
+fn group_stories(game: Game, at: Size) -> List<(Topic, Text)> {
+  (race, group) = (game.race, game.race.groups[at])
   var found = List<(Topic, Text)>()
   for id in group.members {
     is_sprinting = race.distance_left(id) < 300 * meter
@@ -86,8 +86,7 @@ fn group_stories(game: Game, group: Group) -> List<(Topic, Text)> {
     }
   }
 
-  if count_in_mood(game, group, :refusing) > 0 {
-    shirker = game.rivals.worst_shirker(group)
+  if game.rivals.freeloader(race, at) is some(shirker) {
     whom = if shirker == player { "you" } else { name(race, shirker) }
     found.push((:refusal(shirker), "Arms are waving. They've had enough of towing {whom}."))
   }

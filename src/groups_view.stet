@@ -36,7 +36,7 @@ fn group_runs(game: Game, at: Size) -> List<Run> {
     run("{group.size()}".pad_start(2)),
     run(gap_text(race, at).pad_start(7), style),
     run(" {trend(race, at)} "),
-    doing(game, group),
+    doing(game, at),
   ]
 
   // The order on the road changes with every turn, and this one keeps still.
@@ -70,15 +70,15 @@ fn trend(race: Race, at: Size) -> Str {
   }
 }
 
-fn doing(game: Game, group: Group) -> Run {
-  race = game.race
+fn doing(game: Game, at: Size) -> Run {
+  (race, group) = (game.race, game.race.groups[at])
   moods = group.members.filter(id => id != player).map(id => game.rivals.moods[id])
   (text, style) = if group.members.any(id => race.orders[id].tactic is :attack(_)) {
     ("attacking", paint.alert)
   } else if group.size() == 1 {
     ("alone", faint)
-  } else if moods.has(:refusing) {
-    ("won't tow {race.riders[game.rivals.worst_shirker(group)].entrant.tag()}", paint.caution)
+  } else if game.rivals.freeloader(race, at) is some(shirker) {
+    ("won't tow {race.riders[shirker].entrant.tag()}", paint.caution)
   } else if moods.has(:scheming) {
     ("quarreling", paint.caution)
   } else if not group.members.any(id => race.orders[id].tactic is :work) {

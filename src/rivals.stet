@@ -5,7 +5,9 @@ import random { Rng }
 import ./motives { Calm, Mood, Outlook }
 import ./orders { Effort, Orders }
 import ./race { Command, Race, has_only_commanded, is_left_alone, is_obeyed, is_same_moment }
-import ./rivals_rules { has_decided, have_decided, is_counted, is_reasonable, is_true_outlook }
+import ./rivals_rules {
+  has_decided, have_decided, is_counted, is_reasonable, is_refusing, is_true_outlook,
+}
 import ./road { Group }
 import ./roster { player }
 import ./stage { climbing_grade, meter }
@@ -138,8 +140,39 @@ fn is_pulling_properly(race: Race, id: Size) -> Bool {
     and orders.effort.percent_of_threshold >= Effort.tempo.percent_of_threshold
 }
 
+// The rider whom the group at `at` is refusing to tow, if there is one.
+pub fn Rivals.freeloader(self, race: Race, at: Size) -> Size? {
+  proved require @debts.size == race.riders.size
+  require at < race.groups.size
+  spec members = race.groups[at].members
+
+  // Nobody is blamed unless they owe the most in a small group, and two minutes more than a rival
+  // who is there and refusing to work.
+  claim if result is some(blamed) {
+    members.has(blamed)
+      and members.size <= 8
+      and (every id in members { @debts[id] <= @debts[blamed] })
+      and any id in members {
+        is_refusing(race, @moods, id) and @debts[blamed] > @debts[id] + 120
+      }
+  }
+
+  // And someone is, when such a rival is owed eight minutes.
+  claim if result is none and members.size <= 8 {
+    every id in members {
+      every other in members {
+        not (is_refusing(race, @moods, id) and @debts[other] >= @debts[id] + 480)
+      }
+    }
+  }
+
+  group = race.groups[at]
+  is_resented = group.members.any(id => id != player and @moods[id] is :refusing)
+  if is_resented { @worst_shirker(group) } else { none }
+}
+
 // Whoever in the group has done the least of the work.
-pub fn Rivals.worst_shirker(self, group: Group) -> Size {
+fn Rivals.worst_shirker(self, group: Group) -> Size {
   group.members.max_by(id => @debts[id]) else panic("a group is never empty")
 }
 

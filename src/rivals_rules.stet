@@ -20,6 +20,13 @@ spec fn is_towing(race: Race, id: Size) -> Bool {
     and race.orders[id].effort is not :easy | :steady
 }
 
+// Whether this is a rival who won't work because of a freeloader. Nobody minds one uphill.
+pub spec fn is_refusing(race: Race, moods: [Mood], id: Size) -> Bool {
+  require id < race.riders.size and moods.size == race.riders.size
+
+  id != player and moods[id] is :refusing and not is_uphill(race, id)
+}
+
 // Whether a second took the debts of the group at `at` from `before` to `after`. The pack forgets,
 // and nobody minds uphill. Elsewhere a second of being towed adds one, and towing pays it off.
 pub spec fn is_counted(race: Race, at: Size, before: [Size], after: [Size]) -> Bool {
