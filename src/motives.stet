@@ -68,7 +68,7 @@ pub fn Outlook.mood(self) -> Mood {
   }
 
   if @needs_rest() { return :resting }
-  if @is_in_small_group() and @is_fed_up() { return :refusing }
+  if @is_fed_up() { return :refusing }
   if @is_in_small_group() and @looks_safe() { return :scheming }
   if @meters_to_last_summit is not none { return @mood_on_last_climb() }
   if @is_in_pack { @mood_in_pack() } else { :working }
@@ -81,9 +81,9 @@ fn Outlook.needs_rest(self) -> Bool {
 }
 
 // Sitting on is worth little uphill, so nobody minds it there.
-fn Outlook.is_fed_up(self) -> Bool {
+pub fn Outlook.is_fed_up(self) -> Bool {
   fair_wait = turn_seconds * (@group_size - 1)
-  not @is_climbing and @grievance > fair_wait + 150 * @calm / 100
+  @is_in_small_group() and not @is_climbing and @grievance > fair_wait + 150 * @calm / 100
 }
 
 // A chase takes back about 9 seconds a kilometer at best.

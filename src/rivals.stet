@@ -166,8 +166,12 @@ pub fn Rivals.freeloader(self, race: Race, at: Size) -> Size? {
     }
   }
 
+  // A mood can outlast its group by a few seconds, so the reason for it has to stand as well.
   group = race.groups[at]
-  is_resented = group.members.any(id => id != player and @moods[id] is :refusing)
+  is_resented = group.members.any(id => {
+    id != player and @moods[id] is :refusing and @outlook(race, at, id).is_fed_up()
+  })
+
   if is_resented { @worst_shirker(group) } else { none }
 }
 
