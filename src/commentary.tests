@@ -1,3 +1,4 @@
+import ./helpers { freeload }
 import ./stage { stages }
 
 test "the commentary tells a stage's story, and doesn't repeat itself" {
@@ -32,4 +33,15 @@ test "a rider who attacks because they're tired of towing isn't then blamed for 
   news = news_at(stages[0], 13, 1h + 3m + 5s)
   expect news.any(item => item.text == "McCrae attacks!")
   expect not news.any(item => item.text.ends_with("towing McCrae."))
+}
+
+test "a break of eight isn't caught by one rider joining it" {
+  var game = Game.new(stages[0], 17), commentary = Commentary.new()
+  while game.race.seconds < (51m + 25s).seconds() {
+    freeload(edit game)
+    commentary.observe(game)
+  }
+
+  expect game.race.groups.map(group => group.size()) == [9, 15] and game.race.gap(0, 1) > 60
+  expect not commentary.lines.any(news => news.text == "The break is caught.")
 }
