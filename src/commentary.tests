@@ -45,3 +45,28 @@ test "a break of eight isn't caught by one rider joining it" {
   expect game.race.groups.map(group => group.size()) == [9, 15] and game.race.gap(0, 1) > 60
   expect not commentary.lines.any(news => news.text == "The break is caught.")
 }
+
+type Day = Int where 0 <= it < 1000
+
+test "a break is said to be caught once the field has swallowed it, and not before" (day: Day) {
+  set_time_limit(120s)
+  var game = Game.new(stages[day % stages.size], day), commentary = Commentary.new()
+  var last_clear = List<Size>(), is_said_to_be_clear = false
+  while game.race.finishes.is_empty() {
+    front = game.race.groups[0]
+    if front.size() <= 8 and game.race.gap(0, 1) >= 15 { last_clear = front.members }
+    for news in commentary.lines.filter(news => news.seconds == game.race.seconds) {
+      if news.text.starts_with("Clear at the front") { is_said_to_be_clear = true }
+      if news.text == "The break is caught." {
+        expect is_said_to_be_clear
+        expect 2 * front.members.count(id => last_clear.has(id)) < front.size()
+        is_said_to_be_clear = false
+      }
+    }
+
+    // No break has more than eight riders, so this many can't all be from it, or even most of them.
+    if front.size() >= 17 { expect not is_said_to_be_clear }
+    freeload(edit game)
+    commentary.observe(game)
+  }
+}
