@@ -2,7 +2,7 @@
 import ./game { Game }
 import ./motives { Mood }
 import ./race { Race }
-import ./road { Group }
+import ./road { Group, smallest_pack }
 import ./roster { player }
 import ./stage { meter }
 
@@ -26,6 +26,8 @@ pub type Commentary {
   // The latest is last.
   pub readonly lines: List<News> = [],
   last_true: Map<Topic, Size> = Map(),
+  // Those who were last clear at the front, until they're caught.
+  escapees: List<Size> = [],
 }
 
 pub fn Commentary.new() -> Commentary { Commentary {} }
@@ -36,6 +38,15 @@ pub fn Commentary.observe(edit self, game: Game) {
   for (topic, text) in @stories(game) {
     if not @is_recent(topic, now) { @lines.push(News { seconds: now, text }) }
     @last_true[topic] = now
+
+    // A break and its catch each make the other news again.
+    if topic is :break_clear {
+      @escapees = game.race.groups[0].members
+      _ = @last_true.swap_remove(:caught)
+    } else if topic is :caught {
+      @escapees.clear()
+      _ = @last_true.swap_remove(:break_clear)
+    }
   }
 
   while @lines.size > lines_kept { @lines.remove(0) }
@@ -60,8 +71,10 @@ fn Commentary.stories(self, game: Game) -> List<(Topic, Text)> {
     return found + [(Topic.winner, "{name(race, winner.id)} wins the stage.")]
   }
 
+  // It takes a pack to catch a break. A few riders only join it.
   leaders = race.groups[0]
-  if leaders.is_pack() and @is_recent(:break_clear, race.seconds) {
+  newcomers = leaders.members.count(id => not @escapees.has(id))
+  if not @escapees.is_empty() and newcomers >= smallest_pack {
     found.push((:caught, "The break is caught."))
   } else if not leaders.is_pack() and race.groups.size > 1 and race.gap(0, 1) >= 15 {
     found.push((:break_clear, "Clear at the front: {names(race, leaders)}."))
