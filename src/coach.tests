@@ -49,3 +49,10 @@ test "a freeloader isn't told to take a turn once the pack has caught the break"
 
   expect was_resented
 }
+
+test "a player who is ahead of their whole group isn't told that they're losing the wheel" {
+  var game = Game.new(stages[0], 6)
+  while game.race.seconds < (1h + 7m + 59s).seconds() { game.advance() }
+  expect game.race.groups.any(group => group.head() == player and group.size() == 9)
+  expect not advice(game).text.contains("losing the wheel")
+}
