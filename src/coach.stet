@@ -37,7 +37,7 @@ fn warning(game: Game, at: Size) -> Text? {
     return "Your reserve is nearly gone. Ease to 4 or below, or you'll blow up."
   }
 
-  if is_losing_wheel(race) {
+  if is_losing_wheel(race, at) {
     return "You're losing the wheel. Raise your effort, or let it go."
   }
 
@@ -56,7 +56,16 @@ fn warning(game: Game, at: Size) -> Text? {
 }
 
 // Whether a gap is opening ahead although the player is giving all that their effort allows.
-fn is_losing_wheel(race: Race) -> Bool {
+fn is_losing_wheel(race: Race, at: Size) -> Bool {
+  require at < race.groups.size
+
+  // There has to be a wheel to lose.
+  claim if result {
+    any id in race.groups[at].members {
+      race.riders[id].position > race.riders[player].position + 3 * meter
+    }
+  }
+
   (rider, orders) = (race.riders[player], race.orders[player])
   rider.activity is :sheltering
     and rider.shelter < 30
