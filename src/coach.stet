@@ -1,6 +1,7 @@
 // One line on what the player is doing, or on what most needs their attention.
 import ./game { Game }
 import ./legs { hungry_fuel }
+import ./physics { close_wheel }
 import ./race { Race }
 import ./road { Group }
 import ./roster { player }
@@ -68,6 +69,7 @@ fn is_losing_wheel(race: Race, at: Size) -> Bool {
 
   (rider, orders) = (race.riders[player], race.orders[player])
   rider.activity is :sheltering
+    and race.riders[race.groups[at].head()].position - rider.position > close_wheel
     and rider.shelter < 30
     and rider.watts >= orders.wheel_effort().watts(rider.legs)
 }
