@@ -106,6 +106,12 @@ test "riding a day again gives the same race" {
   expect screen.app.stage == 2 and screen.app.game.race.riders == first
 }
 
+test "the day after the last one is still a day that --seed accepts" {
+  var screen = Screen.racing_on(0, 4_294_967_295)
+  _ = screen.press("qm")
+  expect 0 <= screen.app.seed < 4_294_967_295
+}
+
 test "each key gives its command" {
   var screen = Screen.racing()
   for at, title in ["easy", "steady", "tempo", "limit", "hard", "flat out"] {
