@@ -15,12 +15,16 @@ const sprint_distance = 500 * meter
 
 pub type StageIndex = Int where 0 <= it < stages.size
 
+// The number that a recap shows, and that --seed takes.
+pub type Day = Int where 0 <= it < day_count
+const day_count = 4_294_967_296
+
 pub type Phase = choosing | racing | reading_help | abandoning | finished(place: Size)
 
 pub type App {
   pub phase: Phase = :choosing,
   pub readonly stage: StageIndex,
-  pub readonly seed: Int,
+  pub readonly seed: Day,
   pub readonly game: Game,
   pub readonly lanes: Lanes,
   pub readonly commentary: Commentary = Commentary.new(),
@@ -36,7 +40,7 @@ pub type App {
   claim every move in @moves { move.second <= @game.race.seconds }
 
 // Starts at the menu, with the riders on the start line of this stage.
-pub fn App.new(stage: StageIndex, seed: Int) -> App {
+pub fn App.new(stage: StageIndex, seed: Day) -> App {
   game = Game.new(stages[stage], seed)
   App { stage, seed, lanes: Lanes.new(game.race), game }
 }

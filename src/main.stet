@@ -6,12 +6,12 @@ import io
 import screen_io { ScreenIo }
 import terminal
 import extra/term_ui as ui
-import ./app { App }
+import ./app { App, Day }
 import ./view
 
 // Ration one cyclist's energy over a mountain stage.
 data Options {
-  seed: u32?,  // ride the same day again, by the number that its recap shows
+  seed: Day?,  // ride the same day again, by the number that its recap shows
 }
 
 Options is cli.Cli
@@ -36,7 +36,7 @@ fn run_on_screen(edit app: App) -> ui.Ending {
 
 fn main() -> u8 {
   options = cli.read<Options>("stage-tactics") catch e { return cli.report(e) }
-  var app = App.new(0, options.seed.map(seed => Int(seed)) else Random.below(100_000))
+  var app = App.new(0, options.seed else Random.below(100_000))
   ending = run_on_screen(edit app) catch e {
     return io.report(1, "stage-tactics: can't use the terminal: {e}")
   }
