@@ -50,7 +50,7 @@ pub fn App.move_selection(edit self, step: Int) {
 }
 
 // Goes back to the menu, for a race on another day.
-pub fn App.leave_race(edit self) { self = App.new(@stage, @seed + 1) }
+pub fn App.leave_race(edit self) { self = App.new(@stage, (@seed + 1) % day_count) }
 
 // Starts the same day over.
 pub fn App.ride_again(edit self) {
