@@ -62,12 +62,13 @@ fn gap_text(race: Race, at: Size) -> Text {
 }
 
 fn trend(race: Race, at: Size) -> Str {
-  if is_leading(race, at) { return " " }
-  match race.gap_growth(at) {
-    ..=-2 => "↓"
-    2.. => "↑"
-    else => " "
-  }
+  if is_leading(race, at) { " " } else { arrow_for(race.gap_growth(at)) }
+}
+
+table arrow_for(growth: Int) -> Str {
+  ..=-2 => "↓"
+  2..   => "↑"
+  else  => " "
 }
 
 fn doing(game: Game, at: Size) -> Run {

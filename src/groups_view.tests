@@ -10,6 +10,10 @@ test shown_groups {
   0, 0, 4 => []
 }
 
+test "a gap has an arrow once it has changed by 2 seconds" {
+  expect [-2, -1, 0, 1, 2].map(growth => arrow_for(growth)) == ["↓", " ", " ", " ", "↑"]
+}
+
 test "a row has the group's size, its gap and what it's doing" {
   var game = Game.new(stages[0], 1)
   while game.race.groups.size != 2 or game.race.gap(0, 1) < 40 { game.advance() }
