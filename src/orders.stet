@@ -32,7 +32,16 @@ pub data Orders {
 }
 
 pub fn Effort.watts(self, legs: Legs) -> Size {
-  claim result <= legs.max_watts()
+  claim legs.threshold() <= 2 * result and result <= legs.max_watts()
+
+  // Effort 4 is the limit, so only 5 and 6 drain the reserve.
+  claim if not legs.has_kick() or self is :easy | :steady | :tempo {
+    result < legs.threshold()
+  } else if self is :limit {
+    result == legs.threshold()
+  } else {
+    result > legs.threshold()
+  }
 
   min(legs.threshold() * @percent_of_threshold / 100, legs.max_watts())
 }
