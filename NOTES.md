@@ -3,12 +3,25 @@
 ## Open questions
 - **Whose passing starts the clock, after the lead has changed hands?** A gap is timed from the rider
   who leads now, or who won, and not from whoever was first past that spot. Just after a break is
-  caught, the other reading gives larger gaps, by 10 seconds on many days and sometimes by 40. The
-  ticket on gaps calls the winner the front of the race and keeps the earlier gaps as they were, so
-  that reading wasn't taken.
+  caught, the other reading gives larger gaps. They differ by over 5 seconds at some point in three
+  races out of four, and by over 30 in about one in 30. The ticket on gaps calls the winner the
+  front of the race and keeps the earlier gaps as they were, so that reading wasn't taken.
 - **Should spent legs stop a rival at once?** Rule 5 is applied each time that a rival thinks. So one
   can work for up to 3 seconds more, and one who is sprinting for the line doesn't think again.
   Sitting in there would drop them to effort 1 on the front, so that was left as it is.
+- **Should rivals ride past a player who blocks the front?** Each `t` starts a new turn, and off the
+  climbs nobody takes over from a turn at effort 2. So pressing it again and again holds up a pack
+  that wants to chase. On Pic du Corbeau, day 1, that about doubles the break's largest lead.
+- **Should a debt follow a rider into another small group?** It does, so in about one race in five,
+  rivals refuse to tow someone who has only just joined them. They could count only what they saw.
+- **Is a break of nine or more a pack?** It is, so it doesn't resent a freeloader or quarrel, even
+  with the rest of the field a minute behind. It could stay a break while a larger group chases it.
+- **Should the recap's "took the wind" count every second without shelter?** It counts the time on
+  the front, alone and attacking. Time spent alongside a wheel or off it is "In the wheels", and in
+  a small group that can be five minutes a day.
+- **Should a follower brake sooner downhill?** At 6% down, someone behind a single wheel keeps
+  rolling up alongside it, and has no shelter for about half the time. They still pay under a
+  quarter of what the leader does. Steadying them would change every day's race.
 
 ## Rules that must always hold
 1. **Nobody gets free speed.** Every rider, in the pack or out of it, goes only as fast as their
@@ -41,9 +54,11 @@
 - Between turns, a worker holds the wheel at up to effort 4 even if their effort is lower.
 - If nobody in a group works, whoever is on the front rides at effort 1.
 - After an attack a rider goes on working, and after following one (25 seconds) they sit in. An
-  attack can be followed from 80 m behind it or 30 m ahead of it.
+  attack can be followed from 80 m behind it or 30 m ahead of it. A rider isn't alone while someone
+  in their group is still following them, so they're taking a turn, or else ride at effort 1.
 - In a small group, only a turn at effort 3 or more counts as work, and half of a fair share is
   enough. Nobody minds a freeloader uphill, and the pack forgets all debts.
+- The news calls a break caught once nine other riders have reached the front.
 - A break feels safe with a lead of about 10 seconds, plus 9 for each kilometer left. The pack
   chases once the gap passes about 3 seconds a kilometer, and more before a closing climb.
 - A rider who empties the reserve is held to 85% of their limit, and can't attack, until a quarter
@@ -60,4 +75,4 @@
   - K is at least 15 more than L: "You kept something for the finish, and you used it."
   - L is 20 or more: "You crossed the line with L% of your reserve unspent."
   - Otherwise: "You had only K% of your reserve left for the last kilometer."
-- Going back to the menu moves on to the next day. Nothing is saved.
+- Going back to the menu moves on to the next day, which after 4294967295 is 0. Nothing is saved.

@@ -40,6 +40,8 @@ then everyone rides.
   rivals never touch yours.
 - **Nobody rides beyond their legs.** The watts are within the limit and the kick, or within 85% of
   the limit for a rider who is blown or eating. Watts above the limit come out of the reserve.
+  With a kick, effort 4 is just the limit, and only 5 and 6 are above it. The other efforts' exact
+  watts aren't proved.
 - **The reserve recovers and fatigue stays.** Riding below the limit refills a drained reserve, by
   no more than it saved. Fatigue never falls. Riding at half the limit or more always adds to it,
   and burns fuel if there's any. How fast the reserve refills is only tested, and the fatigue and
@@ -49,9 +51,9 @@ then everyone rides.
   shelter. Only someone who is following a wheel or an attack ever brakes.
 - **Shelter.** At a steady 40 km/h or more on the flat, a close wheel saves at least a quarter of
   the effort. On 8% or more at up to 20 km/h, even a whole pack saves no more than 6%.
-- **Groups and gaps.** Everyone who is still racing is in one group, in order, and groups split at
-  15 m. The gaps that are worked out for the rivals and for the screen are within 10 seconds of how
-  long ago the rider ahead passed that spot.
+- **Groups and gaps.** Each rider who is still racing is in just one group, in order, and groups
+  split at 15 m. The gaps that are worked out for the rivals and for the screen are within 10
+  seconds of how long ago the rider ahead passed that spot.
 - **Rivals' reasons.** Each rival decides every fourth second, from their real legs, group, gaps and
   distance left, and a count of who has been sitting on that follows the rules in NOTES.md. None
   chooses to work with under a fifth of their reserve, or under 30% freshness. None in a small group
@@ -63,7 +65,10 @@ then everyone rides.
   who has just decided works or sits in as they chose. Whenever a worker is within 3.5 m of the head
   of the line, a worker leads it at their own effort. Off the climbs, none goes before another there
   who is earlier in the queue and offers more than effort 1. A turn ends after 30 seconds. Someone
-  who sits in only leads others for want of a worker, and then at effort 1.
+  who sits in only leads others for want of a worker, and then at effort 1, even if those others
+  are still following their attack.
+- **Only a freeloader is blamed.** The rider whom a group won't tow owes the most in that small
+  group, and over two minutes more than a rival there who is refusing to work.
 - **The timer doesn't change the race.** The race always follows from the stage, the day, and your
   commands with the race seconds at which you gave them, however the timer was sped up or paused. A
   beat doesn't move it while it's paused, or while the help is open.
@@ -85,6 +90,8 @@ then everyone rides.
 - That everyone finishes, that each stage can be won, and when the timer slows.
 - That the diary is shown every second, that the recap shows your own table and words its verdict,
   and that the timer's speed doesn't change the recap or the commentary.
+- What the news and the coach say, such as when a break is caught. It's proved that the coach only
+  warns of losing a wheel when someone in your group is over 3 m ahead.
 - The keys, `--seed` and everything that's drawn, including the gauges and the recap's charts.
 
 The proofs are about steps that end, so they don't rule out a panic. Indexes and number ranges that
