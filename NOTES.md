@@ -1,27 +1,11 @@
 # Notes
 
 ## Open questions
-- **Whose passing starts the clock, after the lead has changed hands?** A gap is timed from the rider
-  who leads now, or who won, and not from whoever was first past that spot. Just after a break is
-  caught, the other reading gives larger gaps. They differ by over 5 seconds at some point in three
-  races out of four, and by over 30 in about one in 30. The ticket on gaps calls the winner the
-  front of the race and keeps the earlier gaps as they were, so that reading wasn't taken.
-- **Should spent legs stop a rival at once?** Rule 5 is applied each time that a rival thinks. So one
-  can work for up to 3 seconds more, and one who is sprinting for the line doesn't think again.
-  Sitting in there would drop them to effort 1 on the front, so that was left as it is.
 - **Should rivals ride past a player who blocks the front?** Each `t` starts a new turn, and off the
   climbs nobody takes over from a turn at effort 2. So pressing it again and again holds up a pack
   that wants to chase. On Pic du Corbeau, day 1, that about doubles the break's largest lead.
 - **Should a debt follow a rider into another small group?** It does, so in about one race in five,
   rivals refuse to tow someone who has only just joined them. They could count only what they saw.
-- **Is a break of nine or more a pack?** It is, so it doesn't resent a freeloader or quarrel, even
-  with the rest of the field a minute behind. It could stay a break while a larger group chases it.
-- **Should the recap's "took the wind" count every second without shelter?** It counts the time on
-  the front, alone and attacking. Time spent alongside a wheel or off it is "In the wheels", and in
-  a small group that can be five minutes a day.
-- **Should a follower brake sooner downhill?** At 6% down, someone behind a single wheel keeps
-  rolling up alongside it, and has no shelter for about half the time. They still pay under a
-  quarter of what the leader does. Steadying them would change every day's race.
 
 ## Rules that must always hold
 1. **Nobody gets free speed.** Every rider, in the pack or out of it, goes only as fast as their
@@ -30,25 +14,28 @@
    legs, and nobody spends a reserve that they don't have.
 3. **My reserve comes back when I ease off, but the day's fatigue never does.**
 4. **Shelter saves me a lot on a fast road, and little on a steep climb.**
-5. **Rivals work for their own reasons.** They stop when their legs are gone, they won't tow a
+5. **Rivals work for their own reasons.** One whose legs are gone stops at their next thought,
+   within 4 seconds, though one who is sprinting for the line sees it through. They won't tow a
    freeloader for long, and they quarrel once the break looks safe.
 6. **The recap adds up.** All the strength that I spent is in it, once.
 7. **The clock doesn't change the race.** Nothing moves while it's paused, and speeding it up only
    makes the same race go by sooner. The same day and the same keys give the same race and result.
-8. **A gap means one thing all day.** To within 5 seconds, it's how long ago the front of the race
-   passed the spot where that group's first rider is now. Once someone has won, the front of the race
-   is the winner, and every group on the road has a gap.
+8. **A gap means one thing all day.** To within 5 seconds, it's how long ago the rider who leads
+   now, or who won, passed the spot where that group's first rider is now, since that's the time to
+   make up. Once someone has won, every group on the road has a gap.
 9. **The recap says that I used my reserve at the finish only if I did.**
 
 ## Other rules that a player would notice
 - There are no teams. Each rival has a talent (raider, diesel, climber or finisher), and a form and
   a temper that change with the day.
-- A gap of more than 15 m splits a group, and nine riders or more are a pack.
+- A gap of more than 15 m splits a group, and nine riders or more are a pack, wherever they are on
+  the road.
 - The arrow beside a gap shows that it has grown or shrunk by 2 seconds or more in about a minute.
 - A rival thinks every 4 seconds, and sprints for the last 11 to 17. If they have no kick for an
   attack or for following one, they work or sit in as their mood says.
 - Once the winner is home, rivals race for their places, by the gap to the first group on the road.
 - Shelter depends only on the distance to the riders ahead. The lanes in the close view are for show.
+- Downhill, a follower may keep rolling up alongside the wheel ahead, and has no shelter while there.
 - A turn lasts 30 seconds. Uphill, only the strongest workers get one, and elsewhere an easy turn is
   skipped if anyone offers more.
 - Between turns, a worker holds the wheel at up to effort 4 even if their effort is lower.
@@ -68,6 +55,7 @@
 - The timer runs at 2, 5, 10, 20 or 60 times real time. Except at 60, it slows to at most 3 while
   the player or someone near attacks, and in the last 500 m.
 - Quitting during a race asks first. When the player finishes, the rest of the race is run at once.
+- The recap's "took the wind" is the time on the front, alone and attacking.
 - The recap's last line is about hunger at the finish, or else about being blown for over 30 seconds.
   Otherwise it goes by K, the reserve at the first second with 1 km or less to go, and L, the reserve
   at the line, in whole percent as the gauge shows them. The first of these that applies is shown:
