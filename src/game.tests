@@ -1,3 +1,5 @@
+import ./helpers { can_take_over, offers_more }
+import ./orders { Effort }
 import ./stage { kilometer, stages }
 
 test "the same seed gives the same race, and another gives another" {
@@ -66,4 +68,30 @@ test "every stage can be won, but the same plan doesn't always win it" {
   })
 
   expect 1 <= places.count(place => place == 1) < 8
+}
+
+test "asking for the front again and again doesn't hold up a chase" {
+  set_time_limit(120s)
+  effort = each(Effort.steady, Effort.tempo)
+  (period, sits_in_at) = each((20, none), (10, some(0)), (20, some(10)))
+  var game = Game.new(stages[0], 1), seconds_in_the_way = 0, has_led_a_chase = false
+  game.command(:set_effort(effort))
+  while game.place() is none {
+    if sits_in_at == game.race.seconds % period { game.command(:sit_in) }
+    if game.race.seconds % period == 0 { game.command(:take_front) }
+
+    near = List.filled_by(entrants.size, id => Size(id)).filter(id => can_take_over(game.race, id))
+    game.advance()
+    chasers = near.filter(id => game.rivals.moods[id] is :chasing and offers_more(game.race, id))
+    if game.race.riders[player].activity is :leading and not chasers.is_empty() {
+      seconds_in_the_way += 1
+      has_led_a_chase = true
+    } else {
+      seconds_in_the_way = 0
+    }
+
+    expect seconds_in_the_way <= 30
+  }
+
+  expect has_led_a_chase
 }

@@ -43,3 +43,17 @@ pub fn shown_gap(text: Str) -> Int? {
   (minutes, seconds) = (try text.strip_prefix("+")).cut(':')
   60 * (try minutes.to_int()) + (try (try seconds).to_int())
 }
+
+// Whether this rider is within 3.5 m of the head of the player's line, off the climbs.
+pub fn can_take_over(race: Race, id: Size) -> Bool {
+  group = race.groups[race.group_of(player) else return false]
+  group.members.has(id) and race.grade_under(group.head()) < 40 and group.members.all(other => {
+    race.orders[other].tactic is :attack(_) | :cover(_, _)
+      or race.riders[other].position - race.riders[id].position <= 3500
+  })
+}
+
+// Whether this rider is working, at a higher effort than the player's.
+pub fn offers_more(race: Race, id: Size) -> Bool {
+  race.orders[id].tactic is :work and Int(race.orders[id].effort) > Int(race.orders[player].effort)
+}

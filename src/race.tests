@@ -1,5 +1,5 @@
 import ./helpers { lead, run_for, twins }
-import ./roster { entrants }
+import ./roster { entrants, player }
 
 fn line_of_four(grade: Int) -> Race { twins(50_000, grade, [6, 4, 2, 0]) }
 
@@ -45,6 +45,30 @@ test "a turn starts from the back of the line" {
   race.command(3, :take_front)
   run_for(edit race, 25)
   expect race.groups[0].head() == 3 and race.riders[3].shelter == 0
+}
+
+// Runs the race, and returns who was on the front in each second.
+fn leaders_for(edit race: Race, seconds: Int) -> List<Size> {
+  var leaders = List<Size>()
+  for _ in 0..seconds {
+    race.advance()
+    leaders.push(race.riders.find_where(rider => rider.activity is :leading) else panic("nobody"))
+  }
+
+  leaders
+}
+
+test "after a turn, those who offer more have theirs before the same rider leads again" {
+  (effort, next_turns) = each((Effort.tempo, [1, 2, player]), (Effort.flat_out, [player, 1, 2]))
+  var race = twins(50_000, 0, [1, 3, 2])
+  for id in [1, 2] { race.command(id, :work) }
+  race.command(player, :set_effort(:tempo))
+  race.command(player, :take_front)
+  expect leaders_for(edit race, 30) == List.filled(30, Size(player))
+
+  race.command(player, :set_effort(effort))
+  race.command(player, :take_front)
+  expect leaders_for(edit race, 90) == next_turns.flat_map(id => List.filled(30, Size(id)))
 }
 
 test "a rider lets the wheel go rather than pass their effort, and the next comes around" {
