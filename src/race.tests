@@ -1,4 +1,4 @@
-import ./helpers { lead, run_for, twins }
+import ./helpers { can_take_over, lead, offers_more, run_for, twins }
 import ./roster { entrants, player }
 
 fn line_of_four(grade: Int) -> Race { twins(50_000, grade, [6, 4, 2, 0]) }
@@ -195,4 +195,77 @@ test "the same riders with other names, talents and ids ride the same race" (
       expect rider.position == twin.position and rider.legs == twin.legs
     }
   }
+}
+
+// A tally of the seconds that each rider has worked on the front, and of how many the player has
+// had since each one last finished 30 of their own.
+type Turns { pulled: [Size; 4] = [0; 4], waited: [Size; 4] = [0; 4] }
+
+fn Turns.watch(edit self, race: Race) {
+  pullers = [0, 1, 2, 3].filter(id => {
+    race.orders[id].tactic is :work and race.riders[id].activity is :leading | :alone
+  })
+
+  for id in 1..4 {
+    if pullers.has(player) { @waited[id] += 1 }
+    if not pullers.has(id) { continue }
+    @pulled[id] += 1
+    if @pulled[id] % 30 == 0 { @waited[id] = 0 }
+  }
+}
+
+type Key = take_front | sit_in | effort(RiderId, Effort)
+type Pause = Int where 0 <= it <= 40
+type OffTheClimbs = Int where -150 <= it < 40
+
+test "t takes the front at once, except from a near rider who offers more and has waited 30 s" (
+  grade: OffTheClimbs,
+  efforts: [Effort; 4],
+  keys: List<(Key, Pause)>,
+) {
+  var race = twins(1_000_000, grade, [3, 2, 1, 0]), turns = Turns {}
+  for id, effort in efforts {
+    race.command(id, :set_effort(effort))
+    race.command(id, :work)
+  }
+
+  for (key, pause) in keys {
+    match key {
+      :take_front => race.command(player, :take_front)
+      :sit_in => race.command(player, :sit_in)
+      :effort(id, effort) => race.command(id, :set_effort(effort))
+    }
+
+    for second in 0..pause {
+      must_wait = [1, 2, 3].any(id => {
+        can_take_over(race, id) and offers_more(race, id) and turns.waited[id] >= 30
+      })
+
+      // An easy turn is skipped if anyone offers more.
+      has_asked = key is :take_front and second == 0 and race.orders[player].effort is not :easy
+      is_near = can_take_over(race, player)
+      race.advance()
+      turns.watch(race)
+      is_leading = race.riders[player].activity is :leading | :alone
+      if must_wait { expect not is_leading } else if has_asked and is_near { expect is_leading }
+    }
+  }
+}
+
+test "a rider who offers more gets to the front from anywhere in the line" (
+  place: RiderId,
+  period: Pause,
+) {
+  var race = twins(50_000, 0, [8, 6, 4, 2, 0])
+  for id in 0..5 {
+    race.command(id, :set_effort(if id == place + 1 { :limit } else { :steady }))
+    race.command(id, :work)
+  }
+
+  for second in 0..150 {
+    if second % (period + 1) == 0 { race.command(player, :take_front) }
+    race.advance()
+  }
+
+  expect race.riders[place + 1].ledger.spent_on(:leading).seconds >= 30
 }
