@@ -1,9 +1,6 @@
 # Notes
 
 ## Open questions
-- **Should rivals ride past a player who blocks the front?** Each `t` starts a new turn, and off the
-  climbs nobody takes over from a turn at effort 2. So pressing it again and again holds up a pack
-  that wants to chase. On Pic du Corbeau, day 1, that about doubles the break's largest lead.
 - **Should a debt follow a rider into another small group?** It does, so in about one race in five,
   rivals refuse to tow someone who has only just joined them. They could count only what they saw.
 
@@ -24,6 +21,10 @@
    now, or who won, passed the spot where that group's first rider is now, since that's the time to
    make up. Once someone has won, every group on the road has a gap.
 9. **The recap says that I used my reserve at the finish only if I did.**
+10. **Off the climbs, no way of pressing `t` and `s` keeps the front from riders who offer more for
+    longer than my turn.** After 30 seconds on the front, a rider gives way to each worker who offers
+    a higher effort and is near enough to take over, until that worker has had a turn. Otherwise `t`
+    takes the front at once.
 
 ## Other rules that a player would notice
 - There are no teams. Each rival has a talent (raider, diesel, climber or finisher), and a form and
@@ -37,7 +38,11 @@
 - Shelter depends only on the distance to the riders ahead. The lanes in the close view are for show.
 - Downhill, a follower may keep rolling up alongside the wheel ahead, and has no shelter while there.
 - A turn lasts 30 seconds. Uphill, only the strongest workers get one, and elsewhere an easy turn is
-  skipped if anyone offers more.
+  skipped if anyone offers more. A rival whose turn is cut into finishes what's left of it later.
+- A worker is near enough to take over within 3.5 m of the head of the line. One who is farther back
+  moves up the line once the rider on the front has to give way to them.
+- Those 30 seconds on the front needn't be in a row. Any second of work there counts, even uphill or
+  alone, and an attack that's seen through starts the count again.
 - Between turns, a worker holds the wheel at up to effort 4 even if their effort is lower.
 - If nobody in a group works, whoever is on the front rides at effort 1.
 - After an attack a rider goes on working, and after following one (25 seconds) they sit in. An

@@ -64,9 +64,12 @@ then everyone rides.
 - **A choice becomes a turn, or a refusal.** Unless they're attacking or following an attack, a rival
   who has just decided works or sits in as they chose. Whenever a worker is within 3.5 m of the head
   of the line, a worker leads it at their own effort. Off the climbs, none goes before another there
-  who is earlier in the queue and offers more than effort 1. A turn ends after 30 seconds. Someone
-  who sits in only leads others for want of a worker, and then at effort 1, even if those others
-  are still following their attack.
+  who is earlier in the queue, offers more than effort 1 and needn't give way. A turn ends after 30
+  seconds. Someone who sits in only leads others for want of a worker, and then at effort 1, even if
+  those others are still following their attack.
+- **Nobody hogs the front.** Off the climbs, nobody leads while a worker within those 3.5 m offers a
+  higher effort, if they've worked 30 seconds on the front since that worker last finished a turn.
+  No command changes that count, though the end of an attack starts it again.
 - **Only a freeloader is blamed.** The rider whom a group won't tow owes the most in that small
   group, and over two minutes more than a rival there who is refusing to work.
 - **The timer doesn't change the race.** The race always follows from the stage, the day, and your
@@ -82,7 +85,8 @@ then everyone rides.
 
 ## What's only tested
 - That a rider who follows a wheel spends what's needed to hold it, whoever they are. It's only
-  proved that they stay within their effort. Also which of several workers leads uphill.
+  proved that they stay within their effort. Also which of several workers leads uphill, and that a
+  worker who offers more moves up from farther back in the line.
 - When rivals attack, follow, sprint and eat, when the pack chases, what they see of the last climb,
   and what they choose between the cases above.
 - That each gap is within 5 seconds of a roadside clock, before and after the winner finishes, that

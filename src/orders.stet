@@ -27,6 +27,10 @@ pub data Orders {
   // Workers take their turns in the order of this number, which is when their last turn ended.
   ticket: Int = 0,
   seconds_into_turn: Size = 0,
+  // Each second that they've worked on the front since their last attack, and when they last saw a
+  // turn through. No command changes these two, so asking for the front can't wipe them.
+  pulls: List<Size> = [],
+  turn_ended: Size = 0,
   // This goes on counting when an attack is prolonged.
   seconds_into_attack: Size = 0,
 }
@@ -58,10 +62,21 @@ pub fn Orders.take_front(edit self, now: Size) {
   (@tactic, @ticket, @seconds_into_turn) = (:work, -1 - now, 0)
 }
 
+// Whether the other is a worker who offers more, and hasn't finished a turn in the time that this
+// rider has had a whole one.
+pub fn Orders.owes_turn_to(self, other: Orders) -> Bool {
+  other.tactic is :work
+    and other.effort.percent_of_threshold > @effort.percent_of_threshold
+    and @pulls.get(@pulls.size - turn_seconds) is some(began)
+    and began > other.turn_ended
+}
+
 // What a second does to orders. A turn ends after 30 seconds on the front, which sends the rider to
 // the back of the queue, and only the end of an attack puts someone to work without their asking.
 pub spec fn has_aged(before: Orders, after: Orders, now: Int, was_pulling: Bool) -> Bool {
   pulled = before.seconds_into_turn + if was_pulling { 1 } else { 0 }
+  if after.turn_ended != (if pulled >= 30 { now } else { before.turn_ended }) { return false }
+  if not is_tallied(before, after, now, was_pulling) { return false }
   after.effort == before.effort and match before.tactic {
     :sit_in | :work => after.tactic == before.tactic
       and if pulled >= 30 {
@@ -82,17 +97,32 @@ pub spec fn has_aged(before: Orders, after: Orders, now: Int, was_pulling: Bool)
   }
 }
 
+// Every second on the front is kept, and only the end of an attack starts the count again.
+spec fn is_tallied(before: Orders, after: Orders, now: Int, was_pulling: Bool) -> Bool {
+  if before.tactic is :attack(..=1) { return after.pulls.is_empty() }
+  if was_pulling { after.pulls == before.pulls + [now] } else { after.pulls == before.pulls }
+}
+
 pub fn Orders.pass_second(edit self, now: Size, is_pulling: Bool) {
   claim has_aged(old self, self, now, is_pulling)
 
   @seconds_into_attack = if @tactic is :attack(_) { @seconds_into_attack + 1 } else { 0 }
-  if is_pulling { @seconds_into_turn += 1 }
-  if @seconds_into_turn >= turn_seconds { (@ticket, @seconds_into_turn) = (now, 0) }
+  if is_pulling {
+    @seconds_into_turn += 1
+    @pulls.push(now)
+  }
+
+  if @seconds_into_turn >= turn_seconds {
+    (@ticket, @turn_ended, @seconds_into_turn) = (now, now, 0)
+  }
 
   match @tactic {
     :sit_in | :work => {}
     :attack(left) if left > 1 => @tactic = :attack(left - 1)
-    :attack(_) => @take_front(now)
+    :attack(_) => {
+      @pulls.clear()
+      @take_front(now)
+    }
     :cover(attacker, left) if left > 1 => @tactic = :cover(attacker, left - 1)
     :cover(_, _) => @tactic = :sit_in
   }

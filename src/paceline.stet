@@ -37,8 +37,8 @@ fn Field.pacesetter(self, group: Group) -> Size? {
   proved require @has(group)
   spec bunch = @bunch(group)
   claim if result is some(chosen) {
-    group.members.has(chosen) and bunch.is_ready(chosen) and every other in group.members {
-      not (bunch.is_ready(other) and bunch.goes_before(other, chosen))
+    group.members.has(chosen) and bunch.may_lead(chosen) and every other in group.members {
+      not (bunch.may_lead(other) and bunch.is_earlier(other, chosen))
     }
   } else {
     every other in group.members { not bunch.is_ready(other) }
@@ -46,14 +46,38 @@ fn Field.pacesetter(self, group: Group) -> Size? {
 
   queue = @queue(group)
   front = try queue.map(id => @riders[id].position).max()
-  id = try queue.first_where(id => @orders[id].tactic is :work and @is_near(id, front))
+  ready = queue.filter(id => @orders[id].tactic is :work and @is_near(id, front))
+  prove every id in group.members { ready.has(id) == bunch.is_ready(id) }
+  prove every id in ready {
+    bunch.must_give_way(id) == ready.any(other => @gives_way(group, id, other))
+  }
+
+  prove every later, id in ready {
+    every earlier in 0..later { not bunch.is_earlier(id, ready[earlier]) }
+  }
+
+  // Someone is left, since whoever offers the most gives way to nobody.
+  prove if ready.max_by(id => @orders[id].effort.percent_of_threshold) is some(keenest) {
+    not ready.any(other => @gives_way(group, keenest, other))
+  }
+
+  id = try ready.first_where(id => not ready.any(other => @gives_way(group, id, other)))
   id
+}
+
+// Whether one worker has to let another have a turn first, wherever the two are in the queue.
+fn Field.gives_way(self, group: Group, id: Size, other: Size) -> Bool {
+  @orders[id].owes_turn_to(@orders[other]) and not @is_climbing(group)
+}
+
+fn Field.is_climbing(self, group: Group) -> Bool {
+  @conditions[group.head()].grade >= climbing_grade
 }
 
 fn Field.is_near(self, id: Size, position: Int) -> Bool { position - @riders[id].position <= reach }
 
-// The line as it should be: the workers in the order of their turns, and then those who sit in. A
-// worker who would slow the group down waits behind the others.
+// The workers in the order of their turns, and then those who sit in. A worker who would slow the
+// group down waits behind the others.
 fn Field.queue(self, group: Group) -> List<Size> {
   proved require @has(group)
   claim every id in result {
@@ -70,15 +94,29 @@ fn Field.queue(self, group: Group) -> List<Size> {
 
   claim every later, id in result {
     every earlier in 0..later {
-      if @orders[id].tactic is :work { not @bunch(group).goes_before(id, result[earlier]) }
+      if @orders[id].tactic is :work { not @bunch(group).is_earlier(id, result[earlier]) }
     }
   }
 
   workers = group.members.filter(id => @orders[id].tactic is :work)
   sitters = group.members.filter(id => @orders[id].tactic is :sit_in)
-  is_climbing = @conditions[group.head()].grade >= climbing_grade
+  is_climbing = @is_climbing(group)
   best = workers.map(id => @offer(id, is_climbing)).max() else return sitters
   workers.sorted_by(id => (100 * @offer(id, is_climbing) < 96 * best, @orders[id].ticket)) + sitters
+}
+
+// The line as it should be. That's the queue, except that a worker moves up if someone earlier in
+// it has to give way to them, since they might otherwise never come near enough to take over.
+fn Field.line(self, group: Group) -> List<Size> {
+  proved require @has(group)
+
+  queue = @queue(group)
+  var moving_up = List<Size>()
+  for at, id in queue {
+    if queue[..at].any(earlier => @gives_way(group, earlier, id)) { moving_up.push(id) }
+  }
+
+  queue.sorted_by(id => not moving_up.has(id))
 }
 
 // What a worker's turn is worth. Uphill that's power for weight, and elsewhere any steady turn will
@@ -131,12 +169,12 @@ pub fn Field.choose_strokes(self, group: Group, edit strokes: [Stroke]) {
     }
   }
 
-  queue = @queue(group)
-  leader = @pacesetter(group) else queue.max_by(id => @riders[id].position) else return
-  is_alone = queue.size == 1 and not @is_followed(group, leader)
+  line = @line(group)
+  leader = @pacesetter(group) else line.max_by(id => @riders[id].position) else return
+  is_alone = line.size == 1 and not @is_followed(group, leader)
   strokes[leader] = @leading_stroke(leader, is_alone)
-  prove if queue.size > 1 {
-    queue[0] != queue[1] and group.members.has(queue[0]) and group.members.has(queue[1])
+  prove if line.size > 1 {
+    line[0] != line[1] and group.members.has(line[0]) and group.members.has(line[1])
   }
 
   prove @is_chosen(group, leader, strokes[leader])
@@ -144,9 +182,9 @@ pub fn Field.choose_strokes(self, group: Group, edit strokes: [Stroke]) {
   // A rider who can't reach their place leaves it to the next, so the line closes up past them.
   var place = 1
   spec led = copy strokes
-  for at, id in queue {
+  for at, id in line {
     invariant every other, stroke in strokes {
-      if other != leader and queue[..at].has(other) {
+      if other != leader and line[..at].has(other) {
         @is_chosen(group, other, stroke)
       } else {
         stroke == led[other]

@@ -20,16 +20,32 @@ pub spec fn Bunch.is_ready(self, id: Size) -> Bool {
   }
 }
 
-// Off the climbs, whoever has waited longer goes first, unless they only offer an easy turn.
-pub spec fn Bunch.goes_before(self, one: Size, other: Size) -> Bool {
+// Off the climbs, a rider has had their share of the front once they've worked there for 30 seconds
+// since a ready worker, who offers a higher effort, last finished a turn.
+pub spec fn Bunch.must_give_way(self, id: Size) -> Bool {
+  own = @orders.get(id) else return false
+  not @is_climbing and any other in @members {
+    @is_ready(other)
+      and @orders.get(other) is some(theirs)
+      and Int(theirs.effort) > Int(own.effort)
+      and own.pulls.size >= 30
+      and own.pulls[own.pulls.size - 30] > theirs.turn_ended
+  }
+}
+
+// Off the climbs, whoever has waited longer is earlier in the queue, unless they only offer an easy
+// turn.
+pub spec fn Bunch.is_earlier(self, one: Size, other: Size) -> Bool {
   first = @orders.get(one) else return false
   second = @orders.get(other) else return false
   not @is_climbing and first.effort is not :easy and first.ticket < second.ticket
 }
 
+pub spec fn Bunch.may_lead(self, id: Size) -> Bool { @is_ready(id) and not @must_give_way(id) }
+
 spec fn Bunch.is_owed_turn(self, id: Size) -> Bool {
-  @is_ready(id) and every other in @members {
-    if other != id and @is_ready(other) { @goes_before(id, other) }
+  @may_lead(id) and every other in @members {
+    if other != id and @may_lead(other) { @is_earlier(id, other) }
   }
 }
 
@@ -65,6 +81,6 @@ pub spec fn Bunch.is_as_ordered(self, id: Size, activity: Activity, watts: Int) 
 
   activity is :leading
     and watts == orders.effort.watts(legs)
-    and @is_ready(id)
-    and every other in @members { not (@is_ready(other) and @goes_before(other, id)) }
+    and @may_lead(id)
+    and every other in @members { not (@may_lead(other) and @is_earlier(other, id)) }
 }

@@ -58,17 +58,27 @@ fn leaders_for(edit race: Race, seconds: Int) -> List<Size> {
   leaders
 }
 
-test "after a turn, those who offer more have theirs before the same rider leads again" {
-  (effort, next_turns) = each((Effort.tempo, [1, 2, player]), (Effort.flat_out, [player, 1, 2]))
+// A break of three, in which the player has just had a turn at effort 3 and the others offer 4.
+fn after_first_turn() -> Race {
   var race = twins(50_000, 0, [1, 3, 2])
   for id in [1, 2] { race.command(id, :work) }
   race.command(player, :set_effort(:tempo))
   race.command(player, :take_front)
   expect leaders_for(edit race, 30) == List.filled(30, Size(player))
+  race
+}
 
-  race.command(player, :set_effort(effort))
+test "after a turn, those who offer more have theirs before the same rider leads again" {
+  var race = after_first_turn()
   race.command(player, :take_front)
-  expect leaders_for(edit race, 90) == next_turns.flat_map(id => List.filled(30, Size(id)))
+  expect leaders_for(edit race, 90) == [1, 2, player].flat_map(id => List.filled(30, Size(id)))
+}
+
+test "a rider who offers the most can have another turn at once" {
+  var race = after_first_turn()
+  race.command(player, :set_effort(:flat_out))
+  race.command(player, :take_front)
+  expect leaders_for(edit race, 20) == List.filled(20, Size(player))
 }
 
 test "a rider lets the wheel go rather than pass their effort, and the next comes around" {

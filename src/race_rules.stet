@@ -114,7 +114,8 @@ pub spec fn is_obeyed(before: Orders, after: Orders, command: Command) -> Bool {
     :set_effort(effort) => after == Orders { ..before, effort }
     :sit_in => after == Orders { ..before, tactic: :sit_in }
     :work => after == Orders { ..before, tactic: :work }
-    :take_front => after.tactic is :work and after.effort == before.effort and after.ticket < 0
+    :take_front => after.ticket < 0
+      and after == Orders { ..before, tactic: :work, ticket: after.ticket, seconds_into_turn: 0 }
     :attack => after == Orders { ..before, tactic: :attack(15) }
     :cover => after.tactic is :cover(_, 25) and after == Orders { ..before, tactic: after.tactic }
     :eat => after == before
