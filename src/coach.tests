@@ -1,4 +1,4 @@
-import ./helpers { freeload }
+import ./helpers { Company, freeload }
 import ./stage { stages }
 
 // Rides until the advice has these words, and says whether that was within so many seconds.
@@ -55,4 +55,16 @@ test "a player who is ahead of their whole group isn't told that they're losing 
   while game.race.seconds < (1h + 7m + 59s).seconds() { game.advance() }
   expect game.race.groups.any(group => group.head() == player and group.size() == 9)
   expect not advice(game).text.contains("losing the wheel")
+}
+
+test "a player isn't blamed by a rival whom they've only just met" {
+  var game = Game.new(stages[1], 13), company = Company.new()
+  while game.race.group_of(player) is some(at) {
+    if advice(game).text.contains("They won't work until you do") {
+      expect company.can_blame(game, at, player)
+    }
+
+    company.watch(game.race)
+    game.advance()
+  }
 }

@@ -1,4 +1,4 @@
-import ./helpers { twins }
+import ./helpers { lead, run_for, twins }
 import ./stage { kilometer }
 
 // The player and three rivals, with one rider chasing this many meters behind.
@@ -91,4 +91,69 @@ test "a rival who is fed up stops working, even if they've no kick to follow an 
       if rivals.moods[id] is :refusing { expect race.orders[id].tactic is :sit_in }
     }
   }
+}
+
+// As `ride`, but any attack is called off at once.
+fn ride_quietly(edit race: Race, edit rivals: Rivals, seconds: Int) {
+  for _ in 0..seconds {
+    rivals.think(edit race)
+    for id in 1..race.riders.size {
+      if race.orders[id].tactic is :attack(_) { race.command(id, :sit_in) }
+    }
+
+    race.advance()
+  }
+}
+
+// The player has sat on rival 1 for ten minutes, and this many other rivals are chasing them.
+fn after_freeloading(chasers: Size) -> (Race, Rivals) {
+  var race = twins(60_000, 0, [1500, 1502] + List.filled_by(chasers, id => Size(2 * id)))
+  var rng = random.new(1)
+  var rivals = Rivals { ..Rivals.new(2 + chasers, edit rng), calms: List.filled(2 + chasers, 100) }
+  ride_quietly(edit race, edit rivals, 600)
+  expect race.groups[0].size() == 2 and rivals.moods[1] is :refusing
+  (race, rivals)
+}
+
+test "a newcomer has no grudge, and an old companion keeps theirs" {
+  var (race, rivals) = after_freeloading(chasers: 1)
+  while race.groups.size > 1 { ride_quietly(edit race, edit rivals, 1) }
+
+  // In the end the newcomer tires of them both, and the player is still the one who's blamed.
+  for second in 0..600 {
+    ride_quietly(edit race, edit rivals, 1)
+    expect rivals.moods[1] is :refusing and rivals.freeloader(race, 0) == player
+    if second < 200 {
+      expect rivals.moods[2] is :working and race.orders[2].tactic is :work
+    }
+  }
+
+  expect rivals.moods[2] is :refusing
+}
+
+test "dropping off the back and returning doesn't clear a debt" {
+  var (race, rivals) = after_freeloading(chasers: 0)
+  race.command(1, :attack)
+  while lead(race, 1, player) < 50 { ride(edit race, edit rivals, 1) }
+  ride(edit race, edit rivals, seconds_per_thought)
+  expect rivals.moods[1] is :working
+
+  race.command(player, :set_effort(:flat_out))
+  while race.groups.size > 1 { ride_quietly(edit race, edit rivals, 1) }
+  ride_quietly(edit race, edit rivals, seconds_per_thought)
+  expect rivals.moods[1] is :refusing and rivals.freeloader(race, 0) == player
+}
+
+test "two who get away again after a spell in a pack start afresh" {
+  var (race, rivals) = after_freeloading(chasers: 7)
+  while not race.groups[0].is_pack() { ride_quietly(edit race, edit rivals, 1) }
+  ride_quietly(edit race, edit rivals, 60)
+
+  // The others don't get to think, so nobody else follows.
+  race.command(1, :attack)
+  race.command(player, :cover)
+  run_for(edit race, 25)
+  expect race.groups[0].members.sorted() == [player, 1]
+  ride_quietly(edit race, edit rivals, seconds_per_thought)
+  expect rivals.moods[1] is :working and rivals.outlook(race, 0, 1).grievance <= seconds_per_thought
 }
