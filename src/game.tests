@@ -1,4 +1,4 @@
-import ./helpers { can_take_over, offers_more }
+import ./helpers { Company, can_take_over, freeload, offers_more }
 import ./orders { Effort }
 import ./stage { kilometer, stages }
 
@@ -95,4 +95,32 @@ test "asking for the front again and again doesn't hold up a chase" {
 
   // At effort 3 the pack never needs to chase, and 10 seconds of sitting in loses the front.
   if effort is :steady and sits_in_at != 10 { expect has_led_a_chase }
+}
+
+type Day = Int where 0 <= it < 1000
+
+test "a rival only refuses to tow someone who has sat on in their company" (
+  day: Day,
+  is_freeloading: Bool,
+) {
+  set_time_limit(120s)
+  var game = Game.new(stages[day % stages.size], day), company = Company.new()
+  while game.place() is none {
+    for at in 0..game.race.groups.size {
+      if game.rivals.freeloader(game.race, at) is some(id) {
+        expect company.can_blame(game, at, id)
+      }
+    }
+
+    company.watch(game.race)
+    (groups, moods) = (game.race.groups, game.rivals.moods)
+    if is_freeloading { freeload(edit game) } else { game.advance() }
+    for group in groups {
+      for rival in group.members {
+        if game.rivals.moods[rival] is :refusing and moods[rival] is not :refusing {
+          expect group.members.any(id => company.has_sat_on(id, rival))
+        }
+      }
+    }
+  }
 }
