@@ -1,9 +1,5 @@
 # Notes
 
-## Open questions
-- **Should a debt follow a rider into another small group?** It does, so in about one race in five,
-  rivals refuse to tow someone who has only just joined them. They could count only what they saw.
-
 ## Rules that must always hold
 1. **Nobody gets free speed.** Every rider, in the pack or out of it, goes only as fast as their
    own pedaling, the slope and the wheels ahead allow.
@@ -22,9 +18,15 @@
    make up. Once someone has won, every group on the road has a gap.
 9. **The recap says that I used my reserve at the finish only if I did.**
 10. **Off the climbs, no way of pressing `t` and `s` keeps the front from riders who offer more for
-    longer than my turn.** After 30 seconds on the front, a rider gives way to each worker who offers
-    a higher effort and is near enough to take over, until that worker has had a turn. Otherwise `t`
-    takes the front at once.
+    longer than my turn.** After 30 seconds on the front, a rider gives way to each worker who
+    offers a higher effort and is near enough to take over, until that worker has had a turn.
+    Otherwise `t` takes the front at once.
+11. **A rival only refuses to tow someone who has sat on in their company.** They compare their own
+    share with another rider's only over the time that the two have spent in the same small group.
+    The news, the coach and the list of groups blame only a rider against whom a refusing rival
+    there has such a grudge.
+12. **A break tires of a real freeloader, who can't clear the debt by dropping off the back and
+    returning.** A grudge is remembered if two riders part, and forgotten once either is in a pack.
 
 ## Other rules that a player would notice
 - There are no teams. Each rival has a talent (raider, diesel, climber or finisher), and a form and
@@ -36,7 +38,8 @@
   attack or for following one, they work or sit in as their mood says.
 - Once the winner is home, rivals race for their places, by the gap to the first group on the road.
 - Shelter depends only on the distance to the riders ahead. The lanes in the close view are for show.
-- Downhill, a follower may keep rolling up alongside the wheel ahead, and has no shelter while there.
+- Downhill, a follower may keep rolling up alongside the wheel ahead, and has no shelter while
+  there.
 - A turn lasts 30 seconds. Uphill, only the strongest workers get one, and elsewhere an easy turn is
   skipped if anyone offers more. A rival whose turn is cut into finishes what's left of it later.
 - A worker is near enough to take over within 3.5 m of the head of the line. One who is farther back
@@ -49,7 +52,10 @@
   attack can be followed from 80 m behind it or 30 m ahead of it. A rider isn't alone while someone
   in their group is still following them, so they're taking a turn, or else ride at effort 1.
 - In a small group, only a turn at effort 3 or more counts as work, and half of a fair share is
-  enough. Nobody minds a freeloader uphill, and the pack forgets all debts.
+  enough. Nobody minds a freeloader uphill.
+- A rival puts up with a longer wait in a larger group, but one who is already refusing doesn't
+  relent because someone joins. If there are grudges against several riders, the one who's blamed is
+  the one against whom the whole group's come to the most.
 - The news calls a break caught once nine other riders have reached the front.
 - A break feels safe with a lead of about 10 seconds, plus 9 for each kilometer left. The pack
   chases once the gap passes about 3 seconds a kilometer, and more before a closing climb.

@@ -55,12 +55,13 @@ then everyone rides.
   split at 15 m. The gaps that are worked out for the rivals and for the screen are within 10
   seconds of how long ago the rider ahead passed that spot.
 - **Rivals' reasons.** Each rival decides every fourth second, from their real legs, group, gaps and
-  distance left, and a count of who has been sitting on that follows the rules in NOTES.md. None
+  distance left, and a count for each pair of riders of who has sat on while they were in a small
+  group together. It stands still while they're apart, and is wiped when either is in a pack. None
   chooses to work with under a fifth of their reserve, or under 30% freshness. None in a small group
-  does off the climbs once someone owes eight minutes more than they do, or anywhere when it leads
-  by over 2:10 with 3 km or less to go. With half their reserve and freshness, nobody owing more
-  than they do, 10 km or more to go and the chase within 50 seconds, all of them choose to work off
-  the climbs. This leaves out a rival who is within 18 seconds of the line, and may be sprinting.
+  does off the climbs once someone has sat on eight minutes more than they have, or anywhere when it
+  leads by over 2:10 with 3 km or less to go. With half their reserve and freshness, no grudge, 10
+  km or more to go and the chase within 50 seconds, all of them choose to work off the climbs. This
+  leaves out a rival who is within 18 seconds of the line, and may be sprinting.
 - **A choice becomes a turn, or a refusal.** Unless they're attacking or following an attack, a rival
   who has just decided works or sits in as they chose. Whenever a worker is within 3.5 m of the head
   of the line, a worker leads it at their own effort. Off the climbs, none goes before another there
@@ -70,8 +71,10 @@ then everyone rides.
 - **Nobody hogs the front.** Off the climbs, nobody leads while a worker within those 3.5 m offers a
   higher effort, if they've worked 30 seconds on the front since that worker last finished a turn.
   No command changes that count, though the end of an attack starts it again.
-- **Only a freeloader is blamed.** The rider whom a group won't tow owes the most in that small
-  group, and over two minutes more than a rival there who is refusing to work.
+- **Only a freeloader is blamed.** A rival only decides to refuse when someone in their group has
+  sat on for over two minutes more than they have, in their company. The rider whom a group won't
+  tow is one against whom a refusing rival there has such a grudge. Once one comes to eight minutes,
+  someone is blamed, and the group holds at least as much against them.
 - **The timer doesn't change the race.** The race always follows from the stage, the day, and your
   commands with the race seconds at which you gave them, however the timer was sped up or paused. A
   beat doesn't move it while it's paused, or while the help is open.
@@ -88,7 +91,8 @@ then everyone rides.
   proved that they stay within their effort. Also which of several workers leads uphill, and that a
   worker who offers more moves up from farther back in the line.
 - When rivals attack, follow, sprint and eat, when the pack chases, what they see of the last climb,
-  and what they choose between the cases above.
+  and what they choose between the cases above. That includes going on refusing when someone joins,
+  and which of several freeloaders is blamed before eight minutes.
 - That each gap is within 5 seconds of a roadside clock, before and after the winner finishes, that
   the screen shows it, and that its arrow points the right way.
 - That everyone finishes, that each stage can be won, and when the timer slows.

@@ -37,7 +37,7 @@ test "a rider who attacks because they're tired of towing isn't then blamed for 
 
 test "a break of eight isn't caught by one rider joining it" {
   var game = Game.new(stages[0], 17), commentary = Commentary.new()
-  while game.race.seconds < (51m + 25s).seconds() {
+  while game.race.seconds < (57m + 25s).seconds() {
     freeload(edit game)
     commentary.observe(game)
   }

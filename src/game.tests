@@ -2,6 +2,9 @@ import ./helpers { Company, can_take_over, freeload, offers_more }
 import ./orders { Effort }
 import ./stage { kilometer, stages }
 
+// For the tests of what's shown, which can then set up any race.
+pub fn game_of(take race: Race, take rivals: Rivals) -> Game { Game { race, rivals } }
+
 test "the same seed gives the same race, and another gives another" {
   races = [7, 7, 8].map(seed => {
     var game = Game.new(stages[0], seed)

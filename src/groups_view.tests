@@ -1,5 +1,7 @@
+import ./game { game_of }
 import ./helpers { shown_gap, twins }
 import ./orders { Effort }
+import ./rivals { after_freeloading, ride_quietly }
 import ./stage { Grade, stages }
 
 test shown_groups {
@@ -21,6 +23,14 @@ test "a row has the group's size, its gap and what it's doing" {
   size = game.race.groups[0].size()
   expect rows[0].starts_with(" 1 Break    {size}          taking turns ")
   expect rows[1].starts_with(" 2 Pack    {24 - size}  +0:40 ↑ rolling along    YOU ")
+}
+
+test "a group still won't tow a freeloader once a newcomer is working in it" {
+  var (race, rivals) = after_freeloading(chasers: 1)
+  while race.groups.size > 1 { ride_quietly(edit race, edit rivals, 1) }
+  ride_quietly(edit race, edit rivals, 20)
+  expect race.groups[0].head() == 2
+  expect doing(game_of(race, rivals), 0).text.trim() == "won't tow YOU"
 }
 
 // Every rider's position at every second, as timekeepers all along the road would have it.

@@ -8,6 +8,9 @@ import ./roster { Talent }
 // they put up with a freeloader and the smaller the lead that they trust.
 pub type Calm = Int where 60 <= it <= 160
 
+// The size of a group in which there's someone else to work with.
+pub type GroupSize = Size where it >= 2
+
 pub data Outlook {
   talent: Talent,
   calm: Calm = 100,
@@ -29,8 +32,10 @@ pub data Outlook {
   // In seconds, to the front of the race and to the next group behind.
   gap_ahead: Size = 0,
   gap_behind: Size? = none,
-  // How many more seconds than this rider the group's worst shirker has sat on.
+  // How many more seconds than this rider anyone in the group has sat on, in each other's company.
   grievance: Size = 0,
+  // If they're refusing to work, the smallest that their group has been since they began.
+  refusing_among: GroupSize? = none,
 }
 
 pub table Mood | is_working: Bool {
@@ -67,8 +72,11 @@ pub fn Outlook.mood(self) -> Mood {
     }
   }
 
+  // It takes over two minutes of sitting on to make anyone refuse.
+  claim if result is :refusing { @grievance > 120 }
+
   if @needs_rest() { return :resting }
-  if @is_fed_up() { return :refusing }
+  if @minds(@grievance) { return :refusing }
   if @is_in_small_group() and @looks_safe() { return :scheming }
   if @meters_to_last_summit is not none { return @mood_on_last_climb() }
   if @is_in_pack { @mood_in_pack() } else { :working }
@@ -80,11 +88,16 @@ fn Outlook.needs_rest(self) -> Bool {
   @reserve_percent < (if @was_resting { 50 } else { 20 }) or @freshness_percent < 30
 }
 
-// Sitting on is worth little uphill, so nobody minds it there.
-pub fn Outlook.is_fed_up(self) -> Bool {
-  fair_wait = turn_seconds * (@group_size - 1)
-  @is_in_small_group() and not @is_climbing and @grievance > fair_wait + 150 * @calm / 100
+// Whether this rider has had enough of someone who has sat on for so many more seconds. Sitting on
+// is worth little uphill, so nobody minds it there.
+pub fn Outlook.minds(self, grudge: Int) -> Bool {
+  fair_wait = turn_seconds * (@sharers() - 1)
+  @is_in_small_group() and not @is_climbing and grudge > fair_wait + 150 * @calm / 100
 }
+
+// How many riders share the work. A newcomer is no excuse for someone whom this rider is already
+// refusing to tow.
+pub fn Outlook.sharers(self) -> Size { min(@refusing_among else @group_size, @group_size) }
 
 // A chase takes back about 9 seconds a kilometer at best.
 fn Outlook.looks_safe(self) -> Bool {

@@ -2,13 +2,13 @@
 part proofs/rivals
 
 import random { Rng }
-import ./motives { Calm, Mood, Outlook }
+import ./motives { Calm, GroupSize, Mood, Outlook }
 import ./orders { Effort, Orders }
 import ./race { Command, Race, has_only_commanded, is_left_alone, is_obeyed, is_same_moment }
 import ./rivals_rules {
-  has_decided, have_decided, is_counted, is_reasonable, is_refusing, is_true_outlook,
+  all_grudges, grudge_in, has_decided, have_decided, is_counted, is_counted_for, is_reasonable,
+  is_refusing, is_true_outlook,
 }
-import ./road { Group }
 import ./roster { player }
 import ./stage { climbing_grade, meter }
 
@@ -22,19 +22,30 @@ pub type Rivals {
   // Each list has an item for every rider. The player's mood and calm go unused.
   pub readonly moods: List<Mood>,
   calms: List<Calm>,
-  // The seconds that a rider has spent in a small group without repaying them on the front.
-  pub readonly debts: List<Size>,
+  // `debts[id][other]` is the seconds that rider `id` has spent in a small group with `other`,
+  // without repaying them on the front.
+  pub readonly debts: List<List<Size>>,
+  // For a rival who is refusing to work, the smallest that their group has been since they began.
+  refusing_among: List<GroupSize?>,
   rng: Rng,
 }
-  claim @moods.size == @calms.size == @debts.size
+  claim @moods.size == @calms.size == @debts.size == @refusing_among.size
+  claim every debts in @debts { debts.size == @debts.size }
 
 // Part of the rivals' calm is the mood of the day, so some packs give a break too much rope.
 pub fn Rivals.new(count: Size, edit rng: Rng) -> Rivals {
-  claim result.debts.size == count and every debt in result.debts { debt == 0 }
+  claim result.debts.size == count
+    and every debts in result.debts { debts == List.filled(count, Size(0)) }
 
   day = rng.between(80, 140)
   calms = List.filled_by(count, _ => Calm(day + rng.between(-20, 20)))
-  Rivals { moods: List.filled(count, Mood.waiting), calms, debts: List.filled(count, 0), rng }
+  Rivals {
+    moods: List.filled(count, Mood.waiting),
+    calms,
+    debts: List.filled(count, List.filled(count, 0)),
+    refusing_among: List.filled(count, none),
+    rng,
+  }
 }
 
 // Call this before each second of the race.
@@ -94,41 +105,43 @@ fn Rivals.count_all_turns(edit self, race: Race) {
   }
 }
 
-// Half of a fair share of the work is enough to stay out of debt, but a soft turn counts for
-// nothing.
 fn Rivals.count_turns(edit self, race: Race, at: Size) {
   proved require @debts.size == race.riders.size and at < race.groups.size
   claim @debts.size == (old @debts).size and is_counted(race, at, old @debts, @debts)
-  claim every id, debt in @debts {
-    if not race.groups[at].members.has(id) { debt == (old @debts)[id] }
+  claim every id, debts in @debts {
+    if not race.groups[at].members.has(id) { debts == (old @debts)[id] }
   }
 
-  group = race.groups[at]
-  if group.is_pack() {
-    for id in group.members { @debts[id] = 0 }
-    return
-  }
-
-  if race.grade_under(group.head()) >= climbing_grade { return }
-  puller = group.members.first_where(id => is_pulling_properly(race, id)) else return
-  for place, id in group.members {
+  for place, id in race.groups[at].members {
     invariant @debts.size == (old @debts).size
-    invariant every other, debt in @debts {
-      before = (old @debts)[other]
-      debt
-        == if not group.members[..place].has(other) {
-          before
-        } else if other == puller {
-          max(before - 2 * (group.members.size - 1), 0)
-        } else {
-          before + 1
-        }
+    invariant every other, debts in @debts {
+      if race.groups[at].members[..place].has(other) {
+        is_counted_for(race, at, other, (old @debts)[other], debts)
+      } else {
+        debts == (old @debts)[other]
+      }
     }
 
-    @debts[id] = if id == puller {
-      max(@debts[id] - 2 * (group.size() - 1), 0)
-    } else {
-      @debts[id] + 1
+    count_turn(edit @debts[id], race, at, id)
+  }
+}
+
+// Counts a second against one rider's debts. Half of a fair share of the work is enough to stay out
+// of debt, but a soft turn counts for nothing.
+fn count_turn(edit debts: [Size], race: Race, at: Size, id: Size) {
+  proved require at < race.groups.size
+  claim is_counted_for(race, at, id, old debts, debts)
+
+  group = race.groups[at]
+  if group.is_pack() { return debts.fill(0) }
+
+  is_climbing = race.grade_under(group.head()) >= climbing_grade
+  puller = group.members.first_where(each => is_pulling_properly(race, each))
+  for other, edit debt in debts {
+    if race.groups.any(theirs => theirs.is_pack() and theirs.members.has(other)) {
+      debt = 0
+    } else if group.members.has(other) and not is_climbing and puller is not none {
+      debt = if puller == id { max(debt - 2 * (group.size() - 1), 0) } else { debt + 1 }
     }
   }
 }
@@ -146,39 +159,48 @@ pub fn Rivals.freeloader(self, race: Race, at: Size) -> Size? {
   require at < race.groups.size
   spec members = race.groups[at].members
 
-  // Nobody is blamed unless they owe the most in a small group, and two minutes more than a rival
-  // who is there and refusing to work.
+  // Nobody is blamed unless a rival who is there and refusing to work has seen them sit on for two
+  // minutes more than the rival has.
   claim if result is some(blamed) {
-    members.has(blamed)
-      and members.size <= 8
-      and (every id in members { @debts[id] <= @debts[blamed] })
-      and any id in members {
-        is_refusing(race, @moods, id) and @debts[blamed] > @debts[id] + 120
-      }
+    members.has(blamed) and members.size <= 8 and any id in members {
+      is_refusing(race, @moods, id) and grudge_in(@debts, id, blamed) > 120
+    }
   }
 
-  // And someone is, when such a rival is owed eight minutes.
-  claim if result is none and members.size <= 8 {
+  // And when that comes to eight minutes, someone is, and the group holds at least as much against
+  // them.
+  claim if members.size <= 8 {
     every id in members {
       every other in members {
-        not (is_refusing(race, @moods, id) and @debts[other] >= @debts[id] + 480)
+        if is_refusing(race, @moods, id) and grudge_in(@debts, id, other) >= 480 {
+          result is some(blamed)
+            and all_grudges(@debts, members, blamed) >= all_grudges(@debts, members, other)
+        }
       }
     }
   }
 
-  // A mood can outlast its group by a few seconds, so the reason for it has to stand as well.
   group = race.groups[at]
-  is_resented = group.members.any(id => {
-    id != player and @moods[id] is :refusing and @outlook(race, at, id).is_fed_up()
-  })
-
-  if is_resented { @worst_shirker(group) } else { none }
+  group.members
+    .filter(other => group.members.any(id => @refuses_to_tow(race, at, id, other)))
+    .max_by(other => @held_against(group.members, other))
 }
 
-// Whoever in the group has done the least of the work.
-fn Rivals.worst_shirker(self, group: Group) -> Size {
-  group.members.max_by(id => @debts[id]) else panic("a group is never empty")
+fn Rivals.held_against(self, members: [Size], other: Size) -> Int {
+  claim result == all_grudges(@debts, members, other)
+
+  members.sum(id => @grudge(id, other))
 }
+
+// A mood can outlast its group by a few seconds, so the reason for it has to stand as well.
+fn Rivals.refuses_to_tow(self, race: Race, at: Size, id: Size, other: Size) -> Bool {
+  proved require @debts.size == race.riders.size
+
+  id != player and @moods[id] is :refusing and @outlook(race, at, id).minds(@grudge(id, other))
+}
+
+// How many more seconds than this rival the other rider has sat on, in each other's company.
+fn Rivals.grudge(self, id: Size, other: Size) -> Int { @debts[other][id] - @debts[id][other] }
 
 // What a rival in the group at `at` can see.
 fn Rivals.outlook(self, race: Race, at: Size, id: Size) -> Outlook {
@@ -205,7 +227,9 @@ fn Rivals.outlook(self, race: Race, at: Size, id: Size) -> Outlook {
     riders_ahead: race.finishes.size + race.groups[..at].sum(ahead => ahead.size()),
     gap_ahead: race.gap(0, at),
     gap_behind: if at + 1 < race.groups.size { race.gap(at, at + 1) } else { none },
-    grievance: @debts[@worst_shirker(group)] - @debts[id],
+    grievance: group.members.map(other => @grudge(id, other)).max()
+      else panic("a group is never empty"),
+    refusing_among: @refusing_among[id],
   }
 }
 
@@ -233,6 +257,7 @@ fn Rivals.decide(edit self, edit race: Race, id: Size, outlook: Outlook) {
 
   mood = outlook.mood()
   @moods[id] = mood
+  @refusing_among[id] = if mood is :refusing { GroupSize(outlook.sharers()) } else { none }
   attempt(edit race, id, :set_effort(outlook.effort(mood)))
   if race.orders[id].tactic is :attack(_) | :cover(_, _) { return }
 

@@ -26,7 +26,7 @@ test "a break tires of a freeloader, and forgives one who then works" {
     ride(edit race, edit rivals, 1)
   }
 
-  expect moods_in_break(rivals).has(:refusing) and rivals.worst_shirker(race.groups[0]) == player
+  expect moods_in_break(rivals).has(:refusing) and rivals.freeloader(race, 0) == player
 
   race.command(player, :take_front)
   ride(edit race, edit rivals, 90)
@@ -83,7 +83,7 @@ test "a rival who is fed up stops working, even if they've no kick to follow an 
   rivals.rng = random.new(each(0..10))
   ride(edit race, edit rivals, 20)
   for id in 1..4 { race.command(id, :eat) }
-  rivals.debts[player] = 600
+  rivals.debts[player].fill(600)
   race.command(player, :attack)
   for _ in 0..2 * seconds_per_thought {
     ride(edit race, edit rivals, 1)
@@ -94,7 +94,7 @@ test "a rival who is fed up stops working, even if they've no kick to follow an 
 }
 
 // As `ride`, but any attack is called off at once.
-fn ride_quietly(edit race: Race, edit rivals: Rivals, seconds: Int) {
+pub fn ride_quietly(edit race: Race, edit rivals: Rivals, seconds: Int) {
   for _ in 0..seconds {
     rivals.think(edit race)
     for id in 1..race.riders.size {
@@ -106,7 +106,7 @@ fn ride_quietly(edit race: Race, edit rivals: Rivals, seconds: Int) {
 }
 
 // The player has sat on rival 1 for ten minutes, and this many other rivals are chasing them.
-fn after_freeloading(chasers: Size) -> (Race, Rivals) {
+pub fn after_freeloading(chasers: Size) -> (Race, Rivals) {
   var race = twins(60_000, 0, [1500, 1502] + List.filled_by(chasers, id => Size(2 * id)))
   var rng = random.new(1)
   var rivals = Rivals { ..Rivals.new(2 + chasers, edit rng), calms: List.filled(2 + chasers, 100) }

@@ -27,23 +27,44 @@ pub spec fn is_refusing(race: Race, moods: [Mood], id: Size) -> Bool {
   id != player and moods[id] is :refusing and not is_uphill(race, id)
 }
 
-// Whether a second took the debts of the group at `at` from `before` to `after`. The pack forgets,
-// and nobody minds uphill. Elsewhere a second of being towed adds one, and towing pays it off.
-pub spec fn is_counted(race: Race, at: Size, before: [Size], after: [Size]) -> Bool {
+// What one rider owes, over the time that they've spent with another.
+spec fn debt(debts: [List<Size>], id: Size, other: Size) -> Int { debts.get(id)?.get(other) else 0 }
+
+// How many more seconds than a rival another rider has sat on, in each other's company.
+pub spec fn grudge_in(debts: [List<Size>], id: Size, other: Size) -> Int {
+  debt(debts, other, id) - debt(debts, id, other)
+}
+
+pub spec fn all_grudges(debts: [List<Size>], members: [Size], other: Size) -> Int {
+  members.sum(id => grudge_in(debts, id, other))
+}
+
+// Whether a second took the debts of the group at `at` from `before` to `after`.
+pub spec fn is_counted(race: Race, at: Size, before: [List<Size>], after: [List<Size>]) -> Bool {
   require at < race.groups.size and before.size == after.size == race.riders.size
 
+  every id in race.groups[at].members { is_counted_for(race, at, id, before[id], after[id]) }
+}
+
+// The same for one rider's debts, one for each companion. A debt is forgotten if either is in a
+// pack, and stands still while they're apart or going uphill. Otherwise a second of being towed
+// adds one, and towing pays it off.
+pub spec fn is_counted_for(race: Race, at: Size, id: Size, before: [Size], after: [Size]) -> Bool {
+  require at < race.groups.size
+
   members = race.groups[at].members
-  puller = members.first_where(id => is_towing(race, id))
-  every id in members {
-    after[id]
-      == if members.size >= 9 {
+  puller = members.first_where(each => is_towing(race, each))
+  after.size == before.size and every other, owed in before {
+    is_in_pack = any pack in race.groups { pack.members.size >= 9 and pack.members.has(other) }
+    after[other]
+      == if members.size >= 9 or is_in_pack {
         0
-      } else if is_uphill(race, members[0]) or puller is none {
-        before[id]
+      } else if not members.has(other) or is_uphill(race, members[0]) or puller is none {
+        owed
       } else if puller == id {
-        max(before[id] - 2 * (members.size - 1), 0)
+        max(owed - 2 * (members.size - 1), 0)
       } else {
-        before[id] + 1
+        owed + 1
       }
   }
 }
@@ -52,7 +73,7 @@ pub spec fn is_counted(race: Race, at: Size, before: [Size], after: [Size]) -> B
 pub spec fn is_true_outlook(
   outlook: Outlook,
   race: Race,
-  debts: [Size],
+  debts: [List<Size>],
   at: Size,
   id: Size,
 ) -> Bool {
@@ -76,13 +97,13 @@ pub spec fn is_true_outlook(
     and (if outlook.gap_behind is some(gap) {
       race.is_gap(members[0], race.groups[at + 1].members[0], gap)
     })
-    and (every other in members { debts[other] <= debts[id] + outlook.grievance })
-    and any other in members { debts[other] == debts[id] + outlook.grievance }
+    and (every other in members { grudge_in(debts, id, other) <= outlook.grievance })
+    and any other in members { grudge_in(debts, id, other) == outlook.grievance }
 }
 
 // Whether every rival whose time has come has thought, so that they now have these moods and
 // orders, and the rest have carried on. A rival who may be sprinting for the line is left out.
-pub spec fn have_decided(race: Race, debts: [Size], moods: [Mood], orders: [Orders]) -> Bool {
+pub spec fn have_decided(race: Race, debts: [List<Size>], moods: [Mood], orders: [Orders]) -> Bool {
   require debts.size == moods.size == orders.size == race.riders.size
 
   every at, group in race.groups {
@@ -92,7 +113,7 @@ pub spec fn have_decided(race: Race, debts: [Size], moods: [Mood], orders: [Orde
 
 pub spec fn has_decided(
   race: Race,
-  debts: [Size],
+  debts: [List<Size>],
   at: Size,
   id: Size,
   mood: Mood,
@@ -107,17 +128,19 @@ pub spec fn has_decided(
 }
 
 // The reasons to work or not, for a rival in the group at `at`.
-pub spec fn is_reasonable(race: Race, debts: [Size], at: Size, id: Size, mood: Mood) -> Bool {
+pub spec fn is_reasonable(race: Race, debts: [List<Size>], at: Size, id: Size, mood: Mood) -> Bool {
   require at < race.groups.size and id < race.riders.size and debts.size == race.riders.size
 
   (legs, members) = (race.riders[id].legs, race.groups[at].members)
+  has_grudge = any other in members { grudge_in(debts, id, other) > 120 }
+  if mood is :refusing and not has_grudge { return false }
   if 5 * legs.reserve < legs.physique.reserve or legs.fatigue > 700_000 {
     return not mood.is_working
   }
 
   if members.size < 2 or members.size > 8 { return true }
 
-  is_fed_up = any other in members { debts[other] >= debts[id] + 480 }
+  is_fed_up = any other in members { grudge_in(debts, id, other) >= 480 }
   if is_fed_up and not is_uphill(race, id) { return not mood.is_working }
   chasers = race.groups.get(at + 1) else return true
 
@@ -128,7 +151,7 @@ pub spec fn is_reasonable(race: Race, debts: [Size], at: Size, id: Size, mood: M
   }
 
   has_good_legs = 2 * legs.reserve >= legs.physique.reserve and legs.fatigue <= 500_000
-  is_content = every other in members { debts[other] <= debts[id] }
+  is_content = every other in members { grudge_in(debts, id, other) <= 0 }
   is_hunted = left >= 10 * kilometer and not race.was_past(members[0], chasers.members[0], 50)
   if has_good_legs and is_content and is_hunted and not is_uphill(race, id) { mood.is_working }
 }

@@ -5,7 +5,7 @@ part of rivals
 proof fn true_outlook_is_reasonable(
   outlook: Outlook,
   race: Race,
-  debts: [Size],
+  debts: [List<Size>],
   at: Size,
   id: Size,
 ) {
@@ -24,7 +24,7 @@ proof fn true_outlook_is_reasonable(
 spec fn is_part_way(
   start: Race,
   race: Race,
-  debts: [Size],
+  debts: [List<Size>],
   moods: [Mood],
   at: Int,
   place: Int,
@@ -47,7 +47,7 @@ proof fn one_more_has_thought(
   start: Race,
   before: Race,
   after: Race,
-  debts: [Size],
+  debts: [List<Size>],
   old_moods: [Mood],
   moods: [Mood],
   at: Size,
@@ -78,7 +78,7 @@ proof fn one_more_has_thought(
 proof fn others_make_no_difference(
   start: Race,
   race: Race,
-  debts: [Size],
+  debts: [List<Size>],
   at: Size,
   id: Size,
   mood: Mood,
