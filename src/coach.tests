@@ -1,4 +1,5 @@
 import ./helpers { Company, freeload }
+import ./orders { Effort }
 import ./stage { stages }
 
 // Rides until the advice has these words, and says whether that was within so many seconds.
@@ -67,4 +68,15 @@ test "a player isn't blamed by a rival whom they've only just met" {
     company.watch(game.race)
     game.advance()
   }
+}
+
+test "a player who is losing the wheel is only told to raise their effort if they can" {
+  (effort, expected) = each(
+    (Effort.flat_out, "You're losing the wheel, even flat out."),
+    (Effort.hard, "You're losing the wheel. Raise your effort, or let it go."),
+  )
+
+  var game = Game.new(stages[1], 9)
+  game.command(:set_effort(effort))
+  expect hears(edit game, "losing the wheel", 1h.seconds()) and advice(game).text == expected
 }
