@@ -80,3 +80,27 @@ test "a player who is losing the wheel is only told to raise their effort if the
   game.command(:set_effort(effort))
   expect hears(edit game, "losing the wheel", 1h.seconds()) and advice(game).text == expected
 }
+
+type Day = Int where 0 <= it < 1000
+
+test "the coach only asks for more effort when there's more, and only says flat out at 6" (
+  day: Day,
+) {
+  set_time_limit(120s)
+  var game = Game.new(stages[day % stages.size], day)
+  game.command(:take_front)
+  while game.place() is none {
+    game.advance()
+
+    // The coach is asked about each effort, and the race goes on at the last of them.
+    for effort in Effort.all {
+      game.command(:set_effort(effort))
+      text = advice(game).text
+      if text.contains("Raise your effort") or text.contains("or more") {
+        expect effort is not :flat_out
+      }
+
+      if text.contains("flat out") { expect effort is :flat_out }
+    }
+  }
+}
