@@ -56,6 +56,7 @@
 - A rival puts up with a longer wait in a larger group, but one who is already refusing doesn't
   relent because someone joins. If there are grudges against several riders, the one who's blamed is
   the one against whom the whole group's come to the most.
+- At effort 6, the coach's warning is "You're losing the wheel, even flat out."
 - The news calls a break caught once nine other riders have reached the front.
 - A break feels safe with a lead of about 10 seconds, plus 9 for each kilometer left. The pack
   chases once the gap passes about 3 seconds a kilometer, and more before a closing climb.

@@ -39,6 +39,7 @@ fn warning(game: Game, at: Size) -> Text? {
   }
 
   if is_losing_wheel(race, at) {
+    if race.orders[player].effort is :flat_out { return "You're losing the wheel, even flat out." }
     return "You're losing the wheel. Raise your effort, or let it go."
   }
 
