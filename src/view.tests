@@ -376,3 +376,11 @@ test "the recap's table shows what the player spent, as a second-by-second tally
       tally.sum(spent => spent.fatigue) / 1000,
     )
 }
+
+test "the news of a break of seven fits in 80 columns" {
+  var screen = Screen.racing_on(1, 38)
+  screen.ride_until(11m + 39s)
+  expect screen.text()
+    .lines()
+    .has("   11:39  Clear at the front: Lemaire, Carvalho, Ishida, Zielak and 3 more.")
+}
