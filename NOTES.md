@@ -57,6 +57,8 @@
   relent because someone joins. If there are grudges against several riders, the one who's blamed is
   the one against whom the whole group's come to the most.
 - At effort 6, the coach's warning is "You're losing the wheel, even flat out."
+- The news names a break of five or fewer in full, and a larger one by four names and "and N more."
+  The names are in the roster's order, with the player first, and the line fits in 80 columns.
 - The news calls a break caught once nine other riders have reached the front.
 - A break feels safe with a lead of about 10 seconds, plus 9 for each kilometer left. The pack
   chases once the gap passes about 3 seconds a kilometer, and more before a closing climb.

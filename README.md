@@ -98,8 +98,9 @@ then everyone rides.
 - That everyone finishes, that each stage can be won, and when the timer slows.
 - That the diary is shown every second, that the recap shows your own table and words its verdict,
   and that the timer's speed doesn't change the recap or the commentary.
-- What the news and the coach say, such as when a break is caught. It's proved that the coach only
-  warns of losing a wheel when someone in your group is over 3 m ahead.
+- What the news and the coach say, such as when a break is caught, and that a break's names fit in
+  80 columns. It's proved that the coach only warns of losing a wheel when someone in your group is
+  over 3 m ahead.
 - The keys, `--seed` and everything that's drawn, including the gauges and the recap's charts.
 
 The proofs are about steps that end, so they don't rule out a panic. Indexes and number ranges that

@@ -10,6 +10,9 @@ import ./stage { meter }
 const seconds_to_forget = 150
 const lines_kept = 8
 
+// A line of news has room for this many names in 80 columns.
+const most_names = 5
+
 type Topic =
   | attack(Size)
   | refusal(Size)
@@ -117,6 +120,10 @@ fn count_in_mood(game: Game, group: Group, mood: Mood) -> Size {
 
 fn name(race: Race, id: Size) -> Str { race.riders[id].entrant.name }
 
+// The player comes first.
 fn names(race: Race, group: Group) -> Text {
-  group.members.sorted().map(id => name(race, id)).join(", ")
+  all = group.members.sorted().map(id => name(race, id))
+  if all.size <= most_names { return all.join(", ") }
+  shown = all.first_items(most_names - 1)
+  "{shown.join(", ")} and {all.size - shown.size} more"
 }
