@@ -94,35 +94,20 @@ fn Rivals.count_all_turns(edit self, race: Race) {
   claim @debts.size == (old @debts).size and @moods == old @moods
   claim every at in 0..race.groups.size { is_counted(race, at, old @debts, @debts) }
 
-  for at in 0..race.groups.size {
-    invariant @debts.size == (old @debts).size
-    invariant every done in 0..at { is_counted(race, done, old @debts, @debts) }
-    invariant every later in at..race.groups.size {
-      every id in race.groups[later].members { @debts[id] == (old @debts)[id] }
-    }
-
-    @count_turns(race, at)
-  }
-}
-
-fn Rivals.count_turns(edit self, race: Race, at: Size) {
-  proved require @debts.size == race.riders.size and at < race.groups.size
-  claim @debts.size == (old @debts).size and is_counted(race, at, old @debts, @debts)
-  claim every id, debts in @debts {
-    if not race.groups[at].members.has(id) { debts == (old @debts)[id] }
+  prove every at, group in race.groups {
+    every id in group.members { race.group_of(id) == at }
   }
 
-  for place, id in race.groups[at].members {
+  for id in 0..@debts.size {
     invariant @debts.size == (old @debts).size
-    invariant every other, debts in @debts {
-      if race.groups[at].members[..place].has(other) {
-        is_counted_for(race, at, other, (old @debts)[other], debts)
-      } else {
-        debts == (old @debts)[other]
+    invariant every later in id..@debts.size { @debts[later] == (old @debts)[later] }
+    invariant every done in 0..id {
+      if race.group_of(done) is some(at) {
+        is_counted_for(race, at, done, (old @debts)[done], @debts[done])
       }
     }
 
-    count_turn(edit @debts[id], race, at, id)
+    if race.group_of(id) is some(at) { count_turn(edit @debts[id], race, at, id) }
   }
 }
 
@@ -181,9 +166,9 @@ pub fn Rivals.freeloader(self, race: Race, at: Size) -> Size? {
   }
 
   group = race.groups[at]
-  group.members
-    .filter(other => group.members.any(id => @refuses_to_tow(race, at, id, other)))
-    .max_by(other => @held_against(group.members, other))
+  resented =
+    group.members.filter(other => group.members.any(id => @refuses_to_tow(race, at, id, other)))
+  resented.max_by(other => @held_against(group.members, other))
 }
 
 fn Rivals.held_against(self, members: [Size], other: Size) -> Int {
@@ -195,6 +180,10 @@ fn Rivals.held_against(self, members: [Size], other: Size) -> Int {
 // A mood can outlast its group by a few seconds, so the reason for it has to stand as well.
 fn Rivals.refuses_to_tow(self, race: Race, at: Size, id: Size, other: Size) -> Bool {
   proved require @debts.size == race.riders.size
+  require at < race.groups.size and id < race.riders.size
+  spec may_refuse = is_refusing(race, @moods, id) and 2 <= race.groups[at].members.size <= 8
+  claim if result { may_refuse and grudge_in(@debts, id, other) > 120 }
+  claim if may_refuse and grudge_in(@debts, id, other) >= 480 { result }
 
   id != player and @moods[id] is :refusing and @outlook(race, at, id).minds(@grudge(id, other))
 }

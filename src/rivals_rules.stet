@@ -36,6 +36,8 @@ pub spec fn grudge_in(debts: [List<Size>], id: Size, other: Size) -> Int {
 }
 
 pub spec fn all_grudges(debts: [List<Size>], members: [Size], other: Size) -> Int {
+  opaque
+
   members.sum(id => grudge_in(debts, id, other))
 }
 
@@ -50,6 +52,8 @@ pub spec fn is_counted(race: Race, at: Size, before: [List<Size>], after: [List<
 // pack, and stands still while they're apart or going uphill. Otherwise a second of being towed
 // adds one, and towing pays it off.
 pub spec fn is_counted_for(race: Race, at: Size, id: Size, before: [Size], after: [Size]) -> Bool {
+  opaque
+
   require at < race.groups.size
 
   members = race.groups[at].members
