@@ -99,7 +99,6 @@ fn Rivals.count_all_turns(edit self, race: Race) {
   }
 
   for id in 0..@debts.size {
-    invariant @debts.size == (old @debts).size
     invariant every later in id..@debts.size { @debts[later] == (old @debts)[later] }
     invariant every done in 0..id {
       if race.group_of(done) is some(at) {
