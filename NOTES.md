@@ -44,7 +44,7 @@
   skipped if anyone offers more. A rival whose turn is cut into finishes what's left of it later.
 - A worker is near enough to take over within 3.5 m of the head of the line. One who is farther back
   moves up the line once the rider on the front has to give way to them.
-- Those 30 seconds on the front needn't be in a row. Any second of work there counts, even uphill or
+- Rule 10's 30 seconds needn't be in a row. Any second of work on the front counts, even uphill or
   alone, and an attack that's seen through starts the count again.
 - Between turns, a worker holds the wheel at up to effort 4 even if their effort is lower.
 - If nobody in a group works, whoever is on the front rides at effort 1.
@@ -54,8 +54,8 @@
 - In a small group, only a turn at effort 3 or more counts as work, and half of a fair share is
   enough. Nobody minds a freeloader uphill.
 - A rival puts up with a longer wait in a larger group, but one who is already refusing doesn't
-  relent because someone joins. If there are grudges against several riders, the one who's blamed is
-  the one against whom the whole group's come to the most.
+  relent because someone joins. Of several freeloaders, the one who's blamed is the one against whom
+  the group's grudges add up to the most.
 - At effort 6, the coach's warning is "You're losing the wheel, even flat out."
 - The news names a break of five or fewer in full, and a larger one by four names and "and N more."
   The names are in the roster's order, with the player first, and the line fits in 80 columns.
