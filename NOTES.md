@@ -5,14 +5,17 @@
    own pedaling, the slope and the wheels ahead allow.
 2. **Everyone pays by the same rules.** An effort costs a rival what it would cost me with the same
    legs, and nobody spends a reserve that they don't have.
-3. **My reserve comes back when I ease off, but the day's fatigue never does.**
+3. **My reserve comes back when I ease off, but the day's fatigue never does.** Only a night
+   between two stages of a tour takes any away.
 4. **Shelter saves me a lot on a fast road, and little on a steep climb.**
 5. **Rivals work for their own reasons.** One whose legs are gone stops at their next thought,
    within 4 seconds, though one who is sprinting for the line sees it through. They won't tow a
    freeloader for long, and they quarrel once the break looks safe.
-6. **The recap adds up.** All the strength that I spent is in it, once.
+6. **The recap adds up.** All the strength that I spent that day is in it, once, and none from the
+   day before.
 7. **The clock doesn't change the race.** Nothing moves while it's paused, and speeding it up only
-   makes the same race go by sooner. The same day and the same keys give the same race and result.
+   makes the same race go by sooner. The same day and the same keys give the same race and result,
+   in a tour from the same morning.
 8. **A gap means one thing all day.** To within 5 seconds, it's how long ago the rider who leads
    now, or who won, passed the spot where that group's first rider is now, since that's the time to
    make up. Once someone has won, every group on the road has a gap.
@@ -26,7 +29,15 @@
     The news, the coach and the list of groups blame only a rider against whom a refusing rival
     there has such a grudge.
 12. **A break tires of a real freeloader, who can't clear the debt by dropping off the back and
-    returning.** A grudge is remembered if two riders part, and forgotten once either is in a pack.
+    returning.** A grudge is remembered if two riders part, and forgotten once either is in a pack,
+    or overnight.
+13. **Every rider's overall time counts each finished stage exactly once,** however often I ride one
+    again.
+14. **Everyone recovers overnight by the same rule,** and within a tour stage every rule above still
+    holds. A rider keeps a third of their fatigue at the line, counted up to 100% and rounded down
+    to a millionth. Reserve, fuel and gels are full again, and nobody is blown or digesting.
+15. **A tour's first stage goes just as that single stage does.** In both, everyone starts fresh and
+    nobody is marked.
 
 ## Other rules that a player would notice
 - There are no teams. Each rival has a talent (raider, diesel, climber or finisher), and a form and
@@ -78,3 +89,27 @@
   - L is 20 or more: "You crossed the line with L% of your reserve unspent."
   - Otherwise: "You had only K% of your reserve left for the last kilometer."
 - Going back to the menu moves on to the next day, which after 4294967295 is 0. Nothing is saved.
+
+### In a tour
+- A tour is the three stages in the menu's order, on the current day and the next two. Form, temper
+  and starting places are each day's own, and the timer starts each stage at its usual speed.
+- Overall time is the sum of a rider's finishing times, to the millisecond and with no bonuses. A
+  tie goes to whoever was ahead on the latest stage. Times and gaps are rounded down when shown.
+- Enter leads from a recap to the standings, and from there to the next stage, or after the last to
+  the menu. The final standings have no freshness or marks. On either, `q` quits without asking.
+- `o` shows that morning's standings while the race waits. On stage 1 they're in the roster's order,
+  without places or times. They close with `o`, or as the help does, with Space, `q`, Esc or Enter.
+- On stages 2 and 3, the first three overall that morning are marked all day, even the player.
+- A rival in a pack decides whether to chase, and how hard, by the larger of the gap to the first
+  group on the road and twice the gap to the foremost group ahead that holds a marked rider. One who
+  has finished doesn't count. Marks have no say in attacks, on the last climb or in a small group.
+- The list of groups names the player, then the marked riders in their overall order, and then the
+  rest. A chasing pack's line names the best placed marked rider in that foremost group, even if the
+  other gap is the larger.
+- "If it ended now" adds to each rider's overall time that morning their group's gap in whole
+  seconds, or their exact time behind the stage winner if they've finished. Ties keep the morning's
+  order. It gives the player's gap to whoever would lead, or their lead over the second rider.
+- `r` on a recap rides that stage again from the same morning, and the new result replaces the old.
+  Once the standings are shown, the result stands.
+- Leaving a race for the menu ends the tour. However it ends, the menu moves to the day after the
+  last stage started, with the tour still selected.
