@@ -3,7 +3,7 @@
 // A rider can hold their *threshold* without touching the *reserve*. Each watt above it comes out
 // of the reserve, which refills below it. All riding adds *fatigue* and burns *fuel*, and either of
 // those can lower the threshold.
-import ./legs_rules { can_give, has_eaten, has_pedaled, is_fresh }
+import ./legs_rules { can_give, has_eaten, has_pedaled, is_rested }
 import ./physics { Watts }
 
 // Fatigue and fuel are counted in millionths of this.
@@ -34,7 +34,7 @@ type Share = Int where 0 <= it <= whole
 pub type Legs {
   pub readonly physique: Physique,
   pub readonly reserve: Size,
-  pub readonly fatigue: Size = 0,
+  pub readonly fatigue: Size,
   // From when the reserve runs out until a quarter of it is back.
   pub readonly is_blown: Bool = false,
   pub readonly fuel: Share = whole,
@@ -51,11 +51,15 @@ pub table MealRefusal | message: Str {
   still_full          | "The last gel hasn't gone down yet."
 }
 
-pub fn Legs.new(physique: Physique) -> Legs {
-  claim is_fresh(result) and result.physique == physique
+// `fatigue` is what's left from the day before.
+pub fn Legs.new(physique: Physique, fatigue: Size = 0) -> Legs {
+  claim is_rested(result) and result.physique == physique and result.fatigue == fatigue
 
-  Legs { physique, reserve: physique.reserve }
+  Legs { physique, reserve: physique.reserve, fatigue }
 }
+
+// What a night leaves of the fatigue. Nothing else about the legs carries over to the next day.
+pub fn Legs.fatigue_by_morning(self) -> Size { min(@fatigue, whole) / 3 }
 
 pub fn Legs.reserve_percent(self) -> Int { @reserve * 100 / @physique.reserve }
 pub fn Legs.fuel_percent(self) -> Int { @fuel * 100 / whole }

@@ -79,3 +79,26 @@ test "there are three gels, to be eaten one at a time" {
 
   expect legs.eat() fails :no_gels
 }
+
+fn freshness_after_a_night(fatigue: Size) -> Int {
+  evening = Legs { ..fresh_legs(), fatigue }
+  Legs.new(evening.physique, evening.fatigue_by_morning()).freshness_percent()
+}
+
+test freshness_after_a_night {
+  0         => 100
+  600_000   => 80
+  600_002   => 80
+  600_003   => 79
+  660_000   => 78
+  1_040_000 => 66
+  9_000_000 => 66
+}
+
+test "a night mends all but a third of the fatigue, which weakens the legs as any fatigue does" {
+  physique = Physique { threshold: 376, reserve: 23_000 }
+  evening = Legs { physique, reserve: 0, fatigue: 600_000, is_blown: true, fuel: 0, gels: 0 }
+  legs = Legs.new(physique, evening.fatigue_by_morning())
+  expect legs.freshness_percent() == 80 and legs.threshold() == 357 and legs.has_kick()
+  expect legs.reserve_percent() == 100 and legs.fuel_percent() == 100 and legs.gels == 3
+}

@@ -2,9 +2,10 @@
 // numbers are written out, so that a slip in one of the energy model's constants breaks a proof.
 import ./legs { Legs }
 
-pub spec fn is_fresh(legs: Legs) -> Bool {
+// Whether fatigue is all that could be wrong with these legs.
+pub spec fn is_rested(legs: Legs) -> Bool {
   legs.reserve == legs.physique.reserve
-    and legs.fatigue == 0
+    and not legs.is_blown
     and legs.fuel == 1_000_000
     and legs.undigested == 0
     and legs.gels == 3

@@ -2,7 +2,7 @@
 // a rival, or the pack from a break.
 import ./ledger { Activity, Ledger }
 import ./legs { Legs }
-import ./legs_rules { has_eaten, has_pedaled, is_fresh }
+import ./legs_rules { has_eaten, has_pedaled, is_rested }
 import ./physics { Conditions, Shelter, Speed, Watts, microjoules_per_joule }
 import ./roster { Entrant }
 import ./stage { Grade }
@@ -23,14 +23,14 @@ pub type Rider {
   pub readonly shelter: Shelter = 0,
   pub readonly activity: Activity = :sheltering,
 }
-  // The ledger accounts for all of the day's fatigue, once.
-  claim @ledger.entries.sum(entry => entry.fatigue) == @legs.fatigue
+  // The ledger accounts for all of the day's fatigue, once, and for none from the day before.
+  claim @ledger.entries.sum(entry => entry.fatigue) == @legs.fatigue - @entrant.fatigue
   claim @legs.physique == @entrant.physique
 
 pub fn Rider.new(entrant: Entrant, position: Size) -> Rider {
   claim is_on_start_line(result, entrant, position)
 
-  Rider { entrant, legs: Legs.new(entrant.physique), position }
+  Rider { entrant, legs: entrant.starting_legs(), position }
 }
 
 pub fn Rider.conditions(self, grade: Grade, shelter: Shelter) -> Conditions {
@@ -40,12 +40,13 @@ pub fn Rider.conditions(self, grade: Grade, shelter: Shelter) -> Conditions {
   Conditions { mass: @entrant.mass, speed: @speed, grade, shelter }
 }
 
-// Everyone starts fresh, with an empty ledger and at the same speed.
+// Everyone starts with just the fatigue that they brought, an empty ledger and the same speed.
 pub spec fn is_on_start_line(rider: Rider, entrant: Entrant, position: Int) -> Bool {
   rider.entrant == entrant
     and rider.position == position
     and rider.speed == 9000
-    and is_fresh(rider.legs)
+    and is_rested(rider.legs)
+    and rider.legs.fatigue == entrant.fatigue
     and rider.ledger.seconds() == 0
     and rider.ledger.joules() == 0
 }

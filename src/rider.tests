@@ -36,3 +36,10 @@ test "a rider can brake on a descent, but a speed limit is no help up a climb" {
   expect after_a_minute(entrants[player], stroke, -80, 0).speed == 10_000
   expect after_a_minute(entrants[player], stroke, 80, 0).speed == 0
 }
+
+test "the ledger leaves out the fatigue that a rider brought to the start" {
+  var rider = Rider.new(Entrant { ..entrants[player], fatigue: 200_000 }, 0)
+  expect rider.legs.freshness_percent() == 80 and rider.ledger.fatigue() == 0
+  while rider.legs.fatigue < 660_000 { rider.ride(Stroke { watts: 300, activity: :alone }, 0, 0) }
+  expect rider.ledger.fatigue() / 1000 == 460
+}

@@ -1,13 +1,15 @@
 // The invented riders.
-import ./legs { Physique, Reserve, Threshold }
+import ./legs { Legs, Physique, Reserve, Threshold }
 import ./physics { Mass }
 
 // A raider looks for the early break, a diesel keeps the pack moving, a climber waits for the last
 // climb, and a finisher hangs on for the sprint.
 pub type Talent = raider | diesel | climber | finisher
 
-// `mass` includes the bike.
-pub data Entrant { name: Text, talent: Talent, mass: Mass, physique: Physique }
+// `mass` includes the bike, and `fatigue` is what the rider brings to the start.
+pub data Entrant { name: Text, talent: Talent, mass: Mass, physique: Physique, fatigue: Size = 0 }
+
+pub fn Entrant.starting_legs(self) -> Legs { Legs.new(@physique, @fatigue) }
 
 // The three letters that stand for a rider where there's no room for a name.
 pub fn Entrant.tag(self) -> Text { @name.first_bytes(3).upper_ascii() }
