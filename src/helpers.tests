@@ -4,6 +4,11 @@ import ./race { Command, Race }
 import ./roster { Entrant, entrants, player }
 import ./stage { Grade, Stage, meter }
 
+// Three rivals, by their places in the roster.
+pub const quintal = 1
+pub const arrieta = 2
+pub const ishida = 12
+
 // Riders who all have the player's body, starting this many meters along an even road.
 pub fn twins(road_meters: Int, grade: Grade, starts: [Size]) -> Race {
   Race.new(Stage.even(road_meters, grade), starts.map(start => (entrants[player], start * meter)))

@@ -1,5 +1,5 @@
-// Why a rival works, waits or attacks. A rival knows their own legs, the gaps and the distance
-// left, and nothing of anyone else's legs.
+// Why a rival works, waits or attacks. A rival knows their own legs, the gaps, who is marked and
+// the distance left, and nothing of anyone else's legs.
 import ./orders { Effort, turn_seconds }
 import ./road { smallest_pack }
 import ./roster { Talent }
@@ -32,6 +32,8 @@ pub data Outlook {
   // In seconds, to the front of the race and to the next group behind.
   gap_ahead: Size = 0,
   gap_behind: Size? = none,
+  // To the foremost group ahead that holds a marked rider.
+  gap_to_marked: Size? = none,
   // How many more seconds than this rider anyone in the group has sat on, in each other's company.
   grievance: Size = 0,
   // If they're refusing to work, the smallest that their group has been since they began.
@@ -106,10 +108,10 @@ fn Outlook.looks_safe(self) -> Bool {
 }
 
 // The gap ahead, as a percentage of what this rider thinks can safely be taken back later. That's
-// 3 seconds a kilometer, and more up a closing climb.
+// 3 seconds a kilometer, and more up a closing climb. A marked rider's lead counts double.
 fn Outlook.alarm(self) -> Int {
   leash = 1 + (3 * @meters_left + 12 * @meters_of_closing_climb) * @calm / 100_000
-  100 * @gap_ahead / leash
+  100 * max(@gap_ahead, 2 * (@gap_to_marked else 0)) / leash
 }
 
 // Those with the most to save for the finish are the last to help.
@@ -224,4 +226,31 @@ pub fn Outlook.cover_chance(self) -> Int {
 // It's best to eat off the climbs, once there's room for a whole gel.
 pub fn Outlook.wants_food(self, fuel_percent: Int) -> Bool {
   fuel_percent < (if @is_climbing { 30 } else { 75 }) and @meters_left > 3000
+}
+
+// A pack treats a marked rider's lead as it would twice that lead for anyone else, if that's more
+// than the gap to the front.
+pub proof fn a_marked_lead_counts_double(plain: Outlook, gap: u32) {
+  require plain.gap_to_marked is none and plain.is_in_pack
+
+  spec watchful = Outlook { ..plain, gap_to_marked: gap }
+  spec doubled = Outlook { ..plain, gap_ahead: max(plain.gap_ahead, 2 * gap) }
+  claim watchful.mood() == doubled.mood()
+  claim watchful.effort(watchful.mood()) == doubled.effort(doubled.mood())
+}
+
+// All that a mark can do is to start a pack's chase or make it harder.
+pub proof fn a_mark_only_adds_to_a_chase(watchful: Outlook) {
+  spec plain = Outlook { ..watchful, gap_to_marked: none }
+  spec mood = watchful.mood()
+  claim if mood is :chasing {
+    watchful.is_in_pack
+      and plain.mood() is :chasing | :working | :waiting
+      and Int(watchful.effort(mood)) >= Int(plain.effort(mood))
+  } else {
+    mood == plain.mood() and watchful.effort(mood) == plain.effort(mood)
+  }
+
+  claim watchful.attack_chance(mood) == plain.attack_chance(plain.mood())
+  claim watchful.cover_chance() == plain.cover_chance()
 }

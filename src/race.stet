@@ -34,6 +34,8 @@ pub data Finish { id: Size, milliseconds: Int }
 
 pub type Race {
   pub readonly stage: Stage,
+  // The riders whom everyone is watching today, the best placed first.
+  pub readonly marked: List<Size>,
   pub readonly seconds: Size = 0,
   // These three have an item for each rider, by id. A trail ends with the second of its finish.
   pub readonly riders: List<Rider>,
@@ -57,14 +59,15 @@ pub type Race {
   }
 
 // Each rider starts at the position that's beside them.
-pub fn Race.new(stage: Stage, starters: [(Entrant, Size)]) -> Race {
+pub fn Race.new(stage: Stage, starters: [(Entrant, Size)], marked: [Size] = []) -> Race {
   claim result.stage == stage and result.seconds == 0 and result.riders.size == starters.size
+  claim result.marked == marked
   claim every id, rider in result.riders { is_on_start_line(rider, starters[id].0, starters[id].1) }
 
   riders = starters.map(((entrant, position)) => Rider.new(entrant, position))
   groups = groups_of(riders, stage)
   trails = riders.map(rider => Trail.new(rider.position))
-  Race { stage, riders, orders: List.filled(riders.size, Orders {}), trails, groups }
+  Race { stage, marked, riders, orders: List.filled(riders.size, Orders {}), trails, groups }
 }
 
 fn groups_of(riders: [Rider], stage: Stage) -> List<Group> {
@@ -107,6 +110,11 @@ pub fn Race.grade_under(self, id: Size) -> Grade { @stage.grade_at(@riders[id].p
 
 // The rider's place in `groups`, or none once they've finished.
 pub fn Race.group_of(self, id: Size) -> Size? { @groups.find_where(group => group.members.has(id)) }
+
+// The foremost group that holds a marked rider, if it's ahead of the one at `at`.
+pub fn Race.marked_group_ahead(self, at: Size) -> Size? {
+  @groups[..at].find_where(group => @marked.any(id => group.members.has(id)))
+}
 
 // The percentage that shelter takes off the cost of holding this rider's speed.
 pub fn Race.shelter_saving(self, id: Size) -> Int {

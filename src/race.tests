@@ -279,3 +279,33 @@ test "a rider who offers more gets to the front from anywhere in the line" (
 
   expect race.riders[place + 1].ledger.spent_on(:leading).seconds >= 30
 }
+
+// The roster after 20 minutes at 10 m/s, with the first rider this far from the line, or beyond it
+// if that's negative. Those in `gaps` are so many seconds behind, and the rest are at `pack_gap`.
+pub fn strung_out(
+  stage: Stage,
+  meters_left: Int,
+  gaps: [(Size, Int)],
+  pack_gap: Int,
+  marked: [Size] = [],
+) -> Race {
+  (seconds, speed) = (1200, 10 * meter)
+  starters = List.filled_by(entrants.size, id => {
+    gap = gaps.first_where(each => each.0 == id).map(each => each.1) else pack_gap
+    (entrants[id], Size(stage.length() - meters_left * meter - gap * speed))
+  })
+
+  var race = Race.new(stage, starters, marked)
+  race.seconds = seconds
+  for id, (_, position) in starters {
+    race.trails[id] = Trail.new(position - seconds * speed)
+    for ago in reverse 0..seconds { race.trails[id].pass_second(position - ago * speed) }
+    beyond = position - stage.length()
+    if beyond >= 0 {
+      race.finishes.push(Finish { id, milliseconds: 1000 * seconds - 1000 * beyond / speed })
+    }
+  }
+
+  race.finishes.sort_by(finish => finish.milliseconds)
+  race
+}

@@ -4,6 +4,7 @@ part of race
 // Whether one second has passed on the same road, and every rider has paid for it.
 pub spec fn is_fair_second(before: Race, after: Race) -> Bool {
   after.stage == before.stage
+    and after.marked == before.marked
     and after.seconds == before.seconds + 1
     and after.riders.size == before.riders.size
     and every id, rider in after.riders {

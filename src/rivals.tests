@@ -1,5 +1,6 @@
-import ./helpers { lead, run_for, twins }
-import ./stage { kilometer }
+import ./helpers { arrieta, ishida, lead, quintal, run_for, twins }
+import ./race { strung_out }
+import ./stage { kilometer, stages }
 
 // The player and three rivals, with one rider chasing this many meters behind.
 fn break_of_four(meters_left: Int, lead: Size) -> (Race, Rivals) {
@@ -156,4 +157,69 @@ test "two who get away again after a spell in a pack start afresh" {
   expect race.groups[0].members.sorted() == [player, 1]
   ride_quietly(edit race, edit rivals, seconds_per_thought)
   expect rivals.moods[1] is :working and rivals.outlook(race, 0, 1).grievance <= seconds_per_thought
+}
+
+// Rivals of ordinary temper, who have each just made up their mind, and called off any attack.
+pub fn all_decided(edit race: Race) -> Rivals {
+  var rng = random.new(1)
+  count = race.riders.size
+  var rivals = Rivals { ..Rivals.new(count, edit rng), calms: List.filled(count, 100) }
+  for id in 1..count {
+    at = race.group_of(id) else continue
+    rivals.decide(edit race, id, rivals.outlook(race, at, id))
+    if race.orders[id].tactic is :attack(_) { race.command(id, :sit_in) }
+  }
+
+  rivals
+}
+
+const diesel = 17
+
+// What a diesel in the pack sees with 30 km to go, when Quintal and the player are marked, and
+// these riders have such leads over the pack, the largest first.
+fn view_from_pack(leads: [(Size, Int)]) -> Outlook {
+  pack_gap = leads[0].1
+  gaps = leads.map(((id, seconds)) => (id, pack_gap - seconds))
+  var race = strung_out(stages[1], 30_000 - 10 * pack_gap, gaps, pack_gap, [quintal, player])
+  rivals = all_decided(edit race)
+  rivals.outlook(race, race.group_of(diesel) else panic("the pack is still racing"), diesel)
+}
+
+fn is_chased(leads: [(Size, Int)]) -> Bool {
+  outlook = view_from_pack(leads)
+  expect outlook.talent is :diesel and outlook.meters_left == 30_000
+  expect Outlook { ..outlook, reserve_percent: 15 }.mood() is :resting
+  outlook.mood() is :chasing
+}
+
+test is_chased {
+  [(ishida, 91), (arrieta, 91)]               => true
+  [(ishida, 90), (arrieta, 90)]               => false
+  [(ishida, 46), (quintal, 46)]               => true
+  [(ishida, 45), (quintal, 45)]               => false
+  [(ishida, 46), (player, 46)]                => true
+  [(ishida, 70), (quintal, 46)]               => true
+  [(ishida, 70), (quintal, 20)]               => false
+  [(ishida, 70)]                              => false
+  [(ishida, 70), (quintal, -60)]              => false
+  [(ishida, 91), (quintal, 20)]               => true
+  [(ishida, 70), (player, 46), (quintal, 20)] => true
+}
+
+test "a pack chases a marked rider flat out at half the gap" {
+  (id, gap, effort) = each(
+    (ishida, 163, Effort.hard),
+    (ishida, 164, Effort.flat_out),
+    (quintal, 81, Effort.hard),
+    (quintal, 82, Effort.flat_out),
+  )
+
+  outlook = view_from_pack([(id, gap)])
+  expect outlook.effort(outlook.mood()) == effort
+}
+
+test "a marked rider who has finished doesn't count" {
+  var race = strung_out(stages[1], -100, [(quintal, 0), (arrieta, 60)], 90, [quintal, arrieta])
+  rivals = all_decided(edit race)
+  expect race.finishes.size == 1 and rivals.outlook(race, 1, diesel).gap_to_marked == 30
 }

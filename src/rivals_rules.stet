@@ -101,8 +101,22 @@ pub spec fn is_true_outlook(
     and (if outlook.gap_behind is some(gap) {
       race.is_gap(members[0], race.groups[at + 1].members[0], gap)
     })
+    and is_gap_to_marked(race, at, outlook.gap_to_marked)
     and (every other in members { grudge_in(debts, id, other) <= outlook.grievance })
     and any other in members { grudge_in(debts, id, other) == outlook.grievance }
+}
+
+// Whether this is the gap from the group at `at` to the foremost one ahead with a marked rider.
+spec fn is_gap_to_marked(race: Race, at: Size, gap: Size?) -> Bool {
+  require at < race.groups.size
+
+  foremost = race.groups.find_where(group => any id in race.marked { group.members.has(id) })
+  if foremost is some(front) and front < at {
+    gap is some(seconds)
+      and race.is_gap(race.groups[front].members[0], race.groups[at].members[0], seconds)
+  } else {
+    gap is none
+  }
 }
 
 // Whether every rival whose time has come has thought, so that they now have these moods and
