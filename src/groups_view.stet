@@ -40,8 +40,11 @@ fn group_runs(game: Game, at: Size) -> List<Run> {
   ]
 
   // The order on the road changes with every turn, and this one keeps still.
-  runs + group.members.sorted().map(id => {
-    run(" {race.riders[id].entrant.tag()}", if id == player { paint.you } else { faint })
+  named =
+    group.members.sorted_by(id => (id != player, race.marked.find(id) else race.marked.size, id))
+  runs + named.map(id => {
+    mark = if race.marked.has(id) { "*" } else { "" }
+    run(" {race.riders[id].entrant.tag()}{mark}", if id == player { paint.you } else { faint })
   })
 }
 
@@ -87,10 +90,19 @@ fn doing(game: Game, at: Size) -> Run {
   } else if moods.has(:forcing) {
     ("driving hard", paint.plain)
   } else if moods.has(:chasing) {
-    ("chasing", paint.plain)
+    (chase_text(race, at), paint.plain)
   } else {
     (if group.is_pack() { "rolling along" } else { "taking turns" }, paint.plain)
   }
 
   run(text.pad_end(16), style)
+}
+
+// A mood can outlast its pack by a few seconds, and only a pack goes after a marked rider.
+fn chase_text(race: Race, at: Size) -> Text {
+  if not race.groups[at].is_pack() { return "chasing" }
+  front = race.marked_group_ahead(at) else return "chasing"
+  quarry = race.marked.first_where(id => race.groups[front].members.has(id))
+    else panic("that group holds a marked rider")
+  "chasing {race.riders[quarry].entrant.tag()}"
 }

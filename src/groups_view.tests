@@ -1,7 +1,8 @@
 import ./game { game_of }
-import ./helpers { shown_gap, twins }
+import ./helpers { arrieta, ishida, quintal, shown_gap, twins }
 import ./orders { Effort }
-import ./rivals { after_freeloading, ride_quietly }
+import ./race { strung_out }
+import ./rivals { after_freeloading, all_decided, ride_quietly }
 import ./stage { Grade, stages }
 
 test shown_groups {
@@ -31,6 +32,31 @@ test "a group still won't tow a freeloader once a newcomer is working in it" {
   ride_quietly(edit race, edit rivals, 20)
   expect race.groups[0].head() == 2
   expect doing(game_of(race, rivals), 0).text.trim() == "won't tow YOU"
+}
+
+// The list of groups when the pack has 30 km to go, with one space between words.
+fn rows_of(gaps: [(Size, Int)], pack_gap: Int, marked: [Size]) -> List<Text> {
+  var race = strung_out(stages[1], 30_000 - 10 * pack_gap, gaps, pack_gap, marked)
+  rivals = all_decided(edit race)
+  game = game_of(race, rivals)
+  List.filled_by(race.groups.size, at => {
+    group_runs(game, at).map(part => part.text).join("").words().list().join(" ")
+  })
+}
+
+test "marked riders have a star, and are named first, after the player" {
+  rows = rows_of([(ishida, 0), (quintal, 0)], 20, [23, ishida, 20])
+  expect rows[0].ends_with(" ISH* QUI") and rows[1].contains(" YOU JUR* EKL* ARR BEL ")
+  expect rows_of([], 0, [arrieta, player, ishida])[0].contains(" YOU* ARR* ISH* QUI BEL ")
+}
+
+test "a chasing pack names the best placed marked rider in the foremost group that has one" {
+  marked: List<Size> = [arrieta, quintal, player]
+  expect rows_of([(ishida, 0), (quintal, 24)], 70, marked)[2].contains(" chasing QUI YOU* ARR* ")
+  expect rows_of([(ishida, 0), (quintal, 50)], 70, marked)[2].contains(" rolling along YOU* ")
+  expect rows_of([(quintal, 0), (arrieta, 0)], 70, marked)[1].contains(" chasing ARR YOU* ")
+  expect rows_of([(player, 0), (arrieta, 20)], 70, marked)[2].contains(" chasing YOU QUI* ")
+  expect rows_of([(ishida, 0), (quintal, 150)], 100, marked)[1].contains(" chasing YOU* ARR* ")
 }
 
 // Every rider's position at every second, as timekeepers all along the road would have it.
