@@ -309,3 +309,13 @@ pub fn strung_out(
   race.finishes.sort_by(finish => finish.milliseconds)
   race
 }
+
+// A race that's over, in which some of the roster took these milliseconds, and the rest
+// `pack_time`.
+pub fn finished_in(times: [(Size, Int)], pack_time: Int) -> Race {
+  var race = Race.new(Stage.even(0, 0), entrants.map(entrant => (entrant, Size(0))))
+  race.finishes = List.filled_by(entrants.size, id => Finish { id, milliseconds: pack_time })
+  for (id, milliseconds) in times { race.finishes[id].milliseconds = milliseconds }
+  race.finishes.sort_by(finish => finish.milliseconds)
+  race
+}
