@@ -1,5 +1,5 @@
-// A race with its rivals, for the player to ride in. The same stage, seed and commands always give
-// the same race.
+// A race with its rivals, for the player to ride in. The same stage, seed, morning of a tour and
+// commands always give the same race.
 import random { Rng }
 import ./paceline
 import ./race {
@@ -11,6 +11,7 @@ import ./rivals { Rivals }
 import ./rivals_rules { have_decided, is_counted }
 import ./roster { Entrant, entrants, player }
 import ./stage { Stage }
+import ./tour { Tour }
 
 // The player starts with this many riders ahead.
 const starting_place = 8
@@ -21,27 +22,32 @@ const form_watts = 8
 pub type Game { pub readonly race: Race, pub readonly rivals: Rivals }
   claim @rivals.debts.size == @race.riders.size
 
-pub fn Game.new(stage: Stage, seed: Int) -> Game {
+// A single stage has no `tour`.
+pub fn Game.new(stage: Stage, seed: Int, tour: Tour? = none) -> Game {
   claim result.race.stage == stage and result.race.seconds == 0
   claim result.race.riders.size == entrants.size
+  claim result.race.marked == (tour?.marked() else [])
 
-  // Everyone starts fresh, within 26 m, and as the roster has them but for a rival's form that day.
+  // Everyone starts within 26 m, and as the roster has them but for a rival's form that day and the
+  // fatigue that a tour has left.
   claim every id, rider in result.race.riders {
     is_on_start_line(rider, rider.entrant, rider.position)
       and rider.position <= 26_000
-      and is_in_form(entrants[id], rider.entrant, if id == player { 0 } else { 8 })
+      and is_in_form(id, rider.entrant, tour)
   }
+
+  // Nobody starts with a grudge.
+  claim every debts in result.rivals.debts { debts == List.filled(entrants.size, Size(0)) }
 
   var rng = random.new(seed)
   var grid = List.filled_by(entrants.size, id => id).filter(id => id != player)
   rng.shuffle(edit grid)
   grid.insert(starting_place, player)
 
-  var starters = entrants.map(entrant => (entrant, Size(0)))
+  var starters = List.filled_by(entrants.size, id => (tour?.entrant(id) else entrants[id], Size(0)))
   for place, id in grid {
     invariant every other, starter in starters {
-      is_in_form(entrants[other], starter.0, if other == player { 0 } else { 8 })
-        and starter.1 <= 26_000
+      is_in_form(other, starter.0, tour) and starter.1 <= 26_000
     }
 
     if id != player {
@@ -52,11 +58,15 @@ pub fn Game.new(stage: Stage, seed: Int) -> Game {
     starters[id].1 = paceline.distance_back(grid.size - 1) - paceline.distance_back(place)
   }
 
-  Game { race: Race.new(stage, starters), rivals: Rivals.new(entrants.size, edit rng) }
+  race = Race.new(stage, starters, tour?.marked() else [])
+  Game { race, rivals: Rivals.new(entrants.size, edit rng) }
 }
 
-spec fn is_in_form(listed: Entrant, today: Entrant, watts: Int) -> Bool {
-  today == Entrant { ..listed, physique: today.physique }
+spec fn is_in_form(id: Size, today: Entrant, tour: Tour?) -> Bool {
+  require id < entrants.size
+
+  (listed, watts) = (entrants[id], if id == player { 0 } else { 8 })
+  today == Entrant { ..listed, physique: today.physique, fatigue: tour?.fatigue[id] else 0 }
     and today.physique.reserve == listed.physique.reserve
     and (today.physique.threshold - listed.physique.threshold).abs() <= watts
 }

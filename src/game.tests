@@ -1,5 +1,6 @@
 import ./helpers { Company, can_take_over, freeload, offers_more }
 import ./orders { Effort }
+import ./rivals { tempers }
 import ./stage { kilometer, stages }
 
 // For the tests of what's shown, which can then set up any race.
@@ -126,4 +127,38 @@ test "a rival only refuses to tow someone who has sat on in their company" (
       }
     }
   }
+}
+
+test "a tour's first stage goes just as a single stage does" (day: u32) {
+  var first = Game.new(stages[0], day, Tour.new()), single = Game.new(stages[0], day)
+  for _ in 0..600 {
+    first.advance()
+    single.advance()
+  }
+
+  expect first.race.riders == single.race.riders and tempers(first.rivals) == tempers(single.rivals)
+}
+
+test "a tour's stages start with the new day's form and places, and a third of the fatigue" {
+  set_time_limit(120s)
+  var tour = Tour.new(), at_the_line = List.filled(entrants.size, 0)
+  for day, stage in stages {
+    var game = Game.new(stage, day, tour)
+    single = Game.new(stage, day)
+    expect tempers(game.rivals) == tempers(single.rivals) and game.race.marked == tour.marked()
+    for id, rider in game.race.riders {
+      (fresh, fatigue) = (single.race.riders[id], min(at_the_line[id], 1_000_000) / 3)
+      expect rider == Rider.new(Entrant { ..fresh.entrant, fatigue }, fresh.position)
+    }
+
+    // The player spends all that they can.
+    game.command(:set_effort(:flat_out))
+    game.command(:take_front)
+    while not game.race.is_over() { game.advance() }
+    at_the_line = game.race.riders.map(rider => rider.legs.fatigue)
+    expect game.race.riders[player].legs.fuel == 0
+    tour = tour.after(game.race)
+  }
+
+  expect at_the_line[player] > 1_000_000
 }

@@ -223,3 +223,5 @@ test "a marked rider who has finished doesn't count" {
   rivals = all_decided(edit race)
   expect race.finishes.size == 1 and rivals.outlook(race, 1, diesel).gap_to_marked == 30
 }
+
+pub fn tempers(rivals: Rivals) -> List<Calm> { rivals.calms }
