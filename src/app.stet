@@ -9,6 +9,7 @@ import ./replay { Move }
 import ./roster { player }
 import ./stage { meter, stages }
 import ./timer { Timer }
+import ./tour { Tour }
 
 // From here on, the timer slows for the sprint.
 const sprint_distance = 500 * meter
@@ -19,12 +20,20 @@ pub type StageIndex = Int where 0 <= it < stages.size
 pub type Day = Int where 0 <= it < day_count
 const day_count = 4_294_967_296
 
-pub type Phase = choosing | racing | reading_help | abandoning | finished(place: Size)
+pub type Phase =
+  | choosing
+  | racing
+  | reading_help
+  | abandoning
+  | finished(place: Size)
+  | after_stage  // the standings that follow a tour's recap
 
 pub type App {
   pub phase: Phase = :choosing,
   pub readonly stage: StageIndex,
   pub readonly seed: Day,
+  // How the tour stood this morning, or none for a single stage.
+  pub readonly tour: Tour?,
   pub readonly game: Game,
   pub readonly lanes: Lanes,
   pub readonly commentary: Commentary = Commentary.new(),
@@ -35,31 +44,81 @@ pub type App {
   // The player's commands, each with the second of the race at which it was given.
   moves: ProofOnly<List<Move>> = proof_only([]),
 }
-  // The race follows from the stage, the day and those commands. So the timer has no say in it.
-  claim replay.game_at(stages[@stage], @seed, @moves, @game.race.seconds) == @game
+  // The race follows from the stage, the day, the morning and those commands. So the timer has no
+  // say in it.
+  claim replay.game_at(stages[@stage], @seed, @tour, @moves, @game.race.seconds) == @game
   claim every move in @moves { move.second <= @game.race.seconds }
 
+  // A tour has counted each stage before this one, and no ride of this one.
+  claim if @tour is some(tour) { tour.stages_done == @stage }
+
 // Starts at the menu, with the riders on the start line of this stage.
-pub fn App.new(stage: StageIndex, seed: Day) -> App {
-  game = Game.new(stages[stage], seed)
-  App { stage, seed, lanes: Lanes.new(game.race), game }
+pub fn App.new(stage: StageIndex, seed: Day, take tour: Tour? = none) -> App {
+  require if tour is some(morning) { morning.stages_done == stage }
+
+  game = Game.new(stages[stage], seed, tour)
+  App { stage, seed, tour, lanes: Lanes.new(game.race), game }
+}
+
+// The menu's choices are the stages, and then the tour.
+pub fn App.selection(self) -> Size {
+  if @tour is none { @stage } else { stages.size }
 }
 
 pub fn App.move_selection(edit self, step: Int) {
-  self = App.new((@stage + step).floor_mod(stages.size), @seed)
+  self = at_menu((@selection() + step).floor_mod(stages.size + 1), @seed)
 }
 
-// Goes back to the menu, for a race on another day.
-pub fn App.leave_race(edit self) { self = App.new(@stage, (@seed + 1) % day_count) }
+// Goes back to the menu, for a race on another day. That ends any tour.
+pub fn App.leave_race(edit self) {
+  claim @phase is :choosing and @seed == (old @seed + 1) % 4_294_967_296
+  claim if @tour is some(tour) { tour.stages_done == 0 }
+
+  self = at_menu(@selection(), day_after(@seed))
+}
+
+fn at_menu(selection: Size, seed: Day) -> App {
+  if selection < stages.size { App.new(selection, seed) } else { App.new(0, seed, Tour.new()) }
+}
+
+fn day_after(day: Day) -> Day { (day + 1) % day_count }
 
 // Starts the same day over.
 pub fn App.ride_again(edit self) {
-  self = App.new(@stage, @seed)
+  // The ride that it replaces leaves no trace in a tour.
+  claim is_same_morning(old self, self) and @moves.is_empty() and @game.race.seconds == 0
+
+  self = App.new(@stage, @seed, @tour)
   @phase = :racing
+}
+
+// The tour with the stage that has just finished.
+pub fn App.tour_after_stage(self) -> Tour {
+  (@tour else panic("only a tour has standings")).after(@game.race)
+}
+
+// Lets the result stand, and starts the tour's next stage, or after the last goes back to the menu.
+pub fn App.leave_standings(edit self) {
+  claim @seed == (old @seed + 1) % 4_294_967_296
+  claim if old @stage < 2 {
+    @phase is :racing and @stage == old @stage + 1 and @tour == (old @tour)?.after(old @game.race)
+  } else {
+    @phase is :choosing
+  }
+
+  tour = @tour_after_stage()
+  if tour.is_over() { return @leave_race() }
+  self = App.new(tour.stages_done, day_after(@seed), tour)
+  @phase = :racing
+}
+
+spec fn is_same_morning(one: App, other: App) -> Bool {
+  one.stage == other.stage and one.seed == other.seed and one.tour == other.tour
 }
 
 pub fn App.command(edit self, command: Command) {
   claim @moves == old @moves + [Move { second: old @game.race.seconds, command }]
+  claim is_same_morning(old self, self)
 
   @moves = proof_only(@moves + [Move { second: @game.race.seconds, command }])
   @refusal.clear()
@@ -82,7 +141,7 @@ pub fn App.is_tense(self) -> Bool {
 // Call this at each of the timer's beats.
 pub fn App.beat(edit self) {
   claim if old @timer.is_paused or old @phase != :racing { identical(@game, old @game) }
-  claim @moves == old @moves and @stage == old @stage and @seed == old @seed
+  claim @moves == old @moves and is_same_morning(old self, self)
 
   // Until the player finishes, the race runs for just as long as the timer says.
   claim if @phase is :racing and not old @timer.is_paused {
@@ -103,16 +162,16 @@ pub fn App.beat(edit self) {
 
 // The rest of the field comes home at once, so that the recap has the whole result.
 fn App.finish(edit self, place: Size) {
-  claim @moves == old @moves and @stage == old @stage and @seed == old @seed
+  claim @moves == old @moves and is_same_morning(old self, self)
 
   while not @game.race.is_over() { @game.advance() }
   @phase = :finished(place)
 }
 
 // Whatever their timers have done, two rides with the same commands at the same seconds of the same
-// day are the same race.
+// day, from the same morning, are the same race.
 pub proof fn timer_never_changes_the_race(one: App, other: App) {
-  require one.stage == other.stage and one.seed == other.seed and one.moves == other.moves
+  require is_same_morning(one, other) and one.moves == other.moves
   require one.game.race.seconds == other.game.race.seconds
   claim one.game == other.game
 }

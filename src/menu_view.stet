@@ -1,8 +1,8 @@
-// Choosing a stage, and the help.
+// Choosing a stage or the tour, and the help.
 import extra/term_ui as ui
 import ./paint { faint, key_hints, line, run, strong }
 import ./profile_view
-import ./stage { Stage, stages }
+import ./stage { stages }
 import ./words
 
 const key_help = [
@@ -16,18 +16,24 @@ const key_help = [
 
 const advice = "Your reserve refills when you ease off. Your freshness never does."
 
+const tour_description = "All three, on three days running. Times add up, and so does some fatigue."
+
+// The choices are the stages and then the tour, which has its first stage's profile.
 pub fn show(selected: Size) {
+  is_tour = selected == stages.size
+  first = stages[if is_tour { 0 } else { selected }]
   line([
     run(" MOUNTAIN STAGE TACTICS", paint.you),
     run("   One rider, and too little energy.", faint),
   ])
   ui.column(height: :fill, padding: (1, 0), () => {
-    ui.canvas((edit frame) => profile_view.draw_stage(edit frame, stages[selected]))
+    ui.canvas((edit frame) => profile_view.draw_stage(edit frame, first))
   })
 
   ui.column(padding: (0, 1), () => {
-    for at, stage in stages { stage_line(stage, at == selected) }
-    ui.label("   {stages[selected].description}", style: faint)
+    for at, stage in stages { choice_line(stage.name, stage.length(), at == selected) }
+    choice_line("The tour", stages.sum(stage => stage.length()), is_tour)
+    ui.label("   {if is_tour { tour_description } else { first.description }}", style: faint)
   })
 
   help()
@@ -35,12 +41,9 @@ pub fn show(selected: Size) {
   line(key_hints([("↑/↓", "choose a stage"), ("enter", "start"), ("q", "quit")]))
 }
 
-fn stage_line(stage: Stage, is_selected: Bool) {
-  title = "{if is_selected { "►" } else { " " }} {stage.name.pad_end(20)}"
-  line([
-    run(" {title}", if is_selected { paint.you } else { strong }),
-    run(words.distance(stage.length())),
-  ])
+fn choice_line(name: Str, length: Int, is_selected: Bool) {
+  title = "{if is_selected { "►" } else { " " }} {name.pad_end(20)}"
+  line([run(" {title}", if is_selected { paint.you } else { strong }), run(words.distance(length))])
 }
 
 pub fn help() {

@@ -12,6 +12,7 @@ import ./profile_view
 import ./race { Command }
 import ./recap_view
 import ./roster { player }
+import ./standings_view
 import ./timer
 import ./wheels_view
 import ./words
@@ -61,11 +62,12 @@ pub fn show(edit app: App) {
       abandon_dialog(edit app)
     }
     :finished(place) => recap_screen(edit app, place)
+    :after_stage => standings_screen(edit app)
   }
 }
 
 fn menu(edit app: App) {
-  menu_view.show(app.stage)
+  menu_view.show(app.selection())
   if ui.is_pressed(:up) { app.move_selection(-1) }
   if ui.is_pressed(:down) { app.move_selection(1) }
   if ui.is_pressed(:enter) { app.phase = :racing }
@@ -95,9 +97,22 @@ fn race_screen(edit app: App) {
 
 fn recap_screen(edit app: App, place: Size) {
   recap_view.show(app.game.race, app.diary, place)
-  line(key_hints([("r", "ride day {app.seed} again"), ("enter", "choose a stage"), ("q", "quit")]))
+  next = if app.tour is none { "choose a stage" } else { "standings" }
+  line(key_hints([("r", "ride day {app.seed} again"), ("enter", next), ("q", "quit")]))
   if is_any_pressed("r") { app.ride_again() }
-  if ui.is_pressed(:enter) { app.leave_race() }
+  if ui.is_pressed(:enter) {
+    if app.tour is none { app.leave_race() } else { app.phase = :after_stage }
+  }
+
+  if is_any_pressed("q") { ui.quit() }
+}
+
+fn standings_screen(edit app: App) {
+  tour = app.tour_after_stage()
+  standings_view.show(tour)
+  next = if tour.is_over() { "choose a stage" } else { "start the next stage" }
+  line(key_hints([("enter", next), ("q", "quit")]))
+  if ui.is_pressed(:enter) { app.leave_standings() }
   if is_any_pressed("q") { ui.quit() }
 }
 
@@ -114,7 +129,8 @@ fn help_dialog(edit app: App) {
 // The q key is next to the attack key, so it asks first.
 fn abandon_dialog(edit app: App) {
   ui.dialog("abandon", "Abandon the race?", () => {
-    line(key_hints([("y", "quit"), ("m", "choose a stage"), ("n", "ride on")]))
+    leave = if app.tour is none { "choose a stage" } else { "end the tour" }
+    line(key_hints([("y", "quit"), ("m", leave), ("n", "ride on")]))
     if is_any_pressed("y") { ui.quit() }
     if is_any_pressed("m") { app.leave_race() }
     if is_any_pressed("n") or ui.is_pressed(:escape) { app.phase = :racing }

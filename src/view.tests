@@ -144,8 +144,9 @@ test "a refused command says why for a few seconds" {
 test "the arrows choose a stage, and Enter starts it" {
   var screen = Screen.new()
   expect screen.text().contains("► Pic du Corbeau")
+  expect screen.press("\x1b[A").contains("► The tour")
   expect screen.press("\x1b[A").contains("► Los Tres Dientes")
-  expect screen.press("\x1b[B\x1b[B").contains("► Passo della Volpe")
+  expect screen.press("\x1b[B\x1b[B\x1b[B").contains("► Passo della Volpe")
   expect screen.press("\r").contains("Passo della Volpe  47.9 km to go")
 }
 
@@ -425,4 +426,109 @@ test "the news of any break is shown whole, accounts for everyone, and names the
   expect text.ends_with(".") and named == if ids.size <= 5 { ids.size } else { 4 }
   if named < ids.size { expect text.ends_with(" and {ids.size - named} more.") }
   expect text.starts_with("Clear at the front: You") == ids.has(player)
+}
+
+fn Screen.touring(seed: Int) -> Screen {
+  var screen = Screen { ..Screen.new(), app: App.new(0, seed) }
+  _ = screen.press("\x1b[A\r")
+  screen
+}
+
+// Rides to the end and starts what comes next. Returns the standings that were shown in between.
+fn Screen.finish_stage(edit self) -> Text {
+  @finish()
+  standings = @press("\r")
+  _ = @press("\r")
+  standings
+}
+
+// A row for each rider in the standings, in order, with one space between words.
+fn standings_rows(text: Str) -> List<Text> {
+  lines = text.lines()[3..15].map(row => row.pad_end(80))
+  (lines.map(row => row[..40]) + lines.map(row => row[40..])).map(
+    row => row.words().list().join(" ")
+  )
+}
+
+test "the standings follow a tour's recap, and Enter starts the next stage" {
+  set_time_limit(120s)
+  var screen = Screen.touring(5)
+  text = screen.finish_stage()
+  rows = standings_rows(text)
+  expect rows[..3] == [
+    "1 Quintal* climber 1:27:28 87%",
+    "2 Ishida* raider +0:09 80%",
+    "3 Arrieta* climber +0:12 87%",
+  ]
+  expect rows[15] == "16 You raider +1:38 89%" and rows.count(row => row.contains("*")) == 3
+  expect rows.all(row => row.ends_with("%")) and not text.contains("…")
+  for entrant in entrants {
+    expect rows.any(row => row.replace("*", "").contains(" {entrant.name} {entrant.talent.name} "))
+  }
+
+  expect screen.app.phase is :racing and screen.app.seed == 6
+  expect screen.text().contains("Passo della Volpe  47.9 km to go")
+}
+
+test "a tour goes on past the last day, and ends at the menu on the day after its own last" {
+  set_time_limit(120s)
+  var screen = Screen.touring(4_294_967_295)
+  for stage, day in [4_294_967_295, 0, 1] {
+    expect screen.app.stage == stage and screen.app.seed == day
+    expect screen.finish_stage().contains("Final standings") == (stage == 2)
+  }
+
+  expect screen.text().contains("► The tour") and screen.app.seed == 2
+  expect screen.press("\r").contains("Pic du Corbeau  47.9 km to go")
+  expect screen.app.game.race.riders == App.new(0, 2).game.race.riders
+}
+
+test "q quits from the standings, and from the final ones" {
+  set_time_limit(120s)
+  var screen = Screen.touring(5)
+  for _ in 0..each(0, 2) { _ = screen.finish_stage() }
+  screen.finish()
+  expect screen.press("\r").contains("q quit") and screen.app.phase is :after_stage
+  _ = screen.press("q")
+  expect screen.session.has_quit()
+}
+
+test "leaving for the menu ends the tour, and the next race is an ordinary one" {
+  set_time_limit(120s)
+  var screen = Screen.touring(36)
+  _ = screen.finish_stage()
+  expect screen.press("q").contains("m end the tour")
+  expect screen.press("m\x1b[A\x1b[A\r").contains("Passo della Volpe  47.9 km to go")
+  race = screen.app.game.race
+  expect race.riders.all(rider => rider.legs.fatigue == 0) and race.marked.is_empty()
+  screen.finish()
+  expect screen.app.seed == 38 and screen.text().contains("16th of 24, 0:47 behind Zielak.")
+}
+
+test "riding a tour's stage again starts from the same morning, and replaces the result" {
+  set_time_limit(120s)
+  var screen = Screen.touring(5)
+  screen.finish()
+  first_stage = screen.app.game.race
+  _ = screen.press("\r\r")
+  start = screen.app.game.race
+  screen.finish()
+  first_try = screen.app.tour_after_stage()
+
+  _ = screen.press("r")
+  expect screen.app.game.race.riders == start.riders and screen.app.game.race.marked == start.marked
+  keys = each("", "5t")
+  _ = screen.press(keys)
+  screen.finish()
+  second_ride = screen.app.game.race
+  _ = screen.press("\r\r")
+  tour = screen.app.tour else panic("the tour goes on")
+  expect (tour == first_try) == keys.is_empty()
+
+  finishes = first_stage.finishes + second_ride.finishes
+  for id, rider in screen.app.game.race.riders {
+    own = finishes.filter(finish => finish.id == id)
+    expect tour.standings.times[id] == own.sum(finish => finish.milliseconds)
+    expect rider.legs.fatigue == min(second_ride.riders[id].legs.fatigue, 1_000_000) / 3
+  }
 }
