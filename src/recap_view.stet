@@ -8,6 +8,7 @@ import ./race { Race }
 import ./recap { Diary, Stretch }
 import ./rider { Rider }
 import ./roster { player }
+import ./tour { Tour }
 import ./words
 
 const label_width = 11
@@ -20,9 +21,10 @@ table Chart | title: Str {
 }
 
 // `place` is the player's, counting from 1.
-pub fn show(race: Race, diary: Diary, place: Size) {
+pub fn show(race: Race, diary: Diary, place: Size, tour: Tour?) {
   ui.with_size((_, rows) => {
     line([run(" {race.stage.name}  ", strong), run(headline(race, place), paint.you)])
+    if tour is some(morning) { tour_line(morning, race.riders[player]) }
     ui.row(height: :fill, () => {
       ui.label("", width: :fixed(label_width))
       ui.canvas((edit frame) => profile_view.draw_stage(edit frame, race.stage))
@@ -42,6 +44,12 @@ pub fn show(race: Race, diary: Diary, place: Size) {
     ui.separator()
     for text in lessons(race, diary) { ui.label(" {text}") }
   })
+}
+
+fn tour_line(tour: Tour, you: Rider) {
+  freshness = you.entrant.starting_legs().freshness_percent()
+  start = if tour.stages_done > 0 { "You started {freshness}% fresh." } else { "" }
+  line([run(" {tour.stage_title()}  ", strong), run(start)])
 }
 
 fn headline(race: Race, place: Size) -> Text {

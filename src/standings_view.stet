@@ -1,8 +1,9 @@
-// A tour's standings.
+// A tour's standings, on a screen of their own and in a line during the race.
 import extra/term_ui as ui
 import ./paint { faint, line, run, strong }
 import ./roster { entrants, player }
 import ./stage { stages }
+import ./standings { Standings }
 import ./tour { Tour }
 import ./words
 
@@ -71,4 +72,13 @@ fn table_row(tour: Tour, place: Str, name: Str, talent: Str, time: Str, freshnes
   if tour.stages_done > 0 { row = "{place.pad_start(3)}{row}{time.pad_start(9)}" }
   if not tour.is_over() { row.add(freshness.pad_start(7)) }
   row
+}
+
+pub fn projection(standings: Standings) -> Text {
+  if standings.leader() == player {
+    return "If it ended now: you lead by {words.clock(standings.gap(standings.order[1]) / 1000)}"
+  }
+
+  (place, gap) = (words.ordinal(standings.place(player)), words.clock(standings.gap(player) / 1000))
+  "If it ended now: {place}, {gap} behind {entrants[standings.leader()].name}"
 }

@@ -1,5 +1,5 @@
-import ./helpers { quintal }
-import ./race { finished_in }
+import ./helpers { arrieta, quintal }
+import ./race { finished_in, strung_out }
 import ./tour { after_two_stages }
 
 // The rows of an 80 by 24 screen, with one space between words.
@@ -46,4 +46,29 @@ test "the final standings name the winner and the player's place, with no freshn
   expect rows[0] == "Final standings {outcome}"
   expect rows[3].starts_with("1 {entrants[winner].name} {entrants[winner].talent.name} 4:03:11 13 ")
   expect not rows.any(row => row.contains("*") or row.contains("%") or row.contains("fresh"))
+}
+
+// In the morning Quintal leads, the player is at +0:30, Arrieta at +0:40 and the rest at +6:40.
+fn line_on_road(meters_left: Int, gaps: [(Size, Int)], pack_gap: Int) -> Text {
+  first = finished_in([(quintal, 5_000_000), (player, 5_030_000), (arrieta, 5_040_000)], 5_400_000)
+  race = strung_out(stages[1], meters_left, gaps, pack_gap)
+  projection(Tour.new().after(first).if_it_ended(race))
+}
+
+test line_on_road {
+  9000, [], 0                             => "If it ended now: 2nd, 0:30 behind Quintal"
+  9000, [(player, 0)], 18                 => "If it ended now: 2nd, 0:12 behind Quintal"
+  9000, [(player, 0)], 30                 => "If it ended now: 2nd, 0:00 behind Quintal"
+  9000, [(player, 0)], 50                 => "If it ended now: you lead by 0:20"
+  9000, [(player, 0), (arrieta, 5)], 50   => "If it ended now: you lead by 0:15"
+  9000, [(arrieta, 0), (player, 10)], 50  => "If it ended now: you lead by 0:00"
+  // In these, Arrieta has won the stage, and in the last Quintal has finished too.
+  -100, [(arrieta, 0)], 60                => "If it ended now: 3rd, 0:50 behind Arrieta"
+  -300, [(arrieta, 0), (quintal, 25)], 60 => "If it ended now: 3rd, 1:05 behind Quintal"
+}
+
+test "the line on the road rounds down once, after adding the morning's time and the day's" {
+  morning = Tour.new().after(finished_in([(quintal, 5_000_000)], 5_000_600))
+  expect projection(morning.if_it_ended(finished_in([(quintal, 4_000_000)], 4_000_600)))
+    == "If it ended now: 2nd, 0:01 behind Quintal"
 }

@@ -33,6 +33,9 @@ pub fn Tour.new() -> Tour {
 
 pub fn Tour.is_over(self) -> Bool { @stages_done >= stages.size }
 
+// Names the stage that's to be ridden.
+pub fn Tour.stage_title(self) -> Text { "Stage {@stages_done + 1} of {stages.size}" }
+
 // The best placed first.
 pub fn Tour.marked(self) -> List<Size> {
   claim if 1 <= @stages_done <= 2 { result == @standings.order[..3] } else { result.is_empty() }
@@ -74,4 +77,26 @@ pub fn Tour.after(self, race: Race) -> Tour {
     standings: Standings.new(times, places),
     fatigue: race.riders.map(rider => rider.legs.fatigue_by_morning()),
   }
+}
+
+// The standings if the day's race ended with its gaps as they are.
+pub fn Tour.if_it_ended(self, race: Race) -> Standings {
+  claim every id, time in result.times { time == @standings.times[id] + time_lost(race, id) }
+
+  // Ties keep the morning's order.
+  claim every later, id in result.order {
+    every ahead in result.order[..later] {
+      if result.times[ahead] == result.times[id] { @standings.place(ahead) <= @standings.place(id) }
+    }
+  }
+
+  times = List.filled_by(entrants.size, id => @standings.times[id] + time_lost(race, id))
+  Standings.new(times, List.filled_by(entrants.size, id => @standings.place(id)))
+}
+
+// The milliseconds by which a rider's group trails the leader, or by which they finished behind.
+fn time_lost(race: Race, id: Size) -> Int {
+  if race.group_of(id) is some(at) { return 1000 * race.gap_to_leader(at) }
+  finish = race.finishes.first_where(each => each.id == id) else panic("they're in no group")
+  finish.milliseconds - race.finishes[0].milliseconds
 }

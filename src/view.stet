@@ -9,11 +9,12 @@ import ./groups_view
 import ./menu_view
 import ./paint { faint, key_hints, line, run, strong }
 import ./profile_view
-import ./race { Command }
+import ./race { Command, Race }
 import ./recap_view
 import ./roster { player }
 import ./standings_view
 import ./timer
+import ./tour { Tour }
 import ./wheels_view
 import ./words
 
@@ -79,6 +80,7 @@ fn race_screen(edit app: App) {
   ui.with_size((_, rows) => {
     spare = rows - 24
     header(app)
+    if app.tour is some(tour) { tour_line(tour, app.game.race) }
     ui.column(height: :fill, padding: (1, 0), () => {
       ui.canvas((edit frame) => {
         profile_view.draw_road_ahead(edit frame, app.game.race)
@@ -96,7 +98,7 @@ fn race_screen(edit app: App) {
 }
 
 fn recap_screen(edit app: App, place: Size) {
-  recap_view.show(app.game.race, app.diary, place)
+  recap_view.show(app.game.race, app.diary, place, app.tour)
   next = if app.tour is none { "choose a stage" } else { "standings" }
   line(key_hints([("r", "ride day {app.seed} again"), ("enter", next), ("q", "quit")]))
   if is_any_pressed("r") { app.ride_again() }
@@ -171,6 +173,15 @@ fn header(app: App) {
     ui.spacer()
     line([state] + key_hints([("+/-", "speed"), ("space", "pause")]))
   })
+}
+
+fn tour_line(tour: Tour, race: Race) {
+  var runs: List<tui.Run> = [run(" {tour.stage_title()}  ", strong)]
+  if tour.stages_done > 0 {
+    runs.push(run(standings_view.projection(tour.if_it_ended(race))))
+  }
+
+  line(runs)
 }
 
 fn news(commentary: Commentary, rows: Size) {

@@ -3,7 +3,6 @@ import random
 import ./game { game_of }
 import ./helpers { run_for, shown_gap }
 import ./ledger { Activity, Spending }
-import ./race { Race }
 import ./rivals { Rivals }
 import ./roster { entrants }
 import ./stage { Stage, kilometer, meter }
@@ -531,4 +530,21 @@ test "riding a tour's stage again starts from the same morning, and replaces the
     expect tour.standings.times[id] == own.sum(finish => finish.milliseconds)
     expect rider.legs.fatigue == min(second_ride.riders[id].legs.fatigue, 1_000_000) / 3
   }
+}
+
+test "the race screen and the recap say which stage of a tour it is, and what has carried over" {
+  set_time_limit(120s)
+  var screen = Screen.touring(5)
+  expect screen.text().contains("Stage 1 of 3") and not screen.text().contains("If it ended now")
+  screen.finish()
+  expect screen.text().lines()[1] == " Stage 1 of 3"
+  expect screen.press("\r\r").contains(" Stage 2 of 3  If it ended now: 16th, 1:38 behind Quintal")
+
+  brought = screen.app.game.race.riders[player].legs.fatigue
+  screen.finish()
+  (text, legs) = (screen.text(), screen.app.game.race.riders[player].legs)
+  expect text.lines()[1] == " Stage 2 of 3  You started 89% fresh."
+  expect recap_row(text, "The whole day").2 == (legs.fatigue - brought) / 1000
+  expect text.lines()[23].contains("enter standings") and not text.contains("…")
+  expect screen.press("\r\r").contains(" Stage 3 of 3  If it ended now: ")
 }
