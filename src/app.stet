@@ -24,6 +24,7 @@ pub type Phase =
   | choosing
   | racing
   | reading_help
+  | reading_standings
   | abandoning
   | finished(place: Size)
   | after_stage  // the standings that follow a tour's recap

@@ -12,6 +12,8 @@ const key_help = [
   ("s", "Sit in. That saves a lot on fast roads, and little uphill."),
   ("a  f", "Attack or sprint for 15 seconds, or follow someone who does."),
   ("e", "Eat one of your three gels. You can't go hard while you do."),
+  ("o", "In a tour, show or close that morning's standings."),
+  ("*", "Marks a tour's first three. A pack chases them at half the gap."),
 ]
 
 const advice = "Your reserve refills when you ease off. Your freshness never does."

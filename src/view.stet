@@ -58,6 +58,7 @@ pub fn show(edit app: App) {
       race_screen(edit app)
       help_dialog(edit app)
     }
+    :reading_standings => morning_standings(edit app)
     :abandoning => {
       race_screen(edit app)
       abandon_dialog(edit app)
@@ -122,10 +123,18 @@ fn help_dialog(edit app: App) {
   ui.dialog("help", "The race is waiting", width: :fixed(76), () => {
     menu_view.help()
     line(key_hints([("?", "back to the race")]))
-    if is_any_pressed("? q") or ui.is_pressed(:escape) or ui.is_pressed(:enter) {
-      app.phase = :racing
-    }
+    if is_closed_by('?') { app.phase = :racing }
   })
+}
+
+fn morning_standings(edit app: App) {
+  standings_view.show(app.tour else panic("only a tour has standings"))
+  line(key_hints([("o", "back to the race, which is waiting")]))
+  if is_closed_by('o') { app.phase = :racing }
+}
+
+fn is_closed_by(key: Char) -> Bool {
+  is_any_pressed("{key} q") or ui.is_pressed(:escape) or ui.is_pressed(:enter)
 }
 
 // The q key is next to the attack key, so it asks first.
@@ -148,6 +157,7 @@ fn race_keys(edit app: App) {
   if is_any_pressed("+=") { app.timer.speed_up() }
   if is_any_pressed("-") { app.timer.slow_down() }
   if is_any_pressed("?") { app.phase = :reading_help }
+  if app.tour is not none and is_any_pressed("o") { app.phase = :reading_standings }
   if is_any_pressed("q") { app.phase = :abandoning }
   if ui.every("race", timer.beat) { app.beat() }
 }
@@ -176,12 +186,12 @@ fn header(app: App) {
 }
 
 fn tour_line(tour: Tour, race: Race) {
-  var runs: List<tui.Run> = [run(" {tour.stage_title()}  ", strong)]
-  if tour.stages_done > 0 {
-    runs.push(run(standings_view.projection(tour.if_it_ended(race))))
-  }
-
-  line(runs)
+  ui.row(() => {
+    ui.label(" {tour.stage_title()}  ", style: strong)
+    if tour.stages_done > 0 { ui.label(standings_view.projection(tour.if_it_ended(race))) }
+    ui.spacer()
+    line(key_hints([("o", "standings")]))
+  })
 }
 
 fn news(commentary: Commentary, rows: Size) {

@@ -548,3 +548,35 @@ test "the race screen and the recap say which stage of a tour it is, and what ha
   expect text.lines()[23].contains("enter standings") and not text.contains("…")
   expect screen.press("\r\r").contains(" Stage 3 of 3  If it ended now: ")
 }
+
+test "o shows the morning's standings while the race waits" {
+  set_time_limit(120s)
+  var screen = Screen.touring(5)
+  expect standings_rows(screen.press("o"))[..2] == ["You raider 100%", "Quintal climber 100%"]
+  _ = screen.press("o")
+  morning = standings_rows(screen.finish_stage())
+  screen.ride_until(20m)
+  for close in ["o", "q", " ", "\r"] {
+    seconds = screen.seconds()
+    expect standings_rows(screen.press("o")) == morning
+    screen.wait(1s)
+    expect screen.press(close).contains("If it ended now") and screen.seconds() == seconds
+    screen.wait(1s)
+    expect screen.seconds() > seconds and not screen.session.has_quit()
+  }
+}
+
+test "a single stage has nothing of the tour, and o does nothing in it" {
+  var screen = Screen.racing_on(1, 6)
+  text = screen.text()
+  expect screen.press("o") == text and screen.app.phase is :racing
+  expect not ["*", "If it ended now", "Stage", "standings"].any(part => text.contains(part))
+}
+
+test "the help explains o and *, and fits in the menu and in the race" {
+  var screen = Screen.new()
+  text = screen.press(each("\x1b[A", "\x1b[A\r?"))
+  expect text.contains(" o     In a tour, show or close that morning's standings.")
+  expect text.contains(" *     Marks a tour's first three. A pack chases them at half the gap.")
+  expect text.contains("Your freshness never does.") and text.lines()[23].contains("q quit")
+}
