@@ -44,8 +44,11 @@ pub fn show(selected: Size) {
 }
 
 fn choice_line(name: Str, length: Int, is_selected: Bool) {
-  title = "{if is_selected { "►" } else { " " }} {name.pad_end(20)}"
-  line([run(" {title}", if is_selected { paint.you } else { strong }), run(words.distance(length))])
+  title = "{if is_selected { "►" } else { " " }} {name.pad_end(19)}"
+  line([
+    run(" {title}", if is_selected { paint.you } else { strong }),
+    run(words.distance(length).pad_start(8)),
+  ])
 }
 
 pub fn help() {
