@@ -4,6 +4,7 @@ import ./orders { Effort }
 import ./race { strung_out }
 import ./rivals { after_freeloading, all_decided, ride_quietly }
 import ./stage { Grade, stages }
+import ./tour { Tour }
 
 test shown_groups {
   3, 1, 4 => [0, 1, 2]
@@ -132,5 +133,28 @@ test "however the riders come home, each gap and its arrow agree with a roadside
     roadside.watch(race)
     roadside.expect_true_gaps(race)
     race.advance()
+  }
+}
+
+test "all through a tour, the standings on the road go by the gaps that are shown" {
+  set_time_limit(120s)
+  var tour = Tour.new()
+  first_day = each(3, 36, 500)
+  for at, stage in stages {
+    var game = Game.new(stage, first_day + at, tour)
+    while not game.race.is_over() {
+      now = tour.if_it_ended(game.race)
+      for place, group in game.race.groups {
+        gap = shown_gap(gap_text(game.race, place)) else 0
+        expect group.members.all(id => now.times[id] == tour.standings.times[id] + 1000 * gap)
+      }
+
+      game.advance()
+    }
+
+    // Once everyone is home, they're the real ones.
+    last = tour.if_it_ended(game.race)
+    tour = tour.after(game.race)
+    expect last.order.all(id => last.gap(id) == tour.standings.gap(id))
   }
 }

@@ -236,7 +236,8 @@ test "any keys can be pressed, on a screen of any size" (
   rows: Rows,
   choices: Choices,
 ) {
-  var screen = Screen.racing((columns, rows))
+  var screen = Screen.new((columns, rows))
+  _ = screen.press(each("\r", "\x1b[A\r"))  // a single stage, and the tour
   for choice in choices {
     events = screen.session.active_events()
     screen.session.send_event(events[choice % events.size])
@@ -579,4 +580,25 @@ test "the help explains o and *, and fits in the menu and in the race" {
   expect text.contains(" o     In a tour, show or close that morning's standings.")
   expect text.contains(" *     Marks a tour's first three. A pack chases them at half the gap.")
   expect text.contains("Your freshness never does.") and text.lines()[23].contains("q quit")
+}
+
+fn Screen.draw_at_odd_sizes(edit self) {
+  for size in [(0, 0), (1, 1), (11, 5), (13, 30), (60, 20), (700, 200)] {
+    @session.resize(size)
+    expect @text().lines().size <= size.1
+  }
+}
+
+test "every screen of a tour can be drawn at any size" {
+  set_time_limit(120s)
+  var screen = Screen.touring(1)
+  for _ in 0..3 {
+    screen.draw_at_odd_sizes()
+    screen.finish()
+    for part in ["The whole day", "Wouters"] {
+      screen.draw_at_odd_sizes()
+      expect screen.text().contains(part)
+      _ = screen.press("\r")
+    }
+  }
 }
