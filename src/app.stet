@@ -164,6 +164,7 @@ pub fn App.beat(edit self) {
 // The rest of the field comes home at once, so that the recap has the whole result.
 fn App.finish(edit self, place: Size) {
   claim @moves == old @moves and is_same_morning(old self, self)
+  claim @phase is :finished(_)
 
   while not @game.race.is_over() { @game.advance() }
   @phase = :finished(place)

@@ -59,6 +59,15 @@ pub fn Tour.after(self, race: Race) -> Tour {
     }
   }
 
+  // A tie goes to whoever was ahead on this stage.
+  claim every later, id in result.standings.order {
+    every ahead in result.standings.order[..later] {
+      if result.standings.times[ahead] == result.standings.times[id] {
+        finished_before(race, ahead, id)
+      }
+    }
+  }
+
   // Everyone keeps a third of their fatigue, counted up to 100%, and rounded down.
   claim every id, kept in result.fatigue {
     0 <= min(race.riders[id].legs.fatigue, 1_000_000) - 3 * kept < 3
@@ -77,6 +86,12 @@ pub fn Tour.after(self, race: Race) -> Tour {
     standings: Standings.new(times, places),
     fatigue: race.riders.map(rider => rider.legs.fatigue_by_morning()),
   }
+}
+
+spec fn finished_before(race: Race, one: Size, other: Size) -> Bool {
+  race.finishes.find_where(finish => finish.id == one) is some(first)
+    and race.finishes.find_where(finish => finish.id == other) is some(second)
+    and first < second
 }
 
 // The standings if the day's race ended with its gaps as they are.
