@@ -64,6 +64,7 @@ proof fn one_more_has_thought(
 
   claim is_part_way(start, after, debts, moods, at, place + 1)
 
+  // This rival hadn't thought yet, so they decided from how things stood at the start.
   prove is_left_alone(start, before, id)
   others_make_no_difference(start, before, debts, at, id, moods[id], after.orders[id])
   prove is_same_moment(start, after)
