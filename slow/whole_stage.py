@@ -1,5 +1,8 @@
 #!/usr/bin/env python3
-"""Rides the longest stage in the built program, $PROGRAM, on a large terminal. Takes 90 seconds."""
+"""Rides the longest stage and then the tour in the built program, $PROGRAM, on a large terminal.
+
+Takes six minutes.
+"""
 import fcntl
 import os
 import pty
@@ -27,6 +30,12 @@ try:
     wait_for(b"choose a stage", 10)
     os.write(keyboard, b"\r++")
     wait_for(b"Where your strength went", 130)
+    os.write(keyboard, b"\r\x1b[A")
+    for headline in [b"before stage 2", b"before stage 3", b"the tour"]:
+        os.write(keyboard, b"\r++")
+        wait_for(b"Where your strength went", 130)
+        os.write(keyboard, b"\r\x0c")  # Ctrl-L draws every cell, and not just those that changed.
+        wait_for(headline, 10)
     os.write(keyboard, b"q")
     try:
         while os.read(keyboard, 65536):
