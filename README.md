@@ -3,7 +3,7 @@
 You have one rider, one mountain stage and too little energy to chase everything. Shelter in the
 pack, judge the breakaways, work with your rivals for as long as it suits them, and then see in the
 recap where your strength went. There are three stages and 23 rivals, and a race takes about ten
-minutes.
+minutes. Ride one stage, or all three as a tour.
 
     stet build
     tmp/main              # best in a terminal of 80 by 24 or more
@@ -17,27 +17,40 @@ minutes.
 | `a` | Attacks or sprints for 15 seconds |
 | `f` | Follows a rival's attack |
 | `e` | Eats one of your three gels |
+| `o` | In a tour, shows or closes that morning's standings |
 | Space or `p`, `+`, `-` | Pauses the timer, speeds it up or slows it down |
 | `?`, `q` | Shows the help, or quits |
 
 Effort 4 is your *limit*. Anything above it drains your *reserve*, which refills when you ease off.
-All riding wears down your *freshness*, hard riding much faster, and that never comes back. It also
+All riding wears down your *freshness*, hard riding much faster, and that stays for the day. It also
 burns *fuel*. Your limit falls as you tire, and again if you go hungry.
 
 Following wheels all day is unlikely to win. Try going with an early attack, taking just enough
 turns to keep the break working, and saving your reserve for the end.
 
+## The tour
+The tour is the three stages on three days running, and the lowest total time wins. `--seed` gives
+its first day. Choose your day, because tomorrow counts:
+
+- Everyone keeps a third of their fatigue overnight.
+- On stages 2 and 3, the first three overall are *marked* with a `*`, even you. A pack counts a
+  marked rider's lead double when it decides whether to chase, and how hard.
+- The race screen says where you'd stand overall if the stage ended now.
+
+After a recap, Enter shows the standings, and `r` rides the stage again in place of that result.
+Leaving a race for the menu ends the tour.
+
 ## What's proved
 The rules on racing are proved of the step that the game really takes, in which the rivals think and
-then everyone rides.
+then everyone rides. They hold in a single stage and in a tour's alike.
 
 - **Nobody gets free speed.** In every second, each rider moves no faster than their own watts pay
   for by the textbook's formula, on the grade under them and behind the riders who are really there.
   All start at one speed, no more than 26 m apart, and are timed at the line by the same rule.
-- **Nobody gets lighter, stronger or fed for nothing.** Everyone starts fresh with the roster's body,
-  give or take 8 W for a rival's form, and keeps that mass and physique. Fuel only comes from
-  digesting one of three gels. A command can only change that rider's orders or eat their gel, and
-  rivals never touch yours.
+- **Nobody gets lighter, stronger or fed for nothing.** Everyone starts with the roster's body,
+  give or take 8 W for a rival's form, and keeps that mass and physique. They're fresh, but for the
+  fatigue that a tour has left them. Fuel only comes from digesting one of three gels. A command can
+  only change that rider's orders or eat their gel, and rivals never touch yours.
 - **Nobody rides beyond their legs.** The watts are within the limit and the kick, or within 85% of
   the limit for a rider who is blown or eating. Watts above the limit come out of the reserve.
   With a kick, effort 4 is just the limit, and only 5 and 6 are above it. The other efforts' exact
@@ -75,16 +88,30 @@ then everyone rides.
   sat on for over two minutes more than they have, in their company. The rider whom a group won't
   tow is one against whom a refusing rival there has such a grudge. Once one comes to eight minutes,
   someone is blamed, and the group holds at least as much against them.
-- **The timer doesn't change the race.** The race always follows from the stage, the day, and your
-  commands with the race seconds at which you gave them, however the timer was sped up or paused. A
-  beat doesn't move it while it's paused, or while the help is open.
+- **The timer doesn't change the race.** The race always follows from the stage, the day, how any
+  tour stood that morning, and your commands with the race seconds at which you gave them, however
+  the timer was sped up or paused. A beat doesn't move it while it's paused, or while the help or
+  the standings are open.
 - **The recap's table adds up.** Its rows total the time, work and fatigue in the rider's ledger,
   and the ledger has each of their seconds once, with its work and fatigue, under what they were
-  doing.
+  doing. It has none of the day before's fatigue.
 - **The recap's praise is earned.** Given your reserve with 1 km to go and at the line, its verdict
   is that you used it just when it fell by 15 points or more, to 60% or less. Otherwise it's unspent
   if 20% or more was left, and too little if not. The diary takes the first of those readings at the
   first second that it's shown with 1 km or less to go.
+- **A tour counts each stage once.** Going on to the next stage adds each rider's own finishing time
+  to their total, and a tour has always counted just the stages before the one that's being ridden.
+  Riding, or riding again, changes nothing of that morning's times, legs or marks.
+- **The standings are in order.** They hold each rider once, by overall time, and a tie goes to
+  whoever was ahead on the latest stage.
+- **Everyone recovers by the same rule.** Each keeps a third of their fatigue, counted up to 100%
+  and rounded down, so nobody starts under 66% fresh. All start with a full reserve and tank and
+  three gels, and nobody is blown, digesting or holding a grudge.
+- **Marks.** The first three overall are marked for the whole of stages 2 and 3, and other races
+  have no marks. A rival sees the gap to the foremost group ahead with one of them, to within 10
+  seconds. Given what they see, one in a pack chooses their mood and effort as they would for twice
+  that gap, if that's more than the gap to the front. A mark can only start a pack's chase or make
+  it harder, and doesn't change the chance of an attack or of following one.
 
 ## What's only tested
 - That a rider who follows a wheel spends what's needed to hold it, whoever they are. It's only
@@ -101,8 +128,10 @@ then everyone rides.
 - What the news and the coach say, such as when a break is caught, and that a break's names fit in
   80 columns. It's proved that the coach only warns of losing a wheel when someone in your group is
   over 3 m ahead.
-- The keys, `--seed` and everything that's drawn, including the gauges and the recap's charts.
+- That "If it ended now" adds the right gaps, and that a tour's first stage goes as a single one.
+- The keys, `--seed` and everything that's drawn, including the gauges, the recap's charts, the
+  standings and whom a pack is said to be chasing.
 
 The proofs are about steps that end, so they don't rule out a panic. Indexes and number ranges that
 the compiler couldn't prove are checked as the program runs. slow/whole_stage.py rides a whole stage
-in the built program that `PROGRAM` names.
+and a whole tour in the built program that `PROGRAM` names.
