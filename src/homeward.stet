@@ -1,0 +1,67 @@
+// Rolling home: whom the player is to finish with, the paces that might do it, and whether one did.
+// This only chooses efforts, so the way home is paid for like any other riding.
+import ./orders { Effort }
+import ./race { Finish, Race }
+import ./roster { player }
+
+// Riders who finish within this many milliseconds have come in together.
+const longest_gap = 10_000
+
+pub table HomeRefusal | message: Str {
+  no_group            | "You have no group to roll home with."
+  no_legs             | "You don't have the legs to stay with this group."
+}
+
+// The other riders in the player's group.
+pub fn companions(race: Race) -> List<Size> {
+  at = race.group_of(player) else panic("the player is still racing")
+  race.groups[at].members.filter(id => id != player)
+}
+
+pub type Pace =
+  | careful(Effort)  // never blows up, and waits for companions who are behind
+  | held(Effort)
+
+// In the order that they're tried.
+pub const paces: List<Pace> = [
+  :careful(:limit),
+  :careful(:hard),
+  :careful(:flat_out),
+  :held(:easy),
+  :held(:steady),
+  :held(:tempo),
+  :held(:limit),
+  :held(:hard),
+  :held(:flat_out),
+]
+
+// The player's effort for the next second.
+pub fn Pace.effort(self, race: Race, company: [Size]) -> Effort {
+  legs = race.riders[player].legs
+  match self {
+    :careful(_) if should_wait(race, company) => :easy
+    :careful(effort) if effort.watts(legs) >= legs.threshold() + legs.reserve => :limit
+    :careful(effort) | :held(effort) => effort
+  }
+}
+
+// Whether none of the company is with the player, and some of it is behind.
+fn should_wait(race: Race, company: [Size]) -> Bool {
+  not companions(race).any(id => company.has(id))
+    and company.any(id => race.riders[id].position < race.riders[player].position)
+}
+
+// How the player came in, given that their company may have split.
+pub type Arrival = with_a_part | between_parts | apart
+
+pub fn arrival(finishes: [Finish], company: [Size]) -> Arrival {
+  own = finishes.first_where(finish => finish.id == player) else panic("the player has finished")
+  theirs = finishes.filter(finish => company.has(finish.id))
+  if theirs.any(finish => (finish.milliseconds - own.milliseconds).abs() <= longest_gap) {
+    return :with_a_part
+  }
+
+  is_between = theirs.any(finish => finish.milliseconds < own.milliseconds)
+    and theirs.any(finish => finish.milliseconds > own.milliseconds)
+  if is_between { :between_parts } else { :apart }
+}
