@@ -1,6 +1,7 @@
 // The state of the interface, and what the player can do to it. This knows nothing of the screen.
 import ./commentary { Commentary }
 import ./game { Game }
+import ./homeward { HomeRefusal, Pace }
 import ./lanes { Lanes }
 import ./legs { MealRefusal }
 import ./race { Command, Refusal }
@@ -159,6 +160,44 @@ pub fn App.beat(edit self) {
   }
 
   @lanes.update(@game.race)
+}
+
+// Ends the player's ride with their group, or else goes back to the race and says why it can't.
+pub fn App.roll_home(edit self) {
+  self = @ridden_home() catch e {
+    (@phase, @refusal) = (:racing, e.message)
+    return
+  }
+}
+
+// The only way to know whether the legs will hold the group is to ride, so each pace is tried on a
+// copy.
+fn App.ridden_home(self) -> App {
+  company = homeward.companions(@game.race)
+  if company.is_empty() { fail HomeRefusal.no_group }
+
+  var second_best: App? = none
+  for pace in homeward.paces {
+    var ride = copy self
+    ride.sit_in_to_the_line(pace, company)
+    match homeward.arrival(ride.game.race.finishes, company) {
+      :with_a_part => return ride
+      :between_parts if second_best is none => second_best = ride
+      :between_parts | :apart => {}
+    }
+  }
+
+  second_best else fail HomeRefusal.no_legs
+}
+
+fn App.sit_in_to_the_line(edit self, pace: Pace, company: [Size]) {
+  @command(:sit_in)
+  loop {
+    @command(:set_effort(pace.effort(@game.race, company)))
+    @game.advance()
+    @diary.record(@game.race)
+    if @game.place() is some(place) { return @finish(place) }
+  }
 }
 
 // The rest of the field comes home at once, so that the recap has the whole result.

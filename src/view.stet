@@ -139,11 +139,12 @@ fn is_closed_by(key: Char) -> Bool {
 
 // The q key is next to the attack key, so it asks first.
 fn abandon_dialog(edit app: App) {
-  ui.dialog("abandon", "Abandon the race?", () => {
+  ui.dialog("abandon", "Abandon the race?", width: :fixed(54), () => {
     leave = if app.tour is none { "choose a stage" } else { "end the tour" }
-    line(key_hints([("y", "quit"), ("m", leave), ("n", "ride on")]))
+    line(key_hints([("y", "quit"), ("m", leave), ("h", "roll home"), ("n", "ride on")]))
     if is_any_pressed("y") { ui.quit() }
     if is_any_pressed("m") { app.leave_race() }
+    if is_any_pressed("h") { app.roll_home() }
     if is_any_pressed("n") or ui.is_pressed(:escape) { app.phase = :racing }
   })
 }

@@ -602,3 +602,107 @@ test "every screen of a tour can be drawn at any size" {
     }
   }
 }
+
+// Rides until there's less than this far to go, without drawing each beat.
+fn Screen.ride_to_within(edit self, meters: Int) {
+  while @app.game.race.distance_left(player) >= meters * meter { @app.beat() }
+}
+
+fn Screen.group(self) -> List<Size> {
+  race = @app.game.race
+  race.groups[race.group_of(player) else panic("the player is still racing")].members
+}
+
+fn Screen.finish_time(self, id: Size) -> Duration {
+  finish = @app.game.race.finishes.first_where(each => each.id == id) else panic("it's over")
+  Duration.from_ms(finish.milliseconds)
+}
+
+fn Screen.time_lost(self) -> Duration {
+  @finish_time(player) - @finish_time(@app.game.race.leader())
+}
+
+fn Screen.in_a_group_of_seven() -> Screen {
+  var screen = Screen.racing_on(1, 38)
+  screen.ride_to_within(4900)
+  expect screen.group().size == 7 and screen.text().contains("4.8 km to go")
+  screen
+}
+
+test "h in the dialog rolls home to the recap, whatever the timer is doing" {
+  var screen = Screen.in_a_group_of_seven()
+  _ = screen.press(each("", " ", "++"))
+  expect screen.press("q").contains("y quit  m choose a stage  h roll home  n ride on")
+  text = screen.press("h")
+  expect text.contains("behind Zielak.") and 45s <= screen.time_lost() <= 1m
+  expect text.lines()[23] == " r ride day 38 again  enter choose a stage  q quit"
+}
+
+test "rolling home ends a turn and an attack" {
+  var screen = Screen.in_a_group_of_seven()
+  text = screen.press("taqh")
+  expect recap_row(text, "Attacking").0 == "0:00"
+  expect recap_row(text, "Following attacks").0 == "0:00"
+
+  var quiet = Screen.in_a_group_of_seven()
+  expect quiet.press("qh") == text
+}
+
+test "rolling home ends a follow" {
+  var screen = Screen.racing_on(1, 38)
+  while screen.app.game.race.attacker_near(player) is none { screen.app.beat() }
+  expect screen.press("f").contains("Going after")
+  expect recap_row(screen.press("qh"), "Following attacks").0 == "0:00"
+}
+
+test "a lone rider can't roll home, and the race goes on as it would have" {
+  var screen = Screen.racing_on(0, 5)
+  screen.ride_to_within(1000)
+  text = screen.press("qh")
+  expect text.lines()[22] == " You have no group to roll home with."
+    and not text.contains("Abandon")
+  screen.finish()
+  expect screen.text().contains("16th of 24, 1:38 behind Quintal.")
+}
+
+test "the same day is the player's to ride again after rolling home" {
+  var screen = Screen.in_a_group_of_seven()
+  expect screen.press("qhr").contains("47.9 km to go  0:00")
+  screen.wait(1s)
+  expect screen.seconds() == 10
+  screen.finish()
+  expect screen.text().contains("16th of 24, 0:47 behind Zielak.")
+}
+
+test "rolling home counts in a tour, and the next stage is ridden as usual" {
+  set_time_limit(120s)
+  var screen = Screen.touring(5)
+  _ = screen.finish_stage()
+  screen.ride_to_within(4900)
+  expect screen.group().size == 17
+  expect screen.press("q").contains("y quit  m end the tour  h roll home  n ride on")
+  text = screen.press("h")
+  expect text.contains("behind Arrieta.") and 2m + 35s <= screen.time_lost() <= 2m + 50s
+  expect text.lines()[1] == " Stage 2 of 3  You started 89% fresh."
+
+  rows = standings_rows(screen.press("\r"))
+  expect rows[0].starts_with("1 Arrieta") and rows[15].starts_with("16 You")
+  expect screen.press("\r").contains("Stage 3 of 3") and screen.seconds() == 0
+  _ = screen.press("5t")
+  screen.wait(1s)
+  orders = screen.app.game.race.orders[player]
+  expect screen.seconds() == 10 and orders.tactic is :work and orders.effort is :hard
+}
+
+test "h does nothing outside the dialog" {
+  var screen = Screen.new()
+  text = screen.press(each("", "\r", "\r?", "\x1b[A\ro", "\rqh", "\x1b[A\rqh\r"))
+  expect screen.press("h") == text
+}
+
+test "Esc closes the dialog" {
+  var screen = Screen.racing()
+  text = screen.text()
+  _ = screen.press("q")
+  expect screen.press("\x1b") == text
+}
