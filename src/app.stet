@@ -40,6 +40,8 @@ pub type App {
   pub readonly lanes: Lanes,
   pub readonly commentary: Commentary = Commentary.new(),
   pub readonly diary: Diary = Diary.new(),
+  // The distance that was still to go, if this ride ended by rolling home.
+  pub readonly rolled_home_from: Int? = none,
   pub timer: Timer = Timer.new(),
   // Why the last command was refused.
   pub refusal: Text = "",
@@ -191,6 +193,7 @@ fn App.ridden_home(self) -> App {
 }
 
 fn App.sit_in_to_the_line(edit self, pace: Pace, company: [Size]) {
+  @rolled_home_from = @game.race.distance_left(player)
   @command(:sit_in)
   loop {
     @command(:set_effort(pace.effort(@game.race, company)))

@@ -21,7 +21,7 @@ table Chart | title: Str {
 }
 
 // `place` is the player's, counting from 1.
-pub fn show(race: Race, diary: Diary, place: Size, tour: Tour?) {
+pub fn show(race: Race, diary: Diary, place: Size, tour: Tour?, rolled_home_from: Int?) {
   ui.with_size((_, rows) => {
     line([run(" {race.stage.name}  ", strong), run(headline(race, place), paint.you)])
     if tour is some(morning) { tour_line(morning, race.riders[player]) }
@@ -42,6 +42,7 @@ pub fn show(race: Race, diary: Diary, place: Size, tour: Tour?) {
     })
 
     ui.separator()
+    if rolled_home_from is some(left) { ui.label(" You rolled home from {words.distance(left)}.") }
     for text in lessons(race, diary) { ui.label(" {text}") }
   })
 }

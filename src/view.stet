@@ -99,7 +99,7 @@ fn race_screen(edit app: App) {
 }
 
 fn recap_screen(edit app: App, place: Size) {
-  recap_view.show(app.game.race, app.diary, place, app.tour)
+  recap_view.show(app.game.race, app.diary, place, app.tour, app.rolled_home_from)
   next = if app.tour is none { "choose a stage" } else { "standings" }
   line(key_hints([("r", "ride day {app.seed} again"), ("enter", next), ("q", "quit")]))
   if is_any_pressed("r") { app.ride_again() }

@@ -635,6 +635,7 @@ test "h in the dialog rolls home to the recap, whatever the timer is doing" {
   expect screen.press("q").contains("y quit  m choose a stage  h roll home  n ride on")
   text = screen.press("h")
   expect text.contains("behind Zielak.") and 45s <= screen.time_lost() <= 1m
+  expect text.lines().has(" You rolled home from 4.8 km.")
   expect text.lines()[23] == " r ride day 38 again  enter choose a stage  q quit"
 }
 
@@ -663,6 +664,7 @@ test "a lone rider can't roll home, and the race goes on as it would have" {
     and not text.contains("Abandon")
   screen.finish()
   expect screen.text().contains("16th of 24, 1:38 behind Quintal.")
+  expect not screen.text().contains("rolled home")
 }
 
 test "the same day is the player's to ride again after rolling home" {
@@ -672,6 +674,7 @@ test "the same day is the player's to ride again after rolling home" {
   expect screen.seconds() == 10
   screen.finish()
   expect screen.text().contains("16th of 24, 0:47 behind Zielak.")
+  expect not screen.text().contains("rolled home")
 }
 
 test "rolling home counts in a tour, and the next stage is ridden as usual" {
@@ -684,6 +687,8 @@ test "rolling home counts in a tour, and the next stage is ridden as usual" {
   text = screen.press("h")
   expect text.contains("behind Arrieta.") and 2m + 35s <= screen.time_lost() <= 2m + 50s
   expect text.lines()[1] == " Stage 2 of 3  You started 89% fresh."
+  expect text.lines().has(" You rolled home from 4.8 km.") and not text.contains("…")
+  expect text.lines()[23].contains("enter standings")
 
   rows = standings_rows(screen.press("\r"))
   expect rows[0].starts_with("1 Arrieta") and rows[15].starts_with("16 You")
@@ -692,6 +697,17 @@ test "rolling home counts in a tour, and the next stage is ridden as usual" {
   screen.wait(1s)
   orders = screen.app.game.race.orders[player]
   expect screen.seconds() == 10 and orders.tactic is :work and orders.effort is :hard
+  screen.finish()
+  expect not screen.text().contains("rolled home")
+}
+
+test "the recap gives the distance as the race screen did, from the start to the last meters" {
+  var screen = Screen.racing_on(1, 3)
+  screen.ride_to_within(each(48_000, 1000, 100))
+  header = screen.text().lines()[0].trim_prefix(" Passo della Volpe  ")
+  (distance, _) = header.cut_text(" to go")
+  expect screen.press("qh").lines().has(" You rolled home from {distance}.")
+  screen.draw_at_odd_sizes()
 }
 
 test "h does nothing outside the dialog" {
@@ -705,4 +721,11 @@ test "Esc closes the dialog" {
   text = screen.text()
   _ = screen.press("q")
   expect screen.press("\x1b") == text
+}
+
+test "there's no group to roll home with once the rest of it has crossed the line" {
+  var screen = Screen.racing_on(1, 3)
+  screen.ride_to_within(20)
+  expect screen.app.game.race.finishes.size == 23
+  expect screen.press("qh").contains("You have no group to roll home with.")
 }
