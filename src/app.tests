@@ -1,0 +1,144 @@
+import ./orders { Effort }
+import ./race { Race }
+
+// Rides until there are at most this many meters to go, giving the commands before each beat.
+fn App.ride_to(edit self, meters: Int, commands: [Command]) {
+  while @game.race.distance_left(player) > meters * meter {
+    for command in commands { @command(command) }
+    @beat()
+  }
+}
+
+fn racing_on(day: Day) -> App {
+  var app = App.new(day % stages.size, day)
+  app.phase = :racing
+  app
+}
+
+fn others_in_group(race: Race) -> List<Size> {
+  group = race.groups.first_where(each => each.members.has(player)) else panic("they've finished")
+  group.members.filter(id => id != player)
+}
+
+// The milliseconds by which the player finished behind each of these riders, the most first.
+fn deficits(race: Race, ids: [Size]) -> List<Int> {
+  times = Map.of(race.finishes, finish => (finish.id, finish.milliseconds))
+  ids.map(id => times[player] - times[id]).sorted().reversed()
+}
+
+// The rest of the race for a player who presses s and one effort's key.
+fn sat_in(take game: Game, effort: Effort) -> Race {
+  game.command(:sit_in)
+  game.command(:set_effort(effort))
+  while not game.race.is_over() { game.advance() }
+  game.race
+}
+
+// Rolls home, and checks all that has to hold whether or not it's refused.
+fn App.check_rolling_home(edit self) {
+  before = copy self
+  others = others_in_group(before.game.race)
+  @phase = :abandoning
+  @roll_home()
+  if @phase is :racing {
+    expect @game.race.riders == before.game.race.riders
+    expect @game.race.orders == before.game.race.orders
+    expect @diary == before.diary and @rolled_home_from is none
+    expect (@refusal == "You have no group to roll home with.") == others.is_empty()
+    if others.is_empty() { return }
+    expect @refusal == "You don't have the legs to stay with this group."
+    for effort in Effort.all {
+      expect deficits(sat_in(copy before.game, effort), others).all(gap => gap.abs() > 10_000)
+    }
+
+    return
+  }
+
+  gaps = deficits(@game.race, others)
+  expect @game.race.finishes.size == 24 and gaps[0] >= -10_000 and gaps[gaps.size - 1] <= 10_000
+  (was, you) = (before.game.race.riders[player], @game.race.riders[player])
+  expect you.legs.gels == was.legs.gels
+  expect you.ledger.spent_on(:attacking) == was.ledger.spent_on(:attacking)
+  expect you.ledger.spent_on(:covering) == was.ledger.spent_on(:covering)
+  expect @game.race.orders[player].pulls == before.game.race.orders[player].pulls
+  expect @diary.between(0, you.position + 1).seconds == you.ledger.seconds()
+}
+
+type Percent = Int where 1 <= it <= 100
+type Habits = List<Command> where it.size <= 2
+type LastKeys = List<Command> where it.size <= 4
+
+test "rolling home finishes with the group, or is refused for a reason and changes nothing" (
+  day: u32,
+  percent_left: Percent,
+  habits: Habits,
+  last_keys: LastKeys,
+) {
+  set_time_limit(120s)
+  var app = racing_on(day)
+  app.ride_to(440 * percent_left, habits)
+  for command in last_keys { app.command(command) }
+  app.check_rolling_home()
+}
+
+// The player has followed every attack so far, and hasn't eaten.
+fn worn_out(day: Day, meters_left: Int) -> App {
+  var app = racing_on(day)
+  app.ride_to(meters_left, [:cover])
+  app
+}
+
+test "rolling home is refused when the legs can't hold the group, and the race goes on the same" {
+  var app = worn_out(6, 6000)
+  untouched = sat_in(copy app.game, :limit)
+  app.check_rolling_home()
+  expect app.refusal == "You don't have the legs to stay with this group."
+  expect sat_in(app.game, :limit).riders == untouched.riders
+}
+
+test "a refusal leaves an attack under way" {
+  var app = racing_on(0)
+  app.command(:set_effort(:hard))
+  while not others_in_group(app.game.race).is_empty() {
+    app.command(:attack)
+    app.beat()
+  }
+
+  app.check_rolling_home()
+  orders = app.game.race.orders[player]
+  expect app.phase is :racing and orders.tactic is :attack(_) and orders.effort is :hard
+}
+
+test "rolling home stays with the group where only sitting in wouldn't" {
+  // At effort 4, the player would be dropped on the first day, and leave the group on the second.
+  (day, meters_left) = each((1, 6000), (31, 30_000))
+  var app = worn_out(day, meters_left)
+  others = others_in_group(app.game.race)
+  expect deficits(sat_in(copy app.game, :limit), others).all(gap => gap.abs() > 10_000)
+  app.check_rolling_home()
+  expect deficits(app.game.race, others).any(gap => gap.abs() <= 10_000)
+}
+
+test "a finish with a part of the group is chosen over an easier one between two parts" {
+  var app = racing_on(9)
+  app.ride_to(10_000, [])
+  others = others_in_group(app.game.race)
+  var easier = copy app
+  easier.sit_in_to_the_line(homeward.paces[0], others)
+  expect homeward.arrival(easier.game.race.finishes, others) is :between_parts
+  app.check_rolling_home()
+  expect deficits(app.game.race, others).any(gap => gap.abs() <= 10_000)
+}
+
+test "a finish between two parts of the group will do if there's no other" {
+  var app = racing_on(85)
+  while app.game.race.distance_left(player) > 18_000 * meter {
+    if app.game.race.orders[player].tactic is :sit_in { app.command(:cover) }
+    app.beat()
+  }
+
+  others = others_in_group(app.game.race)
+  app.check_rolling_home()
+  expect app.phase is :finished(_)
+    and deficits(app.game.race, others).all(gap => gap.abs() > 10_000)
+}
