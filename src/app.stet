@@ -1,7 +1,7 @@
 // The state of the interface, and what the player can do to it. This knows nothing of the screen.
 import ./commentary { Commentary }
-import ./game { Game }
-import ./homeward { HomeRefusal, Pace }
+import ./game { Game, has_only_sat_in, is_sitting_in }
+import ./homeward { HomeRefusal, Pace, has_come_in_with }
 import ./lanes { Lanes }
 import ./legs { MealRefusal }
 import ./race { Command, Refusal }
@@ -91,6 +91,7 @@ fn day_after(day: Day) -> Day { (day + 1) % day_count }
 pub fn App.ride_again(edit self) {
   // The ride that it replaces leaves no trace in a tour.
   claim is_same_morning(old self, self) and @moves.is_empty() and @game.race.seconds == 0
+  claim @rolled_home_from is none
 
   self = App.new(@stage, @seed, @tour)
   @phase = :racing
@@ -104,6 +105,7 @@ pub fn App.tour_after_stage(self) -> Tour {
 // Lets the result stand, and starts the tour's next stage, or after the last goes back to the menu.
 pub fn App.leave_standings(edit self) {
   claim @seed == (old @seed + 1) % 4_294_967_296
+  claim @moves.is_empty() and @game.race.seconds == 0 and @rolled_home_from is none
   claim if old @stage < 2 {
     @phase is :racing and @stage == old @stage + 1 and @tour == (old @tour)?.after(old @game.race)
   } else {
@@ -166,6 +168,12 @@ pub fn App.beat(edit self) {
 
 // Ends the player's ride with their group, or else goes back to the race and says why it can't.
 pub fn App.roll_home(edit self) {
+  claim if @phase is :racing {
+    identical(self, App { ..old self, phase: :racing, refusal: @refusal })
+  } else {
+    has_ridden_home(old self, self) and has_come_in_with(old @game.race, @game.race.finishes)
+  }
+
   self = @ridden_home() catch e {
     (@phase, @refusal) = (:racing, e.message)
     return
@@ -175,11 +183,19 @@ pub fn App.roll_home(edit self) {
 // The only way to know whether the legs will hold the group is to ride, so each pace is tried on a
 // copy.
 fn App.ridden_home(self) -> App {
+  claim if succeeds {
+    has_ridden_home(self, result) and has_come_in_with(@game.race, result.game.race.finishes)
+  }
+
   company = homeward.companions(@game.race)
   if company.is_empty() { fail HomeRefusal.no_group }
 
   var second_best: App? = none
   for pace in homeward.paces {
+    invariant if second_best is some(kept) {
+      has_ridden_home(self, kept) and has_come_in_with(@game.race, kept.game.race.finishes)
+    }
+
     var ride = copy self
     ride.sit_in_to_the_line(pace, company)
     match homeward.arrival(ride.game.race.finishes, company) {
@@ -193,9 +209,13 @@ fn App.ridden_home(self) -> App {
 }
 
 fn App.sit_in_to_the_line(edit self, pace: Pace, company: [Size]) {
+  claim has_ridden_home(old self, self)
+
   @rolled_home_from = @game.race.distance_left(player)
   @command(:sit_in)
   loop {
+    invariant has_only_sat_in(old @game.race, @game.race)
+
     @command(:set_effort(pace.effort(@game.race, company)))
     @game.advance()
     @diary.record(@game.race)
@@ -203,10 +223,17 @@ fn App.sit_in_to_the_line(edit self, pace: Pace, company: [Size]) {
   }
 }
 
+spec fn has_ridden_home(before: App, after: App) -> Bool {
+  after.phase is :finished(_)
+    and is_same_morning(before, after)
+    and has_only_sat_in(before.game.race, after.game.race)
+}
+
 // The rest of the field comes home at once, so that the recap has the whole result.
 fn App.finish(edit self, place: Size) {
   claim @moves == old @moves and is_same_morning(old self, self)
   claim @phase is :finished(_)
+  claim if is_sitting_in(old @game.race) { has_only_sat_in(old @game.race, @game.race) }
 
   while not @game.race.is_over() { @game.advance() }
   @phase = :finished(place)

@@ -73,6 +73,7 @@ spec fn is_in_form(id: Size, today: Entrant, tour: Tour?) -> Bool {
 
 pub fn Game.command(edit self, command: Command) {
   claim has_only_commanded(old @race, @race, player) and @rivals == old @rivals
+  claim if command is not :eat { @race.riders == old @race.riders }
   claim if succeeds {
     is_obeyed((old @race.orders)[player], @race.orders[player], command)
   } else {
@@ -104,8 +105,12 @@ pub fn Game.advance(edit self) {
   claim @race.seconds == old @race.seconds + 1 and @race.riders.size == (old @race.riders).size
   claim every id, rider in @race.riders { has_gained_nothing((old @race.riders)[id], rider) }
 
+  claim if is_sitting_in(old @race) { has_only_sat_in(old @race, @race) }
+
   @rivals.think(edit @race)
+  spec ready = @race
   @race.advance()
+  proof sitting_in_lasts(ready, @race)
 }
 
 spec fn has_gained_nothing(before: Rider, after: Rider) -> Bool {
@@ -119,6 +124,30 @@ spec fn has_gained_nothing(before: Rider, after: Rider) -> Bool {
 
 spec fn food(rider: Rider) -> Int {
   rider.legs.fuel + rider.legs.undigested + 200_000 * rider.legs.gels
+}
+
+pub spec fn is_sitting_in(race: Race) -> Bool { race.orders.get(player)?.tactic is some(:sit_in) }
+
+// Whether the player is sitting in, and hasn't since taken a turn, attacked, followed or eaten.
+pub spec fn has_only_sat_in(before: Race, after: Race) -> Bool {
+  was = before.riders.get(player) else return false
+  now = after.riders.get(player) else return false
+  is_sitting_in(after)
+    and after.orders[player].pulls == before.orders[player].pulls
+    and now.ledger.spent_on(:attacking) == was.ledger.spent_on(:attacking)
+    and now.ledger.spent_on(:covering) == was.ledger.spent_on(:covering)
+    and now.legs.gels == was.legs.gels
+}
+
+proof fn sitting_in_lasts(before: Race, after: Race) {
+  require is_ridden_as_ordered(before, after.riders) and is_fair_second(before, after)
+  require have_orders_aged(before, after)
+  claim if is_sitting_in(before) { has_only_sat_in(before, after) }
+
+  if is_sitting_in(before) and before.riders[player].position < before.stage.length() {
+    prove any group in before.groups { group.members.has(player) }
+    prove after.riders[player].activity is not :attacking | :covering
+  }
 }
 
 // Where the player finished, counting from 1.

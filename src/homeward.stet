@@ -14,8 +14,14 @@ pub table HomeRefusal | message: Str {
 
 // The other riders in the player's group.
 pub fn companions(race: Race) -> List<Size> {
+  claim every id in result { is_companion(race, id) }
+
   at = race.group_of(player) else panic("the player is still racing")
   race.groups[at].members.filter(id => id != player)
+}
+
+spec fn is_companion(race: Race, id: Size) -> Bool {
+  id != player and any group in race.groups { group.members.has(player) and group.members.has(id) }
 }
 
 pub type Pace =
@@ -64,4 +70,16 @@ pub fn arrival(finishes: [Finish], company: [Size]) -> Arrival {
   is_between = theirs.any(finish => finish.milliseconds < own.milliseconds)
     and theirs.any(finish => finish.milliseconds > own.milliseconds)
   if is_between { :between_parts } else { :apart }
+}
+
+// Whether the player finished no more than 10 seconds behind the last of those who were with them
+// in `race`, and no more than 10 ahead of the first.
+pub spec fn has_come_in_with(race: Race, finishes: [Finish]) -> Bool {
+  own = finishes.first_where(finish => finish.id == player) else return false
+  (any last in finishes {
+    is_companion(race, last.id) and own.milliseconds <= last.milliseconds + 10_000
+  })
+    and any first in finishes {
+      is_companion(race, first.id) and own.milliseconds >= first.milliseconds - 10_000
+    }
 }

@@ -77,6 +77,11 @@ spec fn is_recorded(before: Rider, after: Rider) -> Bool {
     and now.seconds == was.seconds + 1
     and now.joules == was.joules + after.watts
     and now.fatigue == was.fatigue + after.legs.fatigue - before.legs.fatigue
+    and every other: Activity {
+      if other != after.activity {
+        after.ledger.spent_on(other) == before.ledger.spent_on(other)
+      }
+    }
 }
 
 // Whether a gel is all that has changed.
