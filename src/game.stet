@@ -146,6 +146,8 @@ proof fn sitting_in_lasts(before: Race, after: Race) {
 
   if is_sitting_in(before) and before.riders[player].position < before.stage.length() {
     prove any group in before.groups { group.members.has(player) }
+
+    // So the second goes under another entry of the ledger.
     prove after.riders[player].activity is not :attacking | :covering
   }
 }
