@@ -105,11 +105,11 @@ other choice would be to ride home anyway and lose more than the 10 seconds.
 - The group is whoever is still racing in the player's group at that second. The player finishes no
   more than 10 seconds behind the last of them, nor more than 10 ahead of the first.
 - Nine paces are tried in order, whatever effort was set. The first three are efforts 4, 5 and 6,
-  ridden with care: never so hard as to empty the reserve, and at effort 1 while none of the group is
-  with the player and some are behind. The rest are each effort from 1 to 6, held to the line.
-- The first pace that finishes within 10 seconds of one of the group is taken, or else the first that
-  finishes between two of its parts. If there's neither, it's refused, even though a gel or some
-  other mix of efforts might have done it.
+  ridden with care: never so hard as to empty the reserve, and at effort 1 while none of the group
+  is with the player and some are behind. The rest are each effort from 1 to 6, held to the line.
+- The first pace that finishes within 10 seconds of one of the group is taken, or else the first
+  that finishes between two of its parts. If there's neither, it's refused, even though a gel or
+  some other mix of efforts might have done it.
 - The recap's sentence comes before its other three, and under 1 km it's in meters, as the race
   screen is.
 

@@ -20,6 +20,7 @@ minutes. Ride one stage, or all three as a tour.
 | `o` | In a tour, shows or closes that morning's standings |
 | Space or `p`, `+`, `-` | Pauses the timer, speeds it up or slows it down |
 | `?`, `q` | Shows the help, or quits |
+| `q` and then `h` | Rolls home with your group, straight to the recap |
 
 Effort 4 is your *limit*. Anything above it drains your *reserve*, which refills when you ease off.
 All riding wears down your *freshness*, hard riding much faster, and that stays for the day. It also
@@ -27,6 +28,11 @@ burns *fuel*. Your limit falls as you tire, and again if you go hungry.
 
 Following wheels all day is unlikely to win. Try going with an early attack, taking just enough
 turns to keep the break working, and saving your reserve for the end.
+
+Once your day is decided, you can *roll home*. You sit in for the rest of the stage, with no more
+turns, attacks or gels, and finish no more than 10 seconds behind the last of the riders who were
+with you. Your legs still pay for it, so it's refused if they can't hold the group, as it is if
+you're alone. In a tour, the result counts like any other.
 
 ## The tour
 The tour is the three stages on three days running, and the lowest total time wins. `--seed` gives
@@ -90,8 +96,8 @@ then everyone rides. They hold in a single stage and in a tour's alike.
   someone is blamed, and the group holds at least as much against them.
 - **The timer doesn't change the race.** The race always follows from the stage, the day, how any
   tour stood that morning, and your commands with the race seconds at which you gave them, however
-  the timer was sped up or paused. A beat doesn't move it while it's paused, or while the help or
-  the standings are open.
+  the timer was sped up or paused. Rolling home gives such commands for you. A beat doesn't move the
+  race while it's paused, or while the help or the standings are open.
 - **The recap's table adds up.** Its rows total the time, work and fatigue in the rider's ledger,
   and the ledger has each of their seconds once, with its work and fatigue, under what they were
   doing. It has none of the day before's fatigue.
@@ -99,6 +105,12 @@ then everyone rides. They hold in a single stage and in a tour's alike.
   is that you used it just when it fell by 15 points or more, to 60% or less. Otherwise it's unspent
   if 20% or more was left, and too little if not. The diary takes the first of those readings at the
   first second that it's shown with 1 km or less to go.
+- **Rolling home is real riding.** It takes the same step as the rest of the race, so the rules on
+  racing hold for it. You sit in from then on, and don't take a turn, attack, follow or open a gel.
+  If it's refused, the race, the rivals and your orders are just as they were. The next stage, or
+  the same one again, starts at 0:00 with none of your commands. That you finish no more than 10
+  seconds behind the last of your group, or ahead of the first, is checked each time, and it's
+  refused otherwise. Finding a pace that does it is only tested.
 - **A tour counts each stage once.** Going on to the next stage adds each rider's own finishing time
   to their total, and a tour has always counted just the stages before the one that's being ridden.
   Riding, or riding again, changes nothing of that morning's times, legs or marks.
@@ -129,6 +141,8 @@ then everyone rides. They hold in a single stage and in a tour's alike.
   80 columns. It's proved that the coach only warns of losing a wheel when someone in your group is
   over 3 m ahead.
 - That "If it ended now" adds the right gaps, and that a tour's first stage goes as a single one.
+- That rolling home isn't refused when sitting in at any one effort would bring you in with some of
+  your group, which reason a refusal gives, and the distance in the recap.
 - The keys, `--seed` and everything that's drawn, including the gauges, the recap's charts, the
   standings and whom a pack is said to be chasing.
 
