@@ -47,8 +47,8 @@ After a recap, Enter shows the standings, and `r` rides the stage again in place
 Leaving a race for the menu ends the tour.
 
 ## What's proved
-The rules on racing are proved of the step that the game really takes, in which the rivals think and
-then everyone rides. They hold in a single stage and in a tour's alike.
+The rules on racing are proved of each second that the game really runs, in which the rivals think
+and then everyone rides. They hold in a single stage and in a tour's alike.
 
 - **Nobody gets free speed.** In every second, each rider moves no faster than their own watts pay
   for by the textbook's formula, on the grade under them and behind the riders who are really there.
@@ -73,47 +73,54 @@ then everyone rides. They hold in a single stage and in a tour's alike.
 - **Groups and gaps.** Each rider who is still racing is in just one group, in order, and groups
   split at 15 m. The gaps that are worked out for the rivals and for the screen are within 10
   seconds of how long ago the rider ahead passed that spot.
-- **Rivals' reasons.** Each rival decides every fourth second, from their real legs, group, gaps and
-  distance left, and a count for each pair of riders of who has sat on while they were in a small
-  group together. It stands still while they're apart, and is wiped when either is in a pack. None
-  chooses to work with under a fifth of their reserve, or under 30% freshness. None in a small group
-  does off the climbs once someone has sat on eight minutes more than they have, or anywhere when it
-  leads by over 2:10 with 3 km or less to go. With half their reserve and freshness, no grudge, 10
-  km or more to go and the chase within 50 seconds, all of them choose to work off the climbs. This
-  leaves out a rival who is within 18 seconds of the line, and may be sprinting.
+- **Grudges.** In a small group, of two to eight, each second of being towed adds a second to a
+  rider's debt to each companion. Towing pays it off, at two seconds a second for each other rider
+  in the group. Only a turn at effort 3 or more, off the climbs, counts as towing. A rival's
+  *grudge* is what someone owes them, less what they owe back, so it isn't the difference in their
+  times on the front. Debts stand still while two riders are apart, and are wiped when either is in
+  a pack.
+- **Rivals' reasons.** Each rival decides every fourth second, from their real legs, group, gaps,
+  grudges and distance left. None chooses to work with under a fifth of their reserve, or under 30%
+  freshness. In a small group, none does off the climbs with a grudge of eight minutes, or anywhere
+  when the group leads by over 2:10 with 3 km or less to go. But they all do off the climbs, given
+  half their reserve and freshness, no grudge, 10 km or more to go and the chase within 50 seconds.
+  This leaves out a rival who is within 18 seconds of the line, and may be sprinting.
 - **A choice becomes a turn, or a refusal.** Unless they're attacking or following an attack, a rival
   who has just decided works or sits in as they chose. Whenever a worker is within 3.5 m of the head
   of the line, a worker leads it at their own effort. Off the climbs, none goes before another there
   who is earlier in the queue, offers more than effort 1 and needn't give way. A turn ends after 30
   seconds. Someone who sits in only leads others for want of a worker, and then at effort 1, even if
   those others are still following their attack.
-- **Nobody hogs the front.** Off the climbs, nobody leads while a worker within those 3.5 m offers a
-  higher effort, if they've worked 30 seconds on the front since that worker last finished a turn.
-  No command changes that count, though the end of an attack starts it again.
-- **Only a freeloader is blamed.** A rival only decides to refuse when someone in their group has
-  sat on for over two minutes more than they have, in their company. The rider whom a group won't
-  tow is one against whom a refusing rival there has such a grudge. Once one comes to eight minutes,
-  someone is blamed, and the group holds at least as much against them.
+- **A rider gives way to a higher effort.** Off the climbs, nobody leads while a worker within those
+  3.5 m offers a higher effort, if they've worked 30 seconds on the front since that worker last
+  finished a turn. No command changes that count, though the end of an attack starts it again. This
+  goes by the effort's number and not by watts, so it doesn't stop a spent rider from keeping the
+  front at effort 6.
+- **Nobody is blamed without a grudge.** A rival only decides to refuse with a grudge of over two
+  minutes against someone in their group. The rider whom a group won't tow is one against whom a
+  refusing rival there has such a grudge. Once one comes to eight minutes, someone is blamed, and
+  the group holds at least as much against them.
 - **The timer doesn't change the race.** The race always follows from the stage, the day, how any
   tour stood that morning, and your commands with the race seconds at which you gave them, however
-  the timer was sped up or paused. Rolling home gives such commands for you. A beat doesn't move the
-  race while it's paused, or while the help or the standings are open.
-- **The recap's table adds up.** Its rows total the time, work and fatigue in the rider's ledger,
-  and the ledger has each of their seconds once, with its work and fatigue, under what they were
-  doing. It has none of the day before's fatigue.
+  the timer was sped up or paused. Rolling home gives such commands for you. The timer doesn't move
+  the race while it's paused, or while the help or the standings are open.
+- **The recap's table adds up.** Each second that a rider rode is counted once, with its work and
+  fatigue, under what they were doing, and the rows add up to the day's totals. None of the day
+  before's fatigue is in it.
 - **The recap's praise is earned.** Given your reserve with 1 km to go and at the line, its verdict
   is that you used it just when it fell by 15 points or more, to 60% or less. Otherwise it's unspent
-  if 20% or more was left, and too little if not. The diary takes the first of those readings at the
-  first second that it's shown with 1 km or less to go.
-- **Rolling home is real riding.** It takes the same step as the rest of the race, so the rules on
-  racing hold for it. You sit in from then on, and don't take a turn, attack, follow or open a gel.
-  If it's refused, the race, the rivals and your orders are just as they were. The next stage, or
-  the same one again, starts at 0:00 with none of your commands. That you finish no more than 10
-  seconds behind the last of your group, or ahead of the first, is checked each time, and it's
-  refused otherwise. Finding a pace that does it is only tested.
+  if 20% or more was left, and too little if not.
+- **Rolling home is real riding.** The rules on racing hold on the way home. You sit in, and don't
+  take a turn, attack, follow or open a gel. If it's refused, the race, the rivals and your orders
+  are just as they were. The next stage, or the same one again, starts at 0:00 with none of your
+  commands. Your finish is checked each time: it's no more than 10 seconds behind the last of your
+  group, and no more than 10 ahead of the first. Finding a pace that does that is only tested. It
+  can be refused though your legs could have done it, and it can bring you in with the slowest of a
+  group that splits, many minutes down.
 - **A tour counts each stage once.** Going on to the next stage adds each rider's own finishing time
   to their total, and a tour has always counted just the stages before the one that's being ridden.
-  Riding, or riding again, changes nothing of that morning's times, legs or marks.
+  Riding, or riding again, changes nothing of that morning's times, legs or marks. The final
+  standings use the same sum, but that they're given the last stage's result isn't proved.
 - **The standings are in order.** They hold each rider once, by overall time, and a tie goes to
   whoever was ahead on the latest stage.
 - **Everyone recovers by the same rule.** Each keeps a third of their fatigue, counted up to 100%
@@ -135,8 +142,8 @@ then everyone rides. They hold in a single stage and in a tour's alike.
 - That each gap is within 5 seconds of a roadside clock, before and after the winner finishes, that
   the screen shows it, and that its arrow points the right way.
 - That everyone finishes, that each stage can be won, and when the timer slows.
-- That the diary is shown every second, that the recap shows your own table and words its verdict,
-  and that the timer's speed doesn't change the recap or the commentary.
+- That the recap reads your reserve at the right moments, shows your own table and words its
+  verdict, and that the timer's speed doesn't change the recap or the commentary.
 - What the news and the coach say, such as when a break is caught, and that a break's names fit in
   80 columns. It's proved that the coach only warns of losing a wheel when someone in your group is
   over 3 m ahead.
