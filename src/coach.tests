@@ -1,6 +1,10 @@
-import ./helpers { Company, freeload }
+import ./game { game_with }
+import ./helpers { Company, freeload, rider_ahead }
 import ./orders { Effort }
-import ./stage { stages }
+import ./race { Command, race_of }
+import ./rider { under_way }
+import ./roster { entrants }
+import ./stage { Stage, stages }
 
 // Rides until the advice has these words, and says whether that was within so many seconds.
 fn hears(edit game: Game, words: Str, seconds: Int) -> Bool {
@@ -79,6 +83,43 @@ test "a player who is losing the wheel is only told to raise their effort if the
   var game = Game.new(stages[1], 9)
   game.command(:set_effort(effort))
   expect hears(edit game, "losing the wheel", 1h.seconds()) and advice(game).text == expected
+}
+
+test "a hungry player who is gaining on the wheel ahead is told to eat" {
+  you = entrants[player]
+  var race =
+    race_of(Stage.even(5000, 75), [under_way(you, 0, 20, fuel: 30), under_way(you, 10, 19)])
+  race.command(1, :set_effort(:tempo))
+  race.command(1, :work)
+  race.command(player, :take_front)
+  race.advance()
+  expect race.groups.size == 1 and race.riders[player].speed > race.riders[1].speed
+  expect advice(game_with(race)).text
+    == "You're getting hungry, and that will cost you power: e to eat."
+}
+
+fn expect_no_false_warning(game: Game) {
+  if not advice(game).text.contains("losing the wheel") { return }
+  riders = game.race.riders
+  expect rider_ahead(game.race, player) is some(id) and riders[id].speed > riders[player].speed
+}
+
+test "on day 6 the coach never warns of a wheel that the player has just kept up with" {
+  set_time_limit(120s)
+  (stage, command) = each((0, Command.take_front), (1, Command.sit_in))
+  var game = Game.new(stages[stage], 6)
+  game.command(command)
+  while game.place() is none {
+    expect_no_false_warning(game)
+    game.advance()
+  }
+}
+
+test "a player whom the pack leaves on the first climb is still warned" {
+  var game = Game.new(stages[0], 0)
+  game.command(:set_effort(:easy))
+  while game.race.seconds < (18m + 20s).seconds() { game.advance() }
+  expect hears(edit game, "You're losing the wheel. Raise your effort, or let it go.", 10)
 }
 
 type Day = Int where 0 <= it < 1000

@@ -6,6 +6,12 @@ import ./stage { kilometer, stages }
 // For the tests of what's shown, which can then set up any race.
 pub fn game_of(take race: Race, take rivals: Rivals) -> Game { Game { race, rivals } }
 
+// A game that goes on from this race, among rivals who haven't yet had a thought.
+pub fn game_with(take race: Race) -> Game {
+  var rng = random.new(1)
+  Game { rivals: Rivals.new(race.riders.size, edit rng), race }
+}
+
 test "the same seed gives the same race, and another gives another" {
   races = [7, 7, 8].map(seed => {
     var game = Game.new(stages[0], seed)

@@ -319,3 +319,10 @@ pub fn finished_in(times: [(Size, Int)], pack_time: Int) -> Race {
   race.finishes.sort_by(finish => finish.milliseconds)
   race
 }
+
+// A race that starts with these riders, just as they are.
+pub fn race_of(stage: Stage, riders: [Rider]) -> Race {
+  var race = Race.new(stage, riders.map(rider => (rider.entrant, rider.position)))
+  race.riders = copy riders
+  race
+}
