@@ -1,6 +1,7 @@
 // One line on what the player is doing, or on what most needs their attention.
 import ./game { Game }
 import ./legs { hungry_fuel }
+import ./paceline_rules { is_next_ahead }
 import ./physics { close_wheel }
 import ./race { Race }
 import ./road { Group }
@@ -65,6 +66,14 @@ fn is_losing_wheel(race: Race, at: Size) -> Bool {
   claim if result {
     any id in race.groups[at].members {
       race.riders[id].position > race.riders[player].position + 3 * meter
+    }
+  }
+
+  // And the nearest one has to be going away.
+  claim if result {
+    any id in race.groups[at].members {
+      is_next_ahead(race.riders, race.groups[at].members, player, id)
+        and race.riders[id].speed > race.riders[player].speed
     }
   }
 

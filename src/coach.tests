@@ -145,3 +145,18 @@ test "the coach only asks for more effort when there's more, and only says flat 
     }
   }
 }
+
+test "on any day and at any effort, the coach only warns of a wheel that's going away" (
+  day: Day,
+  effort: Effort,
+  is_working: Bool,
+) {
+  set_time_limit(120s)
+  var game = Game.new(stages[day % stages.size], day)
+  game.command(:set_effort(effort))
+  if is_working { game.command(:take_front) }
+  while game.place() is none {
+    expect_no_false_warning(game)
+    game.advance()
+  }
+}

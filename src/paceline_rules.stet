@@ -13,6 +13,13 @@ pub spec fn Bunch.is_in_line(self, id: Size) -> Bool {
 
 spec fn Bunch.position(self, id: Size) -> Int { @riders.get(id)?.position else 0 }
 
+// Whether `other` is ahead of this rider, with none of `members` between the two.
+pub spec fn is_next_ahead(riders: [Rider], members: [Size], id: Size, other: Size) -> Bool {
+  own = riders.get(id)?.position else return false
+  theirs = riders.get(other)?.position else return false
+  own < theirs and every each in members { not own < (riders.get(each)?.position else 0) < theirs }
+}
+
 // A worker who is within 3.5 m of the head of the line.
 pub spec fn Bunch.is_ready(self, id: Size) -> Bool {
   @orders.get(id)?.tactic is some(:work) and every other in @members {
