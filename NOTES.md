@@ -75,7 +75,8 @@ other choice would be to ride home anyway and lose more than the 10 seconds.
 - A rival puts up with a longer wait in a larger group, but one who is already refusing doesn't
   relent because someone joins. Of several freeloaders, the one who's blamed is the one against whom
   the group's grudges add up to the most.
-- At effort 6, the coach's warning is "You're losing the wheel, even flat out."
+- The coach only warns of losing the wheel if the nearest rider ahead went faster than the player in
+  the last second. At effort 6, that warning is "You're losing the wheel, even flat out."
 - The news names a break of five or fewer in full, and a larger one by four names and "and N more."
   The names are in the roster's order, with the player first, and the line fits in 80 columns.
 - The news calls a break caught once nine other riders have reached the front.

@@ -146,7 +146,7 @@ and then everyone rides. They hold in a single stage and in a tour's alike.
   verdict, and that the timer's speed doesn't change the recap or the commentary.
 - What the news and the coach say, such as when a break is caught, and that a break's names fit in
   80 columns. It's proved that the coach only warns of losing a wheel when someone in your group is
-  over 3 m ahead.
+  over 3 m ahead, and the nearest rider ahead has just gone faster than you.
 - That "If it ended now" adds the right gaps, and that a tour's first stage goes as a single one.
 - That rolling home isn't refused when sitting in at any one effort would bring you in with some of
   your group, which reason a refusal gives, and the distance in the recap.

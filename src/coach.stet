@@ -1,6 +1,7 @@
 // One line on what the player is doing, or on what most needs their attention.
 import ./game { Game }
 import ./legs { hungry_fuel }
+import ./paceline
 import ./paceline_rules { is_next_ahead }
 import ./physics { close_wheel }
 import ./race { Race }
@@ -78,7 +79,9 @@ fn is_losing_wheel(race: Race, at: Size) -> Bool {
   }
 
   (rider, orders) = (race.riders[player], race.orders[player])
+  wheel = paceline.next_ahead(race.riders, race.groups[at], player) else return false
   rider.activity is :sheltering
+    and race.riders[wheel].speed > rider.speed
     and race.riders[race.groups[at].head()].position - rider.position > close_wheel
     and rider.shelter < 30
     and rider.watts >= orders.wheel_effort().watts(rider.legs)

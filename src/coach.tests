@@ -1,9 +1,9 @@
 import ./game { game_with }
-import ./helpers { Company, freeload, rider_ahead }
+import ./helpers { Company, freeload, rider_ahead, run_for }
 import ./orders { Effort }
 import ./race { Command, race_of }
 import ./rider { under_way }
-import ./roster { entrants }
+import ./roster { Entrant, entrants }
 import ./stage { Stage, stages }
 
 // Rides until the advice has these words, and says whether that was within so many seconds.
@@ -80,9 +80,15 @@ test "a player who is losing the wheel is only told to raise their effort if the
     (Effort.hard, "You're losing the wheel. Raise your effort, or let it go."),
   )
 
-  var game = Game.new(stages[1], 9)
-  game.command(:set_effort(effort))
-  expect hears(edit game, "losing the wheel", 1h.seconds()) and advice(game).text == expected
+  // The player is tired, and a fresh rider is climbing flat out.
+  tired = Entrant { ..entrants[player], fatigue: 600_000 }
+  var race =
+    race_of(Stage.even(5000, 75), [under_way(tired, 0, 20), under_way(entrants[player], 6, 20)])
+  race.command(1, :set_effort(:flat_out))
+  race.command(1, :work)
+  race.command(player, :set_effort(effort))
+  run_for(edit race, 4)
+  expect advice(game_with(race)).text == expected
 }
 
 test "a hungry player who is gaining on the wheel ahead is told to eat" {

@@ -45,8 +45,9 @@ pub fn lead(race: Race, first: Size, second: Size) -> Int {
 
 // The nearest rider who is ahead of this one, in their group.
 pub fn rider_ahead(race: Race, id: Size) -> Size? {
-  race.groups[try race.group_of(id)].members
-    .last_where(other => race.riders[other].position > race.riders[id].position)
+  race.groups[try race.group_of(id)].members.last_where(
+    other => race.riders[other].position > race.riders[id].position
+  )
 }
 
 // The seconds in a gap as the screen shows it, such as "+2:19".

@@ -1,7 +1,7 @@
 // How orders become pedaling. In each group one rider sets the pace, and the others try to hold a
 // place in the line behind. This only chooses what each rider attempts, and moves nobody.
 import ./orders { Effort, Orders }
-import ./paceline_rules { Bunch }
+import ./paceline_rules { Bunch, is_next_ahead }
 import ./physics { Conditions, Speed }
 import ./rider { Rider, Stroke }
 import ./road { Group }
@@ -201,6 +201,19 @@ pub fn Field.choose_strokes(self, group: Group, edit strokes: [Stroke]) {
 // Those who followed an attack stay on that wheel, and out of the line, for a while after it ends.
 fn Field.is_followed(self, group: Group, id: Size) -> Bool {
   group.members.any(other => @orders[other].tactic is :cover(wheel, _) and wheel == id)
+}
+
+// The nearest rider in the group who is ahead of this one.
+pub fn next_ahead(riders: [Rider], group: Group, id: Size) -> Size? {
+  claim if result is some(wheel) {
+    group.members.has(wheel) and is_next_ahead(riders, group.members, id, wheel)
+  } else {
+    every other in group.members { riders[other].position <= riders[id].position }
+  }
+
+  group.members
+    .filter(other => riders[other].position > riders[id].position)
+    .min_by(other => riders[other].position)
 }
 
 pub fn distance_back(place: Size) -> Int {
