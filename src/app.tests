@@ -26,6 +26,10 @@ fn deficits(race: Race, ids: [Size]) -> List<Int> {
   ids.map(id => times[player] - times[id]).sorted().reversed()
 }
 
+fn time_of(race: Race) -> Int {
+  race.finishes.first_where(finish => finish.id == player)?.milliseconds else panic("it's over")
+}
+
 // The rest of the race for a player who presses s and one effort's key.
 fn sat_in(take game: Game, effort: Effort) -> Race {
   game.command(:sit_in)
@@ -141,4 +145,21 @@ test "a finish between two parts of the group will do if there's no other" {
   app.check_rolling_home()
   expect app.phase is :finished(_)
     and deficits(app.game.race, others).all(gap => gap.abs() > 10_000)
+}
+
+test "rolling home on Pic du Corbeau doesn't throw away minutes" {
+  set_time_limit(120s)
+  (day, time) = each((32, 40m), (30, 0s))
+  var app = App.new(0, day)
+  while app.game.race.seconds < time.seconds() {
+    if app.game.race.seconds == (3m + 27s).seconds() { app.command(:cover) }
+    app.game.advance()
+    app.diary.record(app.game.race)
+  }
+
+  others = others_in_group(app.game.race)
+  untouched = sat_in(copy app.game, :limit)
+  expect deficits(untouched, others).any(gap => gap.abs() <= 10_000)
+  app.check_rolling_home()
+  expect time_of(app.game.race) <= time_of(untouched)
 }
