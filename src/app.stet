@@ -1,7 +1,7 @@
 // The state of the interface, and what the player can do to it. This knows nothing of the screen.
 import ./commentary { Commentary }
 import ./game { Game, has_only_sat_in, is_sitting_in }
-import ./homeward { HomeRefusal, Pace, has_come_in_with }
+import ./homeward { HomeRefusal, Pace, has_come_in_near, has_come_in_with, is_no_later }
 import ./lanes { Lanes }
 import ./legs { MealRefusal }
 import ./race { Command, Refusal }
@@ -187,6 +187,14 @@ fn App.ridden_home(self) -> App {
     has_ridden_home(self, result) and has_come_in_with(@game.race, result.game.race.finishes)
   }
 
+  // No pace that ends within 10 seconds of one of the group would have been sooner.
+  claim every pace in homeward.paces {
+    other = @ridden_at(pace, homeward.companions(@game.race)).game.race.finishes
+    if has_come_in_near(@game.race, other) {
+      succeeds and is_no_later(result.game.race.finishes, other)
+    }
+  }
+
   company = homeward.companions(@game.race)
   if company.is_empty() { fail HomeRefusal.no_group }
 
@@ -196,8 +204,7 @@ fn App.ridden_home(self) -> App {
       has_ridden_home(self, kept) and has_come_in_with(@game.race, kept.game.race.finishes)
     }
 
-    var ride = copy self
-    ride.sit_in_to_the_line(pace, company)
+    ride = @ridden_at(pace, company)
     match homeward.arrival(ride.game.race.finishes, company) {
       :with_a_part => return ride
       :between_parts if second_best is none => second_best = ride
@@ -206,6 +213,14 @@ fn App.ridden_home(self) -> App {
   }
 
   second_best else fail HomeRefusal.no_legs
+}
+
+fn App.ridden_at(self, pace: Pace, company: [Size]) -> App {
+  claim has_ridden_home(self, result)
+
+  var ride = copy self
+  ride.sit_in_to_the_line(pace, company)
+  ride
 }
 
 fn App.sit_in_to_the_line(edit self, pace: Pace, company: [Size]) {

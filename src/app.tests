@@ -38,6 +38,17 @@ fn sat_in(take game: Game, effort: Effort) -> Race {
   game.race
 }
 
+// The soonest of the nine rides that ends within 10 seconds of one of these riders, or else between
+// two of them.
+fn soonest_way_home(app: App, others: [Size]) -> Race {
+  rides = homeward.paces.map(pace => app.ridden_at(pace, others).game.race).sorted_by(time_of)
+  rides.first_where(ride => deficits(ride, others).any(gap => gap.abs() <= 10_000))
+    else rides.first_where(ride => {
+      deficits(ride, others).any(gap => gap > 0) and deficits(ride, others).any(gap => gap < 0)
+    })
+    else panic("it should have been refused")
+}
+
 // Rolls home, and checks all that has to hold whether or not it's refused.
 fn App.check_rolling_home(edit self) {
   before = copy self
@@ -58,6 +69,7 @@ fn App.check_rolling_home(edit self) {
     return
   }
 
+  expect @game.race.finishes == soonest_way_home(before, others).finishes
   gaps = deficits(@game.race, others)
   expect @game.race.finishes.size == 24 and gaps[0] >= -10_000 and gaps[gaps.size - 1] <= 10_000
   (was, you) = (before.game.race.riders[player], @game.race.riders[player])
@@ -127,8 +139,7 @@ test "a finish with a part of the group is chosen over an easier one between two
   var app = racing_on(9)
   app.ride_to(10_000, [])
   others = others_in_group(app.game.race)
-  var easier = copy app
-  easier.sit_in_to_the_line(homeward.paces[0], others)
+  easier = app.ridden_at(homeward.paces[0], others)
   expect homeward.arrival(easier.game.race.finishes, others) is :between_parts
   app.check_rolling_home()
   expect deficits(app.game.race, others).any(gap => gap.abs() <= 10_000)

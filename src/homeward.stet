@@ -83,3 +83,18 @@ pub spec fn has_come_in_with(race: Race, finishes: [Finish]) -> Bool {
       is_companion(race, first.id) and own.milliseconds >= first.milliseconds - 10_000
     }
 }
+
+// Whether the player finished within 10 seconds of one of those who were with them in `race`.
+pub spec fn has_come_in_near(race: Race, finishes: [Finish]) -> Bool {
+  own = finishes.first_where(finish => finish.id == player) else return false
+  any theirs in finishes {
+    is_companion(race, theirs.id) and -10_000 <= own.milliseconds - theirs.milliseconds <= 10_000
+  }
+}
+
+// Whether the player's time in the first of these results is at least as good as in the second.
+pub spec fn is_no_later(one: [Finish], other: [Finish]) -> Bool {
+  first = one.first_where(finish => finish.id == player) else return false
+  second = other.first_where(finish => finish.id == player) else return false
+  first.milliseconds <= second.milliseconds
+}
