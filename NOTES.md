@@ -1,10 +1,5 @@
 # Notes
 
-## Open question
-What should rolling home do when my legs can't hold the group? Finishing with it anyway would break
-rules 1 and 2, so for now it's refused, with "You don't have the legs to stay with this group." The
-other choice would be to ride home anyway and lose more than the 10 seconds.
-
 ## Rules that must always hold
 1. **Nobody gets free speed.** Every rider, in the pack or out of it, goes only as fast as their
    own pedaling, the slope and the wheels ahead allow.
@@ -46,6 +41,8 @@ other choice would be to ride home anyway and lose more than the 10 seconds.
 16. **Rolling home changes no race in which I don't.** If it's refused, the race and my orders are
     as they were.
 17. **Rolling home ends only that ride.** The next stage, or the same one again, is mine to ride.
+18. **Rolling home never finishes later than another of its paces that ends within 10 seconds of
+    one of my group.**
 
 ## Other rules that a player would notice
 - There are no teams. Each rival has a talent (raider, diesel, climber or finisher), and a form and
@@ -105,12 +102,13 @@ other choice would be to ride home anyway and lose more than the 10 seconds.
   left on the front or alone still counts as that in the recap.
 - The group is whoever is still racing in the player's group at that second. The player finishes no
   more than 10 seconds behind the last of them, nor more than 10 ahead of the first.
-- Nine paces are tried in order, whatever effort was set. The first three are efforts 4, 5 and 6,
+- All of nine paces are tried, whatever effort was set. The first three are efforts 4, 5 and 6,
   ridden with care: never so hard as to empty the reserve, and at effort 1 while none of the group
   is with the player and some are behind. The rest are each effort from 1 to 6, held to the line.
-- The first pace that finishes within 10 seconds of one of the group is taken, or else the first
-  that finishes between two of its parts. If there's neither, it's refused, even though a gel or
-  some other mix of efforts might have done it.
+- The soonest finish that's within 10 seconds of one of the group is taken, or else the soonest
+  between two of its parts. A tie goes to the earlier pace. If there's neither, it's refused with
+  "You don't have the legs to stay with this group.", even though a gel or some other mix of
+  efforts might have done it.
 - The recap's sentence comes before its other three, and under 1 km it's in meters, as the race
   screen is.
 

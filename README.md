@@ -31,8 +31,10 @@ turns to keep the break working, and saving your reserve for the end.
 
 Once your day is decided, you can *roll home*. You sit in for the rest of the stage, with no more
 turns, attacks or gels, and finish no more than 10 seconds behind the last of the riders who were
-with you. Your legs still pay for it, so it's refused if they can't hold the group, as it is if
-you're alone. In a tour, the result counts like any other.
+with you. Your legs still pay for it. The game tries nine paces, and takes the soonest that ends
+within 10 seconds of one of those riders, or else between two of them. It's refused if none does,
+even if some mix of efforts would have, as it is if you're alone. In a tour, the result counts like
+any other.
 
 ## The tour
 The tour is the three stages on three days running, and the lowest total time wins. `--seed` gives
@@ -114,9 +116,9 @@ and then everyone rides. They hold in a single stage and in a tour's alike.
   take a turn, attack, follow or open a gel. If it's refused, the race, the rivals and your orders
   are just as they were. The next stage, or the same one again, starts at 0:00 with none of your
   commands. Your finish is checked each time: it's no more than 10 seconds behind the last of your
-  group, and no more than 10 ahead of the first. Finding a pace that does that is only tested. It
-  can be refused though your legs could have done it, and it can bring you in with the slowest of a
-  group that splits, many minutes down.
+  group, and no more than 10 ahead of the first. If any of the nine paces ends within 10 seconds of
+  one of your group, it isn't refused, and you finish no later than that pace would. It can be
+  refused though your legs could have done it at some other mix of efforts.
 - **A tour counts each stage once.** Going on to the next stage adds each rider's own finishing time
   to their total, and a tour has always counted just the stages before the one that's being ridden.
   Riding, or riding again, changes nothing of that morning's times, legs or marks. The final
@@ -149,7 +151,8 @@ and then everyone rides. They hold in a single stage and in a tour's alike.
   over 3 m ahead, and the nearest rider ahead has just gone faster than you.
 - That "If it ended now" adds the right gaps, and that a tour's first stage goes as a single one.
 - That rolling home isn't refused when sitting in at any one effort would bring you in with some of
-  your group, which reason a refusal gives, and the distance in the recap.
+  your group, which pace it takes in a tie or between two parts of the group, which reason a refusal
+  gives, and the distance in the recap.
 - The keys, `--seed` and everything that's drawn, including the gauges, the recap's charts, the
   standings and whom a pack is said to be chasing.
 

@@ -198,21 +198,10 @@ fn App.ridden_home(self) -> App {
   company = homeward.companions(@game.race)
   if company.is_empty() { fail HomeRefusal.no_group }
 
-  var second_best: App? = none
-  for pace in homeward.paces {
-    invariant if second_best is some(kept) {
-      has_ridden_home(self, kept) and has_come_in_with(@game.race, kept.game.race.finishes)
-    }
-
-    ride = @ridden_at(pace, company)
-    match homeward.arrival(ride.game.race.finishes, company) {
-      :with_a_part => return ride
-      :between_parts if second_best is none => second_best = ride
-      :between_parts | :apart => {}
-    }
-  }
-
-  second_best else fail HomeRefusal.no_legs
+  rides = homeward.paces.map(pace => @ridden_at(pace, company))
+  best =
+    homeward.best(rides.map(ride => ride.game.race.finishes), company) else fail HomeRefusal.no_legs
+  rides[best]
 }
 
 fn App.ridden_at(self, pace: Pace, company: [Size]) -> App {

@@ -1,4 +1,4 @@
-// Rolling home: whom the player is to finish with, the paces that might do it, and whether one did.
+// Rolling home: whom the player is to finish with, the paces that might do it, and which did best.
 // This only chooses efforts, so the way home is paid for like any other riding.
 import ./orders { Effort }
 import ./race { Finish, Race }
@@ -14,7 +14,7 @@ pub table HomeRefusal | message: Str {
 
 // The other riders in the player's group.
 pub fn companions(race: Race) -> List<Size> {
-  claim every id in result { is_companion(race, id) }
+  claim every id: Size { result.has(id) == is_companion(race, id) }
 
   at = race.group_of(player) else panic("the player is still racing")
   race.groups[at].members.filter(id => id != player)
@@ -28,7 +28,7 @@ pub type Pace =
   | careful(Effort)  // never blows up, and waits for companions who are behind
   | held(Effort)
 
-// In the order that they're tried.
+// Of two that do equally well, the earlier is taken.
 pub const paces: List<Pace> = [
   :careful(:limit),
   :careful(:hard),
@@ -57,18 +57,27 @@ fn should_wait(race: Race, company: [Size]) -> Bool {
     and company.any(id => race.riders[id].position < race.riders[player].position)
 }
 
-// How the player came in, given that their company may have split.
+// Which of these results to take, or none if the player came in apart from the company in each.
+pub fn best(results: [List<Finish>], company: [Size]) -> Size? {
+  at = try results.find_min_by(each => (Int(arrival(each, company)), own_time(each)))
+  if arrival(results[at], company) is :apart { none } else { at }
+}
+
+fn own_time(finishes: [Finish]) -> Int {
+  own = finishes.first_where(finish => finish.id == player) else panic("the player has finished")
+  own.milliseconds
+}
+
+// How the player came in, given that their company may have split. The best comes first.
 pub type Arrival = with_a_part | between_parts | apart
 
 pub fn arrival(finishes: [Finish], company: [Size]) -> Arrival {
-  own = finishes.first_where(finish => finish.id == player) else panic("the player has finished")
+  own = own_time(finishes)
   theirs = finishes.filter(finish => company.has(finish.id))
-  if theirs.any(finish => (finish.milliseconds - own.milliseconds).abs() <= longest_gap) {
-    return :with_a_part
-  }
+  if theirs.any(finish => (finish.milliseconds - own).abs() <= longest_gap) { return :with_a_part }
 
-  is_between = theirs.any(finish => finish.milliseconds < own.milliseconds)
-    and theirs.any(finish => finish.milliseconds > own.milliseconds)
+  is_between = theirs.any(finish => finish.milliseconds < own)
+    and theirs.any(finish => finish.milliseconds > own)
   if is_between { :between_parts } else { :apart }
 }
 

@@ -6,15 +6,17 @@ test "the player's companions are the others in their group" {
 }
 
 // Two companions finish at 100 s and 200 s, and a stranger at 300 s.
-fn arrival_at(milliseconds: Int) -> Arrival {
+fn result_with(milliseconds: Int) -> List<Finish> {
   finishes = [
     Finish { id: 1, milliseconds: 100_000 },
     Finish { id: 2, milliseconds: 200_000 },
     Finish { id: 3, milliseconds: 300_000 },
     Finish { id: player, milliseconds },
   ]
-  arrival(finishes.sorted_by(finish => finish.milliseconds), [1, 2])
+  finishes.sorted_by(finish => finish.milliseconds)
 }
+
+fn arrival_at(milliseconds: Int) -> Arrival { arrival(result_with(milliseconds), [1, 2]) }
 
 test arrival_at {
   89_999  => :apart
@@ -24,6 +26,17 @@ test arrival_at {
   210_000 => :with_a_part
   210_001 => :apart
   300_000 => :apart
+}
+
+fn best_of(seconds: [Int]) -> Size? { best(seconds.map(each => result_with(1000 * each)), [1, 2]) }
+
+test best_of {
+  [205, 105, 95, 50]  => 2
+  [150, 205, 50]      => 1
+  [50, 180, 120, 300] => 2
+  [205, 95, 95]       => 1
+  [180, 120, 120]     => 1
+  [50, 300]           => none
 }
 
 test "a careful pace waits only when none of the company is there and some are behind" {
