@@ -1,4 +1,4 @@
-import ./helpers { Company, can_take_over, freeload, offers_more }
+import ./helpers { Company, can_take_over, freeload, offer, offers_more }
 import ./orders { Effort }
 import ./rivals { tempers }
 import ./stage { kilometer, stages }
@@ -105,6 +105,30 @@ test "asking for the front again and again doesn't hold up a chase" {
 
   // At effort 3 the pack never needs to chase, and 10 seconds of sitting in loses the front.
   if effort is :steady and sits_in_at != 10 { expect has_led_a_chase }
+}
+
+test "a spent player at effort 6 doesn't keep the front of a pack from stronger workers" {
+  set_time_limit(120s)
+  var game = Game.new(stages[1], each(81, 6, 1)), seconds_in_the_way = 0, has_led_blown = false
+  game.command(:set_effort(:flat_out))
+  while game.race.group_of(player) is some(at) {
+    if game.race.seconds % 20 == 0 { game.command(:take_front) }
+    group = game.race.groups[at]
+    is_off_the_climbs = game.race.grade_under(group.head()) < 40
+    game.advance()
+
+    race = game.race
+    is_leading = group.is_pack() and is_off_the_climbs and race.riders[player].activity is :leading
+    is_outdone = group.members.any(id => {
+      race.orders[id].tactic is :work and 10 * offer(race, id) >= 11 * offer(race, player)
+    })
+
+    seconds_in_the_way = if is_leading and is_outdone { seconds_in_the_way + 1 } else { 0 }
+    expect seconds_in_the_way <= 60
+    if is_leading and race.riders[player].legs.is_blown { has_led_blown = true }
+  }
+
+  expect has_led_blown
 }
 
 type Day = Int where 0 <= it < 1000

@@ -65,6 +65,9 @@ pub fn can_take_over(race: Race, id: Size) -> Bool {
   })
 }
 
+// The watts that this rider's legs give at their effort just now.
+pub fn offer(race: Race, id: Size) -> Int { race.orders[id].effort.watts(race.riders[id].legs) }
+
 // Whether this rider is working, at a higher effort than the player's.
 pub fn offers_more(race: Race, id: Size) -> Bool {
   race.orders[id].tactic is :work and Int(race.orders[id].effort) > Int(race.orders[player].effort)

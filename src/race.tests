@@ -1,4 +1,5 @@
 import ./helpers { can_take_over, lead, offers_more, run_for, twins }
+import ./rider { under_way }
 import ./roster { entrants, player }
 
 fn line_of_four(grade: Int) -> Race { twins(50_000, grade, [6, 4, 2, 0]) }
@@ -79,6 +80,22 @@ test "a rider who offers the most can have another turn at once" {
   race.command(player, :set_effort(:flat_out))
   race.command(player, :take_front)
   expect leaders_for(edit race, 20) == List.filled(20, Size(player))
+}
+
+test "a blown rider at effort 6 gives way to fresh ones at effort 4" {
+  you = entrants[player]
+  var race = race_of(Stage.even(50_000, 0), [
+    under_way(you, 4, 36, reserve: 0, fuel: 0),
+    under_way(you, 2, 36),
+    under_way(you, 0, 36),
+  ])
+
+  for id in [1, 2] { race.command(id, :work) }
+  race.command(player, :set_effort(:flat_out))
+  race.command(player, :take_front)
+  expect leaders_for(edit race, 30) == List.filled(30, Size(player))
+  race.command(player, :take_front)
+  expect leaders_for(edit race, 30) == List.filled(30, Size(1))
 }
 
 test "a rider lets the wheel go rather than pass their effort, and the next comes around" {
