@@ -68,9 +68,9 @@ pub fn can_take_over(race: Race, id: Size) -> Bool {
 // The watts that this rider's legs give at their effort just now.
 pub fn offer(race: Race, id: Size) -> Int { race.orders[id].effort.watts(race.riders[id].legs) }
 
-// Whether this rider is working, at a higher effort than the player's.
+// Whether this rider is working, and offers more watts than the player.
 pub fn offers_more(race: Race, id: Size) -> Bool {
-  race.orders[id].tactic is :work and Int(race.orders[id].effort) > Int(race.orders[player].effort)
+  race.orders[id].tactic is :work and offer(race, id) > offer(race, player)
 }
 
 // For each rider, the seconds that each other has spent in their small group and not on the front,

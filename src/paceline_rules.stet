@@ -27,14 +27,20 @@ pub spec fn Bunch.is_ready(self, id: Size) -> Bool {
   }
 }
 
+// The watts that a rider's legs give at their effort just now.
+spec fn Bunch.offer(self, id: Size) -> Int {
+  rider = @riders.get(id) else return 0
+  @orders.get(id)?.effort.watts(rider.legs) else 0
+}
+
 // Off the climbs, a rider has had their share of the front once they've worked there for 30 seconds
-// since a ready worker, who offers a higher effort, last finished a turn.
+// since a ready worker, who offers more watts, last finished a turn.
 pub spec fn Bunch.must_give_way(self, id: Size) -> Bool {
   own = @orders.get(id) else return false
   not @is_climbing and any other in @members {
     @is_ready(other)
       and @orders.get(other) is some(theirs)
-      and Int(theirs.effort) > Int(own.effort)
+      and @offer(other) > @offer(id)
       and own.pulls.size >= 30
       and own.pulls[own.pulls.size - 30] > theirs.turn_ended
   }

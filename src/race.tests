@@ -241,6 +241,16 @@ fn Turns.watch(edit self, race: Race) {
   }
 }
 
+type Percent = Int where 0 <= it <= 100
+
+// Anyone in the roster, in any state.
+type Body { id: RosterId, tiredness: Percent, reserve: Percent, fuel: Percent }
+
+fn Body.under_way(self, meters: Size, km_an_hour: Size) -> Rider {
+  entrant = Entrant { ..entrants[@id], fatigue: 10_000 * @tiredness }
+  under_way(entrant, meters, km_an_hour, @reserve, @fuel)
+}
+
 type Key = take_front | sit_in | effort(RiderId, Effort)
 type Pause = Int where 0 <= it <= 40
 type OffTheClimbs = Int where -150 <= it < 40
@@ -248,9 +258,11 @@ type OffTheClimbs = Int where -150 <= it < 40
 test "t takes the front at once, except from a near rider who offers more and has waited 30 s" (
   grade: OffTheClimbs,
   efforts: [Effort; 4],
+  bodies: [Body; 4],
   keys: List<(Key, Pause)>,
 ) {
-  var race = twins(1_000_000, grade, [3, 2, 1, 0]), turns = Turns {}
+  riders = List.filled_by(4, id => bodies[id].under_way(meters: 3 - id, km_an_hour: 32))
+  var race = race_of(Stage.even(1_000_000, grade), riders), turns = Turns {}
   for id, effort in efforts {
     race.command(id, :set_effort(effort))
     race.command(id, :work)
