@@ -22,8 +22,8 @@
 9. **The recap says that I used my reserve at the finish only if I did.**
 10. **Off the climbs, no way of pressing `t` and `s` keeps the front from riders who offer more for
     longer than my turn.** After 30 seconds on the front, a rider gives way to each worker who
-    offers a higher effort and is near enough to take over, until that worker has had a turn.
-    Otherwise `t` takes the front at once.
+    offers more and is near enough to take over, until that worker has had a turn. An offer is the
+    watts that a rider's legs give at their effort just then. Otherwise `t` takes the front at once.
 11. **A rival only refuses to tow someone who has sat on in their company.** They compare their own
     share with another rider's only over the time that the two have spent in the same small group.
     The news, the coach and the list of groups blame only a rider against whom a refusing rival
@@ -57,7 +57,8 @@
 - Downhill, a follower may keep rolling up alongside the wheel ahead, and has no shelter while
   there.
 - A turn lasts 30 seconds. Uphill, only the strongest workers get one, and elsewhere an easy turn is
-  skipped if anyone offers more. A rival whose turn is cut into finishes what's left of it later.
+  skipped if anyone works at a higher effort, unless they have to give way to it. A rival whose turn
+  is cut into finishes what's left of it later.
 - A worker is near enough to take over within 3.5 m of the head of the line. One who is farther back
   moves up the line once the rider on the front has to give way to them.
 - Rule 10's 30 seconds needn't be in a row. Any second of work on the front counts, even uphill or

@@ -90,14 +90,13 @@ and then everyone rides. They hold in a single stage and in a tour's alike.
 - **A choice becomes a turn, or a refusal.** Unless they're attacking or following an attack, a rival
   who has just decided works or sits in as they chose. Whenever a worker is within 3.5 m of the head
   of the line, a worker leads it at their own effort. Off the climbs, none goes before another there
-  who is earlier in the queue, offers more than effort 1 and needn't give way. A turn ends after 30
+  who is earlier in the queue, works above effort 1 and needn't give way. A turn ends after 30
   seconds. Someone who sits in only leads others for want of a worker, and then at effort 1, even if
   those others are still following their attack.
-- **A rider gives way to a higher effort.** Off the climbs, nobody leads while a worker within those
-  3.5 m offers a higher effort, if they've worked 30 seconds on the front since that worker last
-  finished a turn. No command changes that count, though the end of an attack starts it again. This
-  goes by the effort's number and not by watts, so it doesn't stop a spent rider from keeping the
-  front at effort 6.
+- **A rider gives way to more watts.** Off the climbs, nobody leads while a worker within those
+  3.5 m offers more, if they've worked 30 seconds on the front since that worker last finished a
+  turn. An offer is the watts that a rider's legs give at their effort just then. No command changes
+  that count, though the end of an attack starts it again.
 - **Nobody is blamed without a grudge.** A rival only decides to refuse with a grudge of over two
   minutes against someone in their group. The rider whom a group won't tow is one against whom a
   refusing rival there has such a grudge. Once one comes to eight minutes, someone is blamed, and

@@ -109,7 +109,7 @@ test "asking for the front again and again doesn't hold up a chase" {
 
 test "a spent player at effort 6 doesn't keep the front of a pack from stronger workers" {
   set_time_limit(120s)
-  var game = Game.new(stages[1], each(81, 6, 1)), seconds_in_the_way = 0, has_led_blown = false
+  var game = Game.new(stages[1], each(81, 6, 1)), seconds_in_the_way = 0, was_outdone = false
   game.command(:set_effort(:flat_out))
   while game.race.group_of(player) is some(at) {
     if game.race.seconds % 20 == 0 { game.command(:take_front) }
@@ -118,17 +118,17 @@ test "a spent player at effort 6 doesn't keep the front of a pack from stronger 
     game.advance()
 
     race = game.race
-    is_leading = group.is_pack() and is_off_the_climbs and race.riders[player].activity is :leading
-    is_outdone = group.members.any(id => {
+    is_leading = race.riders[player].activity is :leading
+    is_outdone = group.is_pack() and is_off_the_climbs and group.members.any(id => {
       race.orders[id].tactic is :work and 10 * offer(race, id) >= 11 * offer(race, player)
     })
 
     seconds_in_the_way = if is_leading and is_outdone { seconds_in_the_way + 1 } else { 0 }
     expect seconds_in_the_way <= 60
-    if is_leading and race.riders[player].legs.is_blown { has_led_blown = true }
+    if is_outdone { was_outdone = true }
   }
 
-  expect has_led_blown
+  expect was_outdone
 }
 
 type Day = Int where 0 <= it < 1000

@@ -62,11 +62,10 @@ pub fn Orders.take_front(edit self, now: Size) {
   (@tactic, @ticket, @seconds_into_turn) = (:work, -1 - now, 0)
 }
 
-// Whether the other is a worker who offers more, and hasn't finished a turn in the time that this
-// rider has had a whole one.
-pub fn Orders.owes_turn_to(self, other: Orders) -> Bool {
+// Whether the other is a worker who hasn't finished a turn in the time that this rider has had a
+// whole one.
+pub fn Orders.has_kept_waiting(self, other: Orders) -> Bool {
   other.tactic is :work
-    and other.effort.percent_of_threshold > @effort.percent_of_threshold
     and @pulls.get(@pulls.size - turn_seconds) is some(began)
     and began > other.turn_ended
 }

@@ -57,7 +57,7 @@ fn Field.pacesetter(self, group: Group) -> Size? {
   }
 
   // Someone is left, since whoever offers the most gives way to nobody.
-  prove if ready.max_by(id => @orders[id].effort.percent_of_threshold) is some(keenest) {
+  prove if ready.max_by(id => @offer(id)) is some(keenest) {
     not ready.any(other => @gives_way(group, keenest, other))
   }
 
@@ -67,8 +67,13 @@ fn Field.pacesetter(self, group: Group) -> Size? {
 
 // Whether one worker has to let another have a turn first, wherever the two are in the queue.
 fn Field.gives_way(self, group: Group, id: Size, other: Size) -> Bool {
-  @orders[id].owes_turn_to(@orders[other]) and not @is_climbing(group)
+  @orders[id].has_kept_waiting(@orders[other])
+    and @offer(other) > @offer(id)
+    and not @is_climbing(group)
 }
+
+// The watts that a rider's legs give at their effort just now.
+fn Field.offer(self, id: Size) -> Size { @orders[id].effort.watts(@riders[id].legs) }
 
 fn Field.is_climbing(self, group: Group) -> Bool {
   @conditions[group.head()].grade >= climbing_grade
@@ -101,8 +106,8 @@ fn Field.queue(self, group: Group) -> List<Size> {
   workers = group.members.filter(id => @orders[id].tactic is :work)
   sitters = group.members.filter(id => @orders[id].tactic is :sit_in)
   is_climbing = @is_climbing(group)
-  best = workers.map(id => @offer(id, is_climbing)).max() else return sitters
-  workers.sorted_by(id => (100 * @offer(id, is_climbing) < 96 * best, @orders[id].ticket)) + sitters
+  best = workers.map(id => @worth(id, is_climbing)).max() else return sitters
+  workers.sorted_by(id => (100 * @worth(id, is_climbing) < 96 * best, @orders[id].ticket)) + sitters
 }
 
 // The line as it should be. That's the queue, except that a worker moves up if someone earlier in
@@ -121,10 +126,9 @@ fn Field.line(self, group: Group) -> List<Size> {
 
 // What a worker's turn is worth. Uphill that's power for weight, and elsewhere any steady turn will
 // do.
-fn Field.offer(self, id: Size, is_climbing: Bool) -> Int {
-  (rider, effort) = (@riders[id], @orders[id].effort)
-  if is_climbing { return 1000 * effort.watts(rider.legs) / rider.entrant.mass }
-  min(effort.percent_of_threshold, Effort.steady.percent_of_threshold)
+fn Field.worth(self, id: Size, is_climbing: Bool) -> Int {
+  if is_climbing { return 1000 * @offer(id) / @riders[id].entrant.mass }
+  min(@orders[id].effort.percent_of_threshold, Effort.steady.percent_of_threshold)
 }
 
 // Whether this stroke is as the rider ordered. Only someone who follows a wheel ever brakes.
