@@ -1,5 +1,5 @@
 import ./game { game_with }
-import ./helpers { Company, freeload, rider_ahead, run_for }
+import ./helpers { Company, freeload, rider_ahead, run_for, twins }
 import ./orders { Effort }
 import ./race { Command, race_of }
 import ./rider { under_way }
@@ -26,6 +26,15 @@ test "the advice follows the player's orders" {
   expect hears(edit game, "Attacking", 1) and hears(edit game, "Alone", 20)
   expect hears(edit game, "nearly gone", 200)
   expect hears(edit game, "blown up", 200) and advice(game).is_urgent
+}
+
+test "a player who sits in is only said to let others work if someone is working" {
+  var race = twins(50_000, 0, List.filled_by(each(2, 9), id => Size(2 * id)))
+  race.advance()
+  expect advice(game_with(race)).text == "Sitting in, but nobody is working. t to lift the pace."
+  race.command(1, :work)
+  race.advance()
+  expect advice(game_with(race)).text == "Sitting in, and letting others do the work."
 }
 
 test "a player who follows the break and sits on is told what the others think" {

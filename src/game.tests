@@ -1,4 +1,4 @@
-import ./helpers { Company, can_take_over, freeload, offer, offers_more }
+import ./helpers { Company, Idling, can_take_over, freeload, offer, offers_more }
 import ./orders { Effort }
 import ./rivals { tempers }
 import ./stage { kilometer, stages }
@@ -129,6 +129,21 @@ test "a spent player at effort 6 doesn't keep the front of a pack from stronger 
   }
 
   expect was_outdone
+}
+
+test "a fit pack goes on racing from the foot of the pass, even if the player is soft-pedaling" {
+  set_time_limit(120s)
+  var game = Game.new(stages[1], each(20, 15)), idling = Idling.new(1)
+  is_working = each(false, true)
+  while not game.race.is_over() {
+    if is_working and game.race.riders[player].position >= 24 * kilometer {
+      game.command(:set_effort(:easy))
+      game.command(:work)
+    }
+
+    game.advance()
+    idling.expect_racing(game.race)
+  }
 }
 
 type Day = Int where 0 <= it < 1000

@@ -2,7 +2,7 @@
 import ./game { Game }
 import ./race { Command, Race }
 import ./roster { Entrant, entrants, player }
-import ./stage { Grade, Stage, meter }
+import ./stage { Grade, Stage, kilometer, meter }
 
 // Three rivals, by their places in the roster.
 pub const quintal = 1
@@ -102,4 +102,34 @@ pub fn Company.can_blame(self, game: Game, at: Size, id: Size) -> Bool {
   game.race.groups[at].members.any(rival => {
     game.rivals.moods[rival] is :refusing and @has_sat_on(id, rival)
   })
+}
+
+// Where each stage's last climb starts, in kilometers.
+pub const last_feet = [41, 24, 38]
+
+// For each rider, the seconds that their pack has gone with no rival working though one is fit to,
+// since it reached the last climb.
+pub type Idling { foot: Int, seconds: [Size; 24] = [0; 24] }
+
+pub fn Idling.new(stage: Size) -> Idling { Idling { foot: last_feet[stage] * kilometer } }
+
+// Call this after each second of the race.
+pub fn Idling.expect_racing(edit self, race: Race) {
+  for group in race.groups {
+    rivals = group.members.filter(id => id != player)
+    is_idle = group.size() >= 9
+      and race.riders[group.head()].position >= @foot
+      and not rivals.any(id => race.orders[id].tactic is :work)
+      and rivals.any(id => {
+        legs = race.riders[id].legs
+        race.orders[id].tactic is :sit_in
+          and legs.reserve_percent() >= 50
+          and legs.freshness_percent() >= 50
+      })
+
+    for id in group.members {
+      @seconds[id] = if is_idle { @seconds[id] + 1 } else { 0 }
+      expect @seconds[id] < 10
+    }
+  }
 }
