@@ -1,5 +1,6 @@
-import ./helpers { Company, Idling, can_take_over, freeload, offer, offers_more }
+import ./helpers { Company, Idling, can_take_over, freeload, last_feet, offer, offers_more }
 import ./orders { Effort }
+import ./race { Body, race_of }
 import ./rivals { tempers }
 import ./stage { kilometer, stages }
 
@@ -147,6 +148,26 @@ test "a fit pack goes on racing from the foot of the pass, even if the player is
 }
 
 type Day = Int where 0 <= it < 1000
+
+type StageIndex = Int where 0 <= it < stages.size
+type Percent = Int where 0 <= it < 100
+
+test "whoever is in a pack, it goes on racing from the last climb if any rival is fit to" (
+  stage: StageIndex,
+  percent_done: Percent,
+  bodies: [Body; 10],
+  command: Command,
+) {
+  foot = 1000 * last_feet[stage]
+  start = foot - 50 + (stages[stage].length() / 1000 - foot) * percent_done / 100
+  riders = List.filled_by(10, id => bodies[id].under_way(start + 2 * id, km_an_hour: 20))
+  var game = game_with(race_of(stages[stage], riders)), idling = Idling.new(stage)
+  game.command(command) catch _ {}
+  for _ in 0..120 {
+    game.advance()
+    idling.expect_racing(game.race)
+  }
+}
 
 test "a rival only refuses to tow someone who has sat on in their company" (
   day: Day,

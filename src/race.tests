@@ -244,9 +244,9 @@ fn Turns.watch(edit self, race: Race) {
 type Percent = Int where 0 <= it <= 100
 
 // Anyone in the roster, in any state.
-type Body { id: RosterId, tiredness: Percent, reserve: Percent, fuel: Percent }
+pub type Body { id: RosterId, tiredness: Percent, reserve: Percent, fuel: Percent }
 
-fn Body.under_way(self, meters: Size, km_an_hour: Size) -> Rider {
+pub fn Body.under_way(self, meters: Size, km_an_hour: Size) -> Rider {
   entrant = Entrant { ..entrants[@id], fatigue: 10_000 * @tiredness }
   under_way(entrant, meters, km_an_hour, @reserve, @fuel)
 }

@@ -7,7 +7,7 @@ import ./orders { Effort, Orders }
 import ./race { Command, Race, has_only_commanded, is_left_alone, is_obeyed, is_same_moment }
 import ./rivals_rules {
   all_grudges, grudge_in, has_decided, have_decided, is_counted, is_counted_for, is_reasonable,
-  is_refusing, is_true_outlook,
+  is_refusing, is_true_outlook, keeps_racing,
 }
 import ./roster { player }
 import ./stage { climbing_grade, meter }
@@ -79,6 +79,7 @@ fn Rivals.think_as(edit self, edit race: Race, at: Size, id: Size) {
   claim has_only_commanded(old race, race, id) and @debts == old @debts
   claim @moods == (old @moods).with_item_at(id, @moods[id])
   claim has_decided(old race, @debts, at, id, @moods[id], race.orders[id])
+  claim keeps_racing(old race, at, id, race.orders)
 
   if @should_sprint(race, id) {
     attempt(edit race, id, :attack)

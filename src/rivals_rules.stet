@@ -125,7 +125,30 @@ pub spec fn have_decided(race: Race, debts: [List<Size>], moods: [Mood], orders:
   require debts.size == moods.size == orders.size == race.riders.size
 
   every at, group in race.groups {
-    every id in group.members { has_decided(race, debts, at, id, moods[id], orders[id]) }
+    every id in group.members {
+      has_decided(race, debts, at, id, moods[id], orders[id]) and keeps_racing(race, at, id, orders)
+    }
+  }
+}
+
+// From the foot of the last climb on, a fit rival in a pack only decides to sit in if another rival
+// there is working, or was until this second. `orders` are everyone's, once they've thought.
+pub spec fn keeps_racing(race: Race, at: Size, id: Size, orders: [Orders]) -> Bool {
+  require at < race.groups.size and id < race.riders.size and orders.size == race.riders.size
+
+  (rider, members) = (race.riders[id], race.groups[at].members)
+  if id == player or race.stage.finish_line() - rider.position <= 18 * rider.speed { return true }
+  if (race.seconds + id) % 4 != 0 or orders[id].tactic is not :sit_in { return true }
+  if 2 * rider.legs.reserve < rider.legs.physique.reserve or rider.legs.fatigue > 500_000 {
+    return true
+  }
+
+  if members.size >= 9 and race.stage.has_reached_last_climb(race.riders[members[0]].position) {
+    any other in members {
+      other != id
+        and other != player
+        and (orders[other].tactic is :work or race.orders[other].tactic is :work)
+    }
   }
 }
 

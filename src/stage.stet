@@ -163,6 +163,13 @@ pub fn Stage.last_climb_left(self, position: Int) -> Size? {
   }
 }
 
+// Whether this position is at the foot of the stage's last climb, or anywhere beyond it.
+pub fn Stage.has_reached_last_climb(self, position: Int) -> Bool {
+  top = @sections.find_last_where(section => not section.summit.is_empty()) else return false
+  below = @sections[..top].find_last_where(each => each.grade < climbing_grade) else return true
+  position / meter >= @sections[..=below].sum(section => section.meters)
+}
+
 // How much climbing is still ahead on a last climb that tops out within 5 km of the finish.
 pub fn Stage.closing_climb_left(self, position: Int) -> Size {
   var end = @length(), left = 0

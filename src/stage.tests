@@ -1,3 +1,5 @@
+import ./helpers { last_feet }
+
 test "a grade holds from the start of its section up to the next one" {
   stage = stages[0]
   expect stage.grade_at(0) == 0 and stage.grade_at(7 * kilometer - 1) == 0
@@ -30,6 +32,16 @@ test "every summit is at the top of a climb" {
 test "only the last climb counts down to its top" {
   left = [9, 20, 30, 33].map(km => stages[1].last_climb_left(km * kilometer))
   expect left == [none, none, 2 * kilometer, none]
+}
+
+test "the last climb is reached at its foot, and stays so to the line" {
+  for at, stage in stages {
+    foot = last_feet[at] * kilometer
+    expect [0, foot - 1, foot, stage.length()].map(spot => stage.has_reached_last_climb(spot))
+      == [false, false, true, true]
+  }
+
+  expect not Stage.even(1000, 80).has_reached_last_climb(500 * meter)
 }
 
 test "a closing climb is one that ends near the line" {
