@@ -43,6 +43,9 @@
 17. **Rolling home ends only that ride.** The next stage, or the same one again, is mine to ride.
 18. **Rolling home never finishes later than another of its paces that ends within 10 seconds of
     one of my group.**
+19. **From the foot of the last climb on, a fit pack races.** None goes 10 seconds without a rival
+    working, if it holds one with at least half of their reserve and freshness who isn't attacking
+    or following an attack. My own work doesn't count.
 
 ## Other rules that a player would notice
 - There are no teams. Each rival has a talent (raider, diesel, climber or finisher), and a form and
@@ -64,7 +67,11 @@
 - Rule 10's 30 seconds needn't be in a row. Any second of work on the front counts, even uphill or
   alone, and an attack that's seen through starts the count again.
 - Between turns, a worker holds the wheel at up to effort 4 even if their effort is lower.
-- If nobody in a group works, whoever is on the front rides at effort 1.
+- If nobody in a group works, whoever is on the front rides at effort 1. A player who sits in behind
+  is told "Sitting in, but nobody is working. t to lift the pace."
+- Before the last climb, a pack may idle. Once its first rider is at the foot, the first fit rival
+  to think stands in, for as long as they're fit and no other rival works. Like a diesel who isn't
+  chasing, they ride at effort 3 uphill, and downhill in the last 5 km, and otherwise at effort 2.
 - After an attack a rider goes on working, and after following one (25 seconds) they sit in. An
   attack can be followed from 80 m behind it or 30 m ahead of it. A rider isn't alone while someone
   in their group is still following them, so they're taking a turn, or else ride at effort 1.

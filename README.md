@@ -87,6 +87,10 @@ and then everyone rides. They hold in a single stage and in a tour's alike.
   when the group leads by over 2:10 with 3 km or less to go. But they all do off the climbs, given
   half their reserve and freshness, no grudge, 10 km or more to go and the chase within 50 seconds.
   This leaves out a rival who is within 18 seconds of the line, and may be sprinting.
+- **A fit pack races from the last climb on.** Once a pack's first rider has reached its foot, a
+  rival there with half their reserve and freshness only decides to sit in if another rival there is
+  working, or was until that second. This too leaves out one who may be sprinting. Where the foot is,
+  and that no such pack goes 10 seconds without a rival working, are only tested.
 - **A choice becomes a turn, or a refusal.** Unless they're attacking or following an attack, a rival
   who has just decided works or sits in as they chose. Whenever a worker is within 3.5 m of the head
   of the line, a worker leads it at their own effort. Off the climbs, none goes before another there

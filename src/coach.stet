@@ -101,6 +101,7 @@ fn doing(race: Race, group: Group) -> Text {
       "On the front, taking the wind. s to swing off and sit in."
     :work => "Sharing the work, and waiting for your turn. s to sit in."
     :sit_in if rider.activity is :leading => "On the front and not working. t to lift the pace."
-    :sit_in => "Sitting in, and letting others do the work."
+    :sit_in if race.has_worker(group) => "Sitting in, and letting others do the work."
+    :sit_in => "Sitting in, but nobody is working. t to lift the pace."
   }
 }

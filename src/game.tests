@@ -1,6 +1,7 @@
 import ./helpers { Company, Idling, can_take_over, freeload, last_feet, offer, offers_more }
 import ./orders { Effort }
 import ./race { Body, race_of }
+import ./rider { under_way }
 import ./rivals { tempers }
 import ./stage { kilometer, stages }
 
@@ -108,9 +109,10 @@ test "asking for the front again and again doesn't hold up a chase" {
   if effort is :steady and sits_in_at != 10 { expect has_led_a_chase }
 }
 
-test "a spent player at effort 6 doesn't keep the front of a pack from stronger workers" {
-  set_time_limit(120s)
-  var game = Game.new(stages[1], each(81, 6, 1)), seconds_in_the_way = 0, was_outdone = false
+// Presses 6, and t every 20 seconds, to the line. Returns the most seconds in a row that the player
+// led a pack, off the climbs, in which a worker offered a tenth more watts.
+fn longest_in_the_way(take game: Game) -> Int {
+  var seconds = 0, longest = 0
   game.command(:set_effort(:flat_out))
   while game.race.group_of(player) is some(at) {
     if game.race.seconds % 20 == 0 { game.command(:take_front) }
@@ -119,17 +121,29 @@ test "a spent player at effort 6 doesn't keep the front of a pack from stronger 
     game.advance()
 
     race = game.race
-    is_leading = race.riders[player].activity is :leading
     is_outdone = group.is_pack() and is_off_the_climbs and group.members.any(id => {
       race.orders[id].tactic is :work and 10 * offer(race, id) >= 11 * offer(race, player)
     })
 
-    seconds_in_the_way = if is_leading and is_outdone { seconds_in_the_way + 1 } else { 0 }
-    expect seconds_in_the_way <= 60
-    if is_outdone { was_outdone = true }
+    seconds = if is_outdone and race.riders[player].activity is :leading { seconds + 1 } else { 0 }
+    longest = max(longest, seconds)
   }
 
-  expect was_outdone
+  longest
+}
+
+test "a spent player at effort 6 doesn't keep the front of a pack from stronger workers" {
+  set_time_limit(120s)
+  expect longest_in_the_way(Game.new(stages[1], each(81, 6, 1))) <= 60
+}
+
+test "a blown player on the front of a pack, with 7 km of flat road to go, has just the one turn" {
+  riders = List.filled_by(entrants.size, id => {
+    left = if id == player { 0 } else { 100 }
+    under_way(entrants[id], 41_050 - 2 * id, km_an_hour: 35, reserve: left, fuel: left)
+  })
+
+  expect 20 <= longest_in_the_way(game_with(race_of(stages[1], riders))) <= 60
 }
 
 test "a fit pack goes on racing from the foot of the pass, even if the player is soft-pedaling" {

@@ -85,7 +85,7 @@ fn doing(game: Game, at: Size) -> Run {
     ("won't tow {race.riders[shirker].entrant.tag()}", paint.caution)
   } else if moods.has(:scheming) {
     ("quarreling", paint.caution)
-  } else if not group.members.any(id => race.orders[id].tactic is :work) {
+  } else if not race.has_worker(group) {
     ("nobody working", paint.caution)
   } else if moods.has(:forcing) {
     ("driving hard", paint.plain)

@@ -28,6 +28,9 @@ pub data Outlook {
   is_descending: Bool = false,
   group_size: Size,
   is_in_pack: Bool = false,
+  // Whether they're in the line of a group that has reached the last climb, with no other rival
+  // working.
+  is_left_to_work: Bool = false,
   riders_ahead: Size = 0,
   // In seconds, to the front of the race and to the next group behind.
   gap_ahead: Size = 0,
@@ -72,6 +75,14 @@ pub fn Outlook.mood(self) -> Mood {
         and @meters_left >= 10_000 {
       if @gap_behind is some(gap) and gap <= 60 { result.is_working }
     }
+  }
+
+  // And with such legs, nobody lets a pack idle once it has reached the last climb.
+  claim if @is_in_pack
+      and @is_left_to_work
+      and @reserve_percent >= 50
+      and @freshness_percent >= 50 {
+    result.is_working
   }
 
   // It takes over two minutes of sitting on to make anyone refuse.
@@ -123,12 +134,17 @@ fn Outlook.mood_in_pack(self) -> Mood {
     :climber => 220
   }
 
-  if @alarm() >= joins_at { :chasing } else if @talent is :diesel { :working } else { :waiting }
+  if @alarm() >= joins_at { :chasing } else if @keeps_pack_moving() { :working } else { :waiting }
 }
 
 fn Outlook.mood_on_last_climb(self) -> Mood {
   if @talent is :climber { return :forcing }
-  if @is_in_pack and @talent is not :diesel { :waiting } else { :working }
+  if @is_in_pack and not @keeps_pack_moving() { :waiting } else { :working }
+}
+
+// That's a diesel's job, but from the last climb on, anyone with good legs will stand in.
+fn Outlook.keeps_pack_moving(self) -> Bool {
+  @talent is :diesel or (@is_left_to_work and @reserve_percent >= 50 and @freshness_percent >= 50)
 }
 
 pub fn Outlook.effort(self, mood: Mood) -> Effort {

@@ -111,6 +111,10 @@ pub fn Race.grade_under(self, id: Size) -> Grade { @stage.grade_at(@riders[id].p
 // The rider's place in `groups`, or none once they've finished.
 pub fn Race.group_of(self, id: Size) -> Size? { @groups.find_where(group => group.members.has(id)) }
 
+pub fn Race.has_worker(self, group: Group) -> Bool {
+  group.members.any(id => @orders[id].tactic is :work)
+}
+
 // The foremost group that holds a marked rider, if it's ahead of the one at `at`.
 pub fn Race.marked_group_ahead(self, at: Size) -> Size? {
   @groups[..at].find_where(group => @marked.any(id => group.members.has(id)))

@@ -9,6 +9,7 @@ import ./rivals_rules {
   all_grudges, grudge_in, has_decided, have_decided, is_counted, is_counted_for, is_reasonable,
   is_refusing, is_true_outlook, keeps_racing,
 }
+import ./road { Group }
 import ./roster { player }
 import ./stage { climbing_grade, meter }
 
@@ -213,6 +214,7 @@ fn Rivals.outlook(self, race: Race, at: Size, id: Size) -> Outlook {
     is_descending: race.grade_under(id) <= -climbing_grade,
     group_size: group.size(),
     is_in_pack: group.is_pack(),
+    is_left_to_work: is_left_to_work(race, group, id),
     riders_ahead: race.finishes.size + race.groups[..at].sum(ahead => ahead.size()),
     gap_ahead: race.gap(0, at),
     gap_behind: if at + 1 < race.groups.size { race.gap(at, at + 1) } else { none },
@@ -221,6 +223,15 @@ fn Rivals.outlook(self, race: Race, at: Size, id: Size) -> Outlook {
       else panic("a group is never empty"),
     refusing_among: @refusing_among[id],
   }
+}
+
+// This goes by the head of the group, so that those at the back don't wait to reach the climb.
+fn is_left_to_work(race: Race, group: Group, id: Size) -> Bool {
+  race.orders[id].tactic is :sit_in | :work
+    and race.stage.has_reached_last_climb(race.riders[group.head()].position)
+    and not group.members.any(other => {
+      other != id and other != player and race.orders[other].tactic is :work
+    })
 }
 
 // A calm rider leaves it later.

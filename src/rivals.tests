@@ -1,5 +1,7 @@
 import ./helpers { arrieta, ishida, lead, quintal, run_for, twins }
-import ./race { strung_out }
+import ./race { race_of, strung_out }
+import ./rider { under_way }
+import ./roster { Entrant, entrants }
 import ./stage { kilometer, stages }
 
 // The player and three rivals, with one rider chasing this many meters behind.
@@ -157,6 +159,37 @@ test "two who get away again after a spell in a pack start afresh" {
   expect race.groups[0].members.sorted() == [player, 1]
   ride_quietly(edit race, edit rivals, seconds_per_thought)
   expect rivals.moods[1] is :working and rivals.outlook(race, 0, 1).grievance <= seconds_per_thought
+}
+
+const finisher = 6
+
+// The effort of the one rival who works, if any does, in a pack of finishers at this kilometer of
+// Passo della Volpe. The player is working at effort 1.
+fn stand_in(km: Size, km_an_hour: Size, freshness: Size) -> Effort? {
+  entrant = Entrant { ..entrants[finisher], fatigue: 10_000 * (100 - freshness) }
+  riders = List.filled_by(9, id => under_way(entrant, 1000 * km + 2 * id, km_an_hour))
+  var race = race_of(stages[1], riders), rng = random.new(1)
+  var rivals = Rivals.new(9, edit rng), workers = Set<Size>()
+  race.command(player, :set_effort(:easy))
+  race.command(player, :work)
+  for _ in 0..20 {
+    ride(edit race, edit rivals, 1)
+    for id in 1..9 {
+      if race.orders[id].tactic is :work { workers.add(id) }
+    }
+  }
+
+  expect workers.size <= 1
+  race.orders[1..].first_where(orders => orders.tactic is :work)?.effort
+}
+
+test stand_in {
+  8, 20, 100  => none
+  23, 35, 100 => none
+  24, 20, 49  => none
+  24, 20, 51  => :tempo
+  35, 70, 51  => :steady
+  41, 35, 51  => :steady
 }
 
 // Rivals of ordinary temper, who have each just made up their mind, and called off any attack.

@@ -287,15 +287,15 @@ test "the gaps hold steady as the winner and then the chasers finish" {
   set_time_limit(120s)
   var screen = Screen.racing_on(1, 3)
   screen.ride_until(1h + 17m + 46s)
-  screen.expect_gaps([("Chase 4", 8s), ("Chase 1", 22s), ("Pack 18", 2m + 22s)])
+  screen.expect_gaps([("Chase 3", 2s), ("Chase 2", 6s), ("Pack 18", 1m + 5s)])
   screen.ride_until(1h + 18m + 10s)
-  screen.expect_gaps([("Pack 18", 2m + 19s)])
+  screen.expect_gaps([("Pack 18", 1m + 4s)])
   screen.ride_until(1h + 18m + 20s)
-  screen.expect_gaps([("Pack 18", 2m + 19s)])
-  screen.ride_until(1h + 19m + 2s)
-  screen.expect_gaps([("Chase 4", 2m + 21s), ("Pack 14", 2m + 24s)])
+  screen.expect_gaps([("Pack 18", 1m + 5s)])
+  screen.ride_until(1h + 18m + 52s)
+  screen.expect_gaps([("Chase 8", 1m + 7s), ("Chase 1", 1m + 10s)])
   screen.finish()
-  expect screen.text().contains("24th of 24, 2:24 behind Arrieta.")
+  expect screen.text().contains("24th of 24, 1:10 behind Arrieta.")
 }
 
 test "the last group on the road has its gap to the winner, and an arrow" {
@@ -682,10 +682,10 @@ test "rolling home counts in a tour, and the next stage is ridden as usual" {
   var screen = Screen.touring(5)
   _ = screen.finish_stage()
   screen.ride_to_within(4900)
-  expect screen.group().size == 17
+  expect screen.group().size == 13
   expect screen.press("q").contains("y quit  m end the tour  h roll home  n ride on")
   text = screen.press("h")
-  expect text.contains("behind Arrieta.") and 2m + 35s <= screen.time_lost() <= 2m + 50s
+  expect text.contains("behind Arrieta.") and 1m + 10s <= screen.time_lost() <= 1m + 25s
   expect text.lines()[1] == " Stage 2 of 3  You started 89% fresh."
   expect text.lines().has(" You rolled home from 4.8 km.") and not text.contains("…")
   expect text.lines()[23].contains("enter standings")
