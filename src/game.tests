@@ -1,4 +1,6 @@
-import ./helpers { Company, Idling, can_take_over, freeload, last_feet, offer, offers_more }
+import ./helpers {
+  Company, Idling, advance_watching_workers, can_take_over, freeload, last_feet, offer, offers_more,
+}
 import ./orders { Effort }
 import ./race { Body, race_of }
 import ./rider { under_way }
@@ -107,6 +109,17 @@ test "asking for the front again and again doesn't hold up a chase" {
 
   // At effort 3 the pack never needs to chase, and 10 seconds of sitting in loses the front.
   if effort is :steady and sits_in_at != 10 { expect has_led_a_chase }
+}
+
+test "all over Passo della Volpe, no worker is held back by riders who are well ahead" {
+  set_time_limit(120s)
+  (day, command) = each((4, Command.take_front), (2, Command.sit_in))
+  var game = Game.new(stages[1], day)
+  game.command(command)
+  while not game.race.is_over() {
+    game.rivals.think(edit game.race)
+    advance_watching_workers(edit game.race)
+  }
 }
 
 // Presses 6, and t every 20 seconds, to the line. Returns the most seconds in a row that the player

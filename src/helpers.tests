@@ -50,6 +50,26 @@ pub fn rider_ahead(race: Race, id: Size) -> Size? {
   )
 }
 
+// Runs the race for a second, and checks that no worker brakes or eases with over 5 m to the nearest
+// rider ahead, or while no worker leads their group.
+pub fn advance_watching_workers(edit race: Race) {
+  (riders, orders, groups) = (race.riders, race.orders, race.groups)
+  wheels = List.filled_by(riders.size, id => rider_ahead(race, id))
+  race.advance()
+  for group in groups {
+    workers = group.members.filter(id => orders[id].tactic is :work)
+    is_led = workers.any(id => race.riders[id].activity is :leading | :alone)
+    for id in workers {
+      (was, now) = (riders[id], race.riders[id])
+      has_room = wheels[id] is some(wheel) and riders[wheel].position - was.position > 5 * meter
+      if is_led and not has_room { continue }
+      conditions = was.conditions(race.stage.grade_at(was.position), now.shelter)
+      expect now.watts >= orders[id].effort.watts(was.legs)
+      expect now.speed == conditions.speed_from(now.watts)
+    }
+  }
+}
+
 // The seconds in a gap as the screen shows it, such as "+2:19".
 pub fn shown_gap(text: Str) -> Int? {
   (minutes, seconds) = (try text.strip_prefix("+")).cut(':')

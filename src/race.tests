@@ -1,4 +1,4 @@
-import ./helpers { can_take_over, lead, offers_more, run_for, twins }
+import ./helpers { advance_watching_workers, can_take_over, lead, offers_more, run_for, twins }
 import ./rider { under_way }
 import ./roster { entrants, player }
 
@@ -46,6 +46,21 @@ test "a turn starts from the back of the line" {
   race.command(3, :take_front)
   run_for(edit race, 25)
   expect race.groups[0].head() == 3 and race.riders[3].shelter == 0
+}
+
+test "a worker who catches an idle pack on a climb rides on to its front" {
+  you = entrants[player]
+  pack = [13, 14, 15, 16, 17, 18, 19, 21, 23, 25].map(meters => under_way(you, meters, 12))
+  tired = Entrant { ..you, fatigue: 220_000 }
+  var race = race_of(Stage.even(5000, 75), [under_way(tired, 0, 20)] + pack)
+  race.command(player, :work)
+  for _ in 0..20 {
+    limit = race.riders[player].legs.threshold()
+    advance_watching_workers(edit race)
+    expect race.riders[player].watts == limit and 350 <= limit <= 360
+  }
+
+  expect race.groups[0].head() == player
 }
 
 // Runs the race, and returns who was on the front in each second.
