@@ -136,7 +136,7 @@ pub spec fn Field.is_chosen(self, group: Group, id: Size, stroke: Stroke) -> Boo
   require id < @riders.size and id < @orders.size
 
   @bunch(group).is_as_ordered(id, stroke.activity, stroke.watts)
-    and (stroke.speed_limit is none or stroke.activity is :sheltering | :covering)
+    and (stroke.speed_limit is none or @bunch(group).may_brake(id, stroke.activity))
 }
 
 // Whether someone is on the front of the group's line, if it has one.

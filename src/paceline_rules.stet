@@ -70,6 +70,22 @@ spec fn Bunch.is_alone(self, id: Size) -> Bool {
   }
 }
 
+// A worker has nobody to wait for if the nearest rider ahead is over 5 m away, or if no worker is
+// near enough to the front to lead.
+pub spec fn Bunch.has_open_road(self, id: Size) -> Bool {
+  has_room = any wheel in @members {
+    is_next_ahead(@riders, @members, id, wheel) and @position(wheel) - @position(id) > 5000
+  }
+
+  @orders.get(id)?.tactic is some(:work)
+    and (has_room or every other in @members { not @is_ready(other) })
+}
+
+// Only someone who follows a wheel or an attack ever brakes.
+pub spec fn Bunch.may_brake(self, id: Size, activity: Activity) -> Bool {
+  activity is :sheltering | :covering and not @has_open_road(id)
+}
+
 // Whether a second of this activity, at these watts, is what the rider's orders call for.
 pub spec fn Bunch.is_as_ordered(self, id: Size, activity: Activity, watts: Int) -> Bool {
   require id < @riders.size and id < @orders.size
@@ -82,7 +98,9 @@ pub spec fn Bunch.is_as_ordered(self, id: Size, activity: Activity, watts: Int) 
   }
 
   if activity is :sheltering {
-    return not @is_owed_turn(id) and watts <= orders.wheel_effort().watts(legs)
+    return not @is_owed_turn(id)
+      and watts <= orders.wheel_effort().watts(legs)
+      and if @has_open_road(id) { watts >= orders.effort.watts(legs) }
   }
 
   // Someone who sits in is only on the front for want of a worker, and then rides at effort 1.

@@ -306,6 +306,22 @@ test "t takes the front at once, except from a near rider who offers more and ha
   }
 }
 
+type Meters = Int where 0 <= it <= 40
+type KmAnHour = Int where 5 <= it <= 70
+
+test "however riders meet, no worker brakes or eases with open road ahead" (
+  grade: stage.Grade,
+  field: [(Body, Meters, KmAnHour); 4],
+  commands: List<(RiderId, Command)>,
+) {
+  riders = field.map(((body, meters, speed)) => body.under_way(meters, speed))
+  var race = race_of(Stage.even(50_000, grade), riders)
+  for (id, command) in commands {
+    race.command(id, command) catch _ {}
+    for _ in 0..3 { advance_watching_workers(edit race) }
+  }
+}
+
 test "a rider who offers more gets to the front from anywhere in the line" (
   place: RiderId,
   period: Pause,

@@ -30,7 +30,7 @@ pub spec fn is_ridden_as_ordered(before: Race, after: [Rider]) -> Bool {
     (is_led or not has_line) and every id in group.members {
       (was, rider) = (before.riders[id], after[id])
       before.bunch(group).is_as_ordered(id, rider.activity, rider.watts)
-        and (rider.activity is :sheltering | :covering
+        and (before.bunch(group).may_brake(id, rider.activity)
           or is_unbraked(was, rider, before.stage.slope(was.position)))
     }
   }
