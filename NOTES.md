@@ -46,6 +46,10 @@
 19. **From the foot of the last climb on, a fit pack races.** None goes 10 seconds without a rival
     working, if it holds one with at least half of their reserve and freshness who isn't attacking
     or following an attack. My own work doesn't count.
+20. **No worker brakes, or rides below their own effort, on an open road.** That's while the nearest
+    rider ahead in their group is over 5 m away, or while no worker leads their group. Rivals move
+    up and give way by the same rules as I do.
+21. **Each stage can be won.**
 
 ## Other rules that a player would notice
 - There are no teams. Each rival has a talent (raider, diesel, climber or finisher), and a form and
@@ -76,7 +80,7 @@
   attack can be followed from 80 m behind it or 30 m ahead of it. A rider isn't alone while someone
   in their group is still following them, so they're taking a turn, or else ride at effort 1.
 - In a small group, only a turn at effort 3 or more counts as work, and half of a fair share is
-  enough. Nobody minds a freeloader uphill.
+  enough. Nobody minds a freeloader uphill, and work there pays off no grudge.
 - A rival puts up with a longer wait in a larger group, but one who is already refusing doesn't
   relent because someone joins. Of several freeloaders, the one who's blamed is the one against whom
   the group's grudges add up to the most.

@@ -97,6 +97,8 @@ and then everyone rides. They hold in a single stage and in a tour's alike.
   who is earlier in the queue, works above effort 1 and needn't give way. A turn ends after 30
   seconds. Someone who sits in only leads others for want of a worker, and then at effort 1, even if
   those others are still following their attack.
+- **A worker rides on.** No worker brakes, or rides below their own effort, while the nearest rider
+  ahead in their group is over 5 m away, or while no worker leads it.
 - **A rider gives way to more watts.** Off the climbs, nobody leads while a worker within those
   3.5 m offers more, if they've worked 30 seconds on the front since that worker last finished a
   turn. An offer is the watts that a rider's legs give at their effort just then. No command changes

@@ -1,5 +1,9 @@
+import ./game { game_with }
+import ./helpers { quintal }
 import ./orders { Effort }
-import ./race { Race }
+import ./race { Race, race_of }
+import ./rider { under_way }
+import ./roster { Entrant, entrants }
 
 // Rides until there are at most this many meters to go, giving the commands before each beat.
 fn App.ride_to(edit self, meters: Int, commands: [Command]) {
@@ -125,33 +129,64 @@ test "a refusal leaves an attack under way" {
   expect app.phase is :racing and orders.tactic is :attack(_) and orders.effort is :hard
 }
 
+const wouters = 22
+
+// A race with 2.5 km of Pic du Corbeau to go. These riders are 14 m apart, in this order and with
+// these percentages of freshness and fuel. The rest are tired, and at this many meters along.
+fn on_the_last_climb(group: [(Size, Size, Size)], rest_at: Size) -> App {
+  riders = List.filled_by(entrants.size, id => {
+    place = group.find_where(each => each.0 == id)
+    (_, freshness, fuel) = place.map(at => group[at]) else (id, 40, 100)
+    meters = place.map(at => 45_500 - 14 * at) else (rest_at - id)
+    entrant = Entrant { ..entrants[id], fatigue: 10_000 * (100 - freshness) }
+    under_way(entrant, meters, km_an_hour: 15, fuel: fuel)
+  })
+
+  App { ..racing_on(0), game: game_with(race_of(stages[0], riders)) }
+}
+
 test "rolling home stays with the group where only sitting in wouldn't" {
-  // At effort 4, the player would be dropped on the first day, and leave the group on the second.
-  (day, meters_left) = each((1, 6000), (31, 30_000))
-  var app = worn_out(day, meters_left)
+  // At effort 4, the player would be dropped, or else would leave a tired companion for the pack.
+  is_dropped = each(true, false)
+  var app = if is_dropped {
+    worn_out(2, 6000)
+  } else {
+    on_the_last_climb([(player, 100, 100), (quintal, 20, 15)], rest_at: 45_450)
+  }
+
   others = others_in_group(app.game.race)
-  expect deficits(sat_in(copy app.game, :limit), others).all(gap => gap.abs() > 10_000)
+  gaps = deficits(sat_in(copy app.game, :limit), others)
+  expect gaps.all(gap => if is_dropped { gap > 10_000 } else { gap < -10_000 })
   app.check_rolling_home()
   expect deficits(app.game.race, others).any(gap => gap.abs() <= 10_000)
 }
 
-test "a finish with a part of the group is chosen over an easier one between two parts" {
-  var app = racing_on(9)
-  app.ride_to(10_000, [])
+// Pic du Corbeau at this time, for a player who presses f at 3:27 and nothing else.
+fn after_following(day: Day, time: Duration) -> App {
+  var app = App.new(0, day)
+  while app.game.race.seconds < time.seconds() {
+    if app.game.race.seconds == (3m + 27s).seconds() { app.command(:cover) }
+    app.game.advance()
+    app.diary.record(app.game.race)
+  }
+
+  app
+}
+
+test "a finish with a part of the group is chosen over a sooner one between two parts" {
+  set_time_limit(120s)
+  var app = after_following(32, 40m)
   others = others_in_group(app.game.race)
-  easier = app.ridden_at(homeward.paces[0], others)
-  expect homeward.arrival(easier.game.race.finishes, others) is :between_parts
+  sooner = sat_in(copy app.game, :limit)
+  expect homeward.arrival(sooner.finishes, others) is :between_parts
   app.check_rolling_home()
   expect deficits(app.game.race, others).any(gap => gap.abs() <= 10_000)
+  expect time_of(sooner) < time_of(app.game.race)
 }
 
 test "a finish between two parts of the group will do if there's no other" {
-  var app = racing_on(85)
-  while app.game.race.distance_left(player) > 18_000 * meter {
-    if app.game.race.orders[player].tactic is :sit_in { app.command(:cover) }
-    app.beat()
-  }
-
+  var app =
+    on_the_last_climb([(quintal, 100, 100), (player, 66, 100), (wouters, 0, 0)], rest_at: 47_500)
   others = others_in_group(app.game.race)
   app.check_rolling_home()
   expect app.phase is :finished(_)
@@ -161,16 +196,17 @@ test "a finish between two parts of the group will do if there's no other" {
 test "rolling home on Pic du Corbeau doesn't throw away minutes" {
   set_time_limit(120s)
   (day, time) = each((32, 40m), (30, 0s))
-  var app = App.new(0, day)
-  while app.game.race.seconds < time.seconds() {
-    if app.game.race.seconds == (3m + 27s).seconds() { app.command(:cover) }
-    app.game.advance()
-    app.diary.record(app.game.race)
-  }
-
+  var app = after_following(day, time)
   others = others_in_group(app.game.race)
+  first_pace = app.ridden_at(homeward.paces[0], others).game.race
   untouched = sat_in(copy app.game, :limit)
-  expect deficits(untouched, others).any(gap => gap.abs() <= 10_000)
   app.check_rolling_home()
-  expect time_of(app.game.race) <= time_of(untouched)
+  expect deficits(first_pace, others).any(gap => gap.abs() <= 10_000)
+  expect time_of(app.game.race) < time_of(first_pace) - 90_000
+
+  // On day 32, pressing nothing doesn't end within 10 seconds of any of the group.
+  if day == 30 {
+    expect deficits(untouched, others).any(gap => gap.abs() <= 10_000)
+    expect time_of(app.game.race) <= time_of(untouched)
+  }
 }

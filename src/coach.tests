@@ -65,14 +65,20 @@ test "a freeloader isn't told to take a turn once the pack has caught the break"
 }
 
 test "a player who is ahead of their whole group isn't told that they're losing the wheel" {
-  var game = Game.new(stages[0], 6)
-  while game.race.seconds < (1h + 7m + 59s).seconds() { game.advance() }
-  expect game.race.groups.any(group => group.head() == player and group.size() == 9)
-  expect not advice(game).text.contains("losing the wheel")
+  // The worker who sets the pace is just behind, and going faster than effort 1 can.
+  you = entrants[player]
+  var race = race_of(Stage.even(5000, 75), [under_way(you, 3, 12), under_way(you, 0, 20)])
+  race.command(player, :set_effort(:easy))
+  race.command(1, :work)
+  race.advance()
+  rider = race.riders[player]
+  expect race.groups[0].members == [player, 1] and rider.activity is :sheltering
+  expect rider.watts >= Effort.easy.watts(rider.legs)
+  expect not advice(game_with(race)).text.contains("losing the wheel")
 }
 
 test "a player isn't blamed by a rival whom they've only just met" {
-  var game = Game.new(stages[1], 13), company = Company.new()
+  var game = Game.new(stages[1], 14), company = Company.new()
   while game.race.group_of(player) is some(at) {
     if advice(game).text.contains("They won't work until you do") {
       expect company.can_blame(game, at, player)

@@ -30,14 +30,14 @@ fn news_at(stage: stage.Stage, day: Int, time: Duration) -> List<News> {
 }
 
 test "a rider who attacks because they're tired of towing isn't then blamed for it" {
-  news = news_at(stages[0], 13, 1h + 3m + 5s)
+  news = news_at(stages[0], 23, 57m + 25s)
   expect news.any(item => item.text == "McCrae attacks!")
   expect not news.any(item => item.text.ends_with("towing McCrae."))
 }
 
 test "a break of eight isn't caught by one rider joining it" {
-  var game = Game.new(stages[0], 17), commentary = Commentary.new()
-  while game.race.seconds < (57m + 25s).seconds() {
+  var game = Game.new(stages[0], 5), commentary = Commentary.new()
+  while game.race.seconds < (1h + 2m).seconds() {
     freeload(edit game)
     commentary.observe(game)
   }

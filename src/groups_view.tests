@@ -24,7 +24,7 @@ test "a row has the group's size, its gap and what it's doing" {
   rows = [0, 1].map(at => group_runs(game, at).map(part => part.text).join(""))
   size = game.race.groups[0].size()
   expect rows[0].starts_with(" 1 Break    {size}          taking turns ")
-  expect rows[1].starts_with(" 2 Pack    {24 - size}  +0:40 ↑ rolling along    YOU ")
+  expect rows[1].starts_with(" 2 Pack    {24 - size}  +1:29 ↑ rolling along    YOU ")
 }
 
 test "a group still won't tow a freeloader once a newcomer is working in it" {

@@ -50,8 +50,8 @@ pub fn rider_ahead(race: Race, id: Size) -> Size? {
   )
 }
 
-// Runs the race for a second, and checks that no worker brakes or eases with over 5 m to the nearest
-// rider ahead, or while no worker leads their group.
+// Runs the race for a second, and checks that no worker brakes or eases with over 5 m to the
+// nearest rider ahead, or while no worker leads their group.
 pub fn advance_watching_workers(edit race: Race) {
   (riders, orders, groups) = (race.riders, race.orders, race.groups)
   wheels = List.filled_by(riders.size, id => rider_ahead(race, id))

@@ -15,6 +15,9 @@ const bunch_spacing = 900
 // A rider this near to a place in the line can take it.
 const reach = 3500
 
+// A worker doesn't wait for a wheel that's farther ahead than this.
+const open_road = 5000
+
 // How much faster than an attacker someone may go to catch their wheel, in millimeters a second.
 const cover_closing_speed = 3000
 
@@ -197,7 +200,8 @@ pub fn Field.choose_strokes(self, group: Group, edit strokes: [Stroke]) {
 
     if id == leader { continue }
     position = @riders[leader].position - distance_back(place)
-    strokes[id] = @following_stroke(id, position, @riders[leader].speed)
+    stroke = @following_stroke(id, position, @riders[leader].speed)
+    strokes[id] = if @rides_on(group, id, leader) { @without_easing(id, stroke) } else { stroke }
     if @is_near(id, position) { place += 1 }
   }
 }
@@ -237,6 +241,19 @@ fn Field.following_stroke(self, id: Size, position: Int, pace: Speed) -> Stroke 
   speed = @speed_toward(id, position, pace, closing_speed: 200 + pace / 16)
   watts = min(@watts_toward(id, speed), @orders[id].wheel_effort().watts(@riders[id].legs))
   Stroke { watts, activity: :sheltering, speed_limit: speed + 300 }
+}
+
+// Whether this is a worker with nobody to wait for, since no wheel is near or no worker is leading.
+fn Field.rides_on(self, group: Group, id: Size, leader: Size) -> Bool {
+  if @orders[id].tactic is not :work { return false }
+  if @orders[leader].tactic is not :work { return true }
+  wheel = next_ahead(@riders, group, id) else return false
+  @riders[wheel].position - @riders[id].position > open_road
+}
+
+// The same stroke, but at no less than the rider's own effort, and off the brakes.
+fn Field.without_easing(self, id: Size, stroke: Stroke) -> Stroke {
+  Stroke { ..stroke, watts: max(stroke.watts, @offer(id)), speed_limit: none }
 }
 
 fn Field.covering_stroke(self, id: Size, attacker: Size) -> Stroke {

@@ -287,35 +287,35 @@ test "the gaps hold steady as the winner and then the chasers finish" {
   set_time_limit(120s)
   var screen = Screen.racing_on(1, 3)
   screen.ride_until(1h + 17m + 46s)
-  screen.expect_gaps([("Chase 3", 2s), ("Chase 2", 6s), ("Pack 18", 1m + 5s)])
-  screen.ride_until(1h + 18m + 10s)
-  screen.expect_gaps([("Pack 18", 1m + 4s)])
-  screen.ride_until(1h + 18m + 20s)
-  screen.expect_gaps([("Pack 18", 1m + 5s)])
-  screen.ride_until(1h + 18m + 52s)
-  screen.expect_gaps([("Chase 8", 1m + 7s), ("Chase 1", 1m + 10s)])
+  screen.expect_gaps([("Chase 2", 5s), ("Pack 12", 7s), ("Dropped 5", 1m + 5s)])
+  screen.ride_until(1h + 17m + 57s)
+  screen.expect_gaps([("Chase 1", 1s), ("Chase 2", 4s), ("Pack 12", 6s), ("Dropped 5", 1m + 5s)])
+  screen.ride_until(1h + 18m + 2s)
+  screen.expect_gaps([("Pack 11", 6s), ("Dropped 1", 8s), ("Dropped 5", 1m + 5s)])
+  screen.ride_until(1h + 18m + 4s)
+  screen.expect_gaps([("Chase 1", 8s), ("Chase 5", 1m + 5s)])
   screen.finish()
-  expect screen.text().contains("24th of 24, 1:10 behind Arrieta.")
+  expect screen.text().contains("19th of 24, 8.3 s behind Arrieta.")
 }
 
 test "the last group on the road has its gap to the winner, and an arrow" {
   set_time_limit(120s)
   var screen = Screen.racing_on(0, 3)
   screen.ride_until(1h + 28m + 30s)
-  screen.expect_gaps([("Chase 1", 1m + 32s), ("Pack 11", 4m + 45s)])
+  screen.expect_gaps([("Chase 3", 1m + 13s), ("Chase 1", 1m + 32s), ("Pack 11", 4m + 50s)])
   screen.ride_until(1h + 29m)
-  screen.expect_gaps([("Pack 11", 4m + 52s)])
+  screen.expect_gaps([("Pack 11", 4m + 55s)])
   screen.ride_until(1h + 31m)
-  screen.expect_gaps([("Pack 11", 5m + 20s)])
+  screen.expect_gaps([("Pack 11", 5m + 23s)])
   expect screen.text().contains("↑")
   screen.finish()
-  expect screen.text().contains("24th of 24, 6:02 behind Arrieta.")
+  expect screen.text().contains("24th of 24, 6:05 behind Arrieta.")
 }
 
 test "the recap's last line says what became of the reserve" {
   set_time_limit(120s)
   (first_attack, attacks, last_line) = each(
-    (1h + 8m, 2, "You crossed the line with 48% of your reserve unspent."),
+    (1h + 8m, 2, "You crossed the line with 50% of your reserve unspent."),
     (1h + 28m + 10s, 2, "You kept something for the finish, and you used it."),
     (1h + 22m, 4, "You had only 16% of your reserve left for the last kilometer."),
     (0s, 0, "You crossed the line with 100% of your reserve unspent."),
@@ -386,10 +386,10 @@ test "the recap's table shows what the player spent, as a second-by-second tally
 
 test "the news of a break of seven fits in 80 columns" {
   var screen = Screen.racing_on(1, 38)
-  screen.ride_until(11m + 39s)
+  screen.ride_until(11m + 35s)
   expect screen.text()
     .lines()
-    .has("   11:39  Clear at the front: Lemaire, Carvalho, Ishida, Zielak and 3 more.")
+    .has("   11:35  Clear at the front: Lemaire, Carvalho, Ishida, Zielak and 3 more.")
 }
 
 // The news in 80 columns once these riders, in this order on the road, are clear of the rest.
@@ -456,11 +456,11 @@ test "the standings follow a tour's recap, and Enter starts the next stage" {
   text = screen.finish_stage()
   rows = standings_rows(text)
   expect rows[..3] == [
-    "1 Quintal* climber 1:27:28 87%",
-    "2 Ishida* raider +0:09 80%",
-    "3 Arrieta* climber +0:12 87%",
+    "1 Quintal* climber 1:27:24 87%",
+    "2 Arrieta* climber +0:10 87%",
+    "3 Ishida* raider +0:15 80%",
   ]
-  expect rows[15] == "16 You raider +1:38 89%" and rows.count(row => row.contains("*")) == 3
+  expect rows[15] == "16 You raider +1:35 89%" and rows.count(row => row.contains("*")) == 3
   expect rows.all(row => row.ends_with("%")) and not text.contains("…")
   for entrant in entrants {
     expect rows.any(row => row.replace("*", "").contains(" {entrant.name} {entrant.talent.name} "))
@@ -502,7 +502,7 @@ test "leaving for the menu ends the tour, and the next race is an ordinary one" 
   race = screen.app.game.race
   expect race.riders.all(rider => rider.legs.fatigue == 0) and race.marked.is_empty()
   screen.finish()
-  expect screen.app.seed == 38 and screen.text().contains("16th of 24, 0:47 behind Zielak.")
+  expect screen.app.seed == 38 and screen.text().contains("18th of 24, 0:57 behind Zielak.")
 }
 
 test "riding a tour's stage again starts from the same morning, and replaces the result" {
@@ -539,7 +539,7 @@ test "the race screen and the recap say which stage of a tour it is, and what ha
   expect screen.text().contains("Stage 1 of 3") and not screen.text().contains("If it ended now")
   screen.finish()
   expect screen.text().lines()[1] == " Stage 1 of 3"
-  expect screen.press("\r\r").contains(" Stage 2 of 3  If it ended now: 16th, 1:38 behind Quintal")
+  expect screen.press("\r\r").contains(" Stage 2 of 3  If it ended now: 16th, 1:35 behind Quintal")
 
   brought = screen.app.game.race.riders[player].legs.fatigue
   screen.finish()
@@ -663,7 +663,7 @@ test "a lone rider can't roll home, and the race goes on as it would have" {
   expect text.lines()[22] == " You have no group to roll home with."
     and not text.contains("Abandon")
   screen.finish()
-  expect screen.text().contains("16th of 24, 1:38 behind Quintal.")
+  expect screen.text().contains("16th of 24, 1:35 behind Quintal.")
   expect not screen.text().contains("rolled home")
 }
 
@@ -673,7 +673,7 @@ test "the same day is the player's to ride again after rolling home" {
   screen.wait(1s)
   expect screen.seconds() == 10
   screen.finish()
-  expect screen.text().contains("16th of 24, 0:47 behind Zielak.")
+  expect screen.text().contains("18th of 24, 0:57 behind Zielak.")
   expect not screen.text().contains("rolled home")
 }
 
@@ -682,10 +682,10 @@ test "rolling home counts in a tour, and the next stage is ridden as usual" {
   var screen = Screen.touring(5)
   _ = screen.finish_stage()
   screen.ride_to_within(4900)
-  expect screen.group().size == 13
+  expect screen.group().size == 18
   expect screen.press("q").contains("y quit  m end the tour  h roll home  n ride on")
   text = screen.press("h")
-  expect text.contains("behind Arrieta.") and 1m + 10s <= screen.time_lost() <= 1m + 25s
+  expect text.contains("behind Arrieta.") and 2m <= screen.time_lost() <= 2m + 15s
   expect text.lines()[1] == " Stage 2 of 3  You started 89% fresh."
   expect text.lines().has(" You rolled home from 4.8 km.") and not text.contains("…")
   expect text.lines()[23].contains("enter standings")
@@ -724,7 +724,7 @@ test "Esc closes the dialog" {
 }
 
 test "there's no group to roll home with once the rest of it has crossed the line" {
-  var screen = Screen.racing_on(1, 3)
+  var screen = Screen.racing_on(1, 5)
   screen.ride_to_within(20)
   expect screen.app.game.race.finishes.size == 23
   expect screen.press("qh").contains("You have no group to roll home with.")
