@@ -60,8 +60,8 @@ fn Field.pacesetter(self, group: Group) -> Size? {
   }
 
   // Someone is left, since whoever offers the most gives way to nobody.
-  prove if ready.max_by(id => @offer(id)) is some(keenest) {
-    not ready.any(other => @gives_way(group, keenest, other))
+  prove if ready.max_by(id => bunch.offer(id)) is some(keenest) {
+    ready.has(keenest) and not bunch.must_give_way(keenest)
   }
 
   id = try ready.first_where(id => not ready.any(other => @gives_way(group, id, other)))

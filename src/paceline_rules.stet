@@ -28,7 +28,7 @@ pub spec fn Bunch.is_ready(self, id: Size) -> Bool {
 }
 
 // The watts that a rider's legs give at their effort just now.
-spec fn Bunch.offer(self, id: Size) -> Int {
+pub spec fn Bunch.offer(self, id: Size) -> Int {
   rider = @riders.get(id) else return 0
   @orders.get(id)?.effort.watts(rider.legs) else 0
 }

@@ -36,6 +36,7 @@ spec fn is_part_way(
       every their_place, id in group.members {
         if their_group < at or (their_group == at and their_place < place) {
           has_decided(start, debts, their_group, id, moods[id], race.orders[id])
+            and keeps_racing(start, their_group, id, race.orders)
         } else {
           is_left_alone(start, race, id)
         }
@@ -61,6 +62,7 @@ proof fn one_more_has_thought(
   require moods.size == old_moods.size and moods == old_moods.with_item_at(id, moods[id])
   require has_only_commanded(before, after, id) and if id == player { after == before }
   require has_decided(before, debts, at, id, moods[id], after.orders[id])
+  require keeps_racing(before, at, id, after.orders)
 
   claim is_part_way(start, after, debts, moods, at, place + 1)
 
@@ -71,6 +73,20 @@ proof fn one_more_has_thought(
   prove every their_group, group in start.groups {
     every their_place, other in group.members {
       if their_group != at or their_place != place { other != id }
+    }
+  }
+
+  // Nobody else's orders have changed, so anyone whom a rival has left the work to still counts.
+  prove every other in 0..start.riders.size {
+    before.orders[other] == if other == id { start.orders[other] } else { after.orders[other] }
+  }
+
+  prove keeps_racing(start, at, id, after.orders)
+  prove every their_group, group in start.groups {
+    every other in group.members {
+      if other != id and keeps_racing(start, their_group, other, before.orders) {
+        keeps_racing(start, their_group, other, after.orders)
+      }
     }
   }
 }
