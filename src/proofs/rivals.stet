@@ -81,7 +81,6 @@ proof fn one_more_has_thought(
     before.orders[other] == if other == id { start.orders[other] } else { after.orders[other] }
   }
 
-  prove keeps_racing(start, at, id, after.orders)
   prove every their_group, group in start.groups {
     every other in group.members {
       if other != id and keeps_racing(start, their_group, other, before.orders) {
