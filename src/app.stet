@@ -174,6 +174,14 @@ pub fn App.roll_home(edit self) {
     has_ridden_home(old self, self) and has_come_in_with(old @game.race, @game.race.finishes)
   }
 
+  // No pace that ends within 10 seconds of one of the group would have been sooner.
+  claim every pace in homeward.paces {
+    other = (old self).ridden_at(pace, homeward.companions(old @game.race)).game.race.finishes
+    if has_come_in_near(old @game.race, other) {
+      @phase is :finished(_) and is_no_later(@game.race.finishes, other)
+    }
+  }
+
   self = @ridden_home() catch e {
     (@phase, @refusal) = (:racing, e.message)
     return
@@ -185,14 +193,6 @@ pub fn App.roll_home(edit self) {
 fn App.ridden_home(self) -> App {
   claim if succeeds {
     has_ridden_home(self, result) and has_come_in_with(@game.race, result.game.race.finishes)
-  }
-
-  // No pace that ends within 10 seconds of one of the group would have been sooner.
-  claim every pace in homeward.paces {
-    other = @ridden_at(pace, homeward.companions(@game.race)).game.race.finishes
-    if has_come_in_near(@game.race, other) {
-      succeeds and is_no_later(result.game.race.finishes, other)
-    }
   }
 
   company = homeward.companions(@game.race)
