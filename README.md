@@ -89,14 +89,14 @@ and then everyone rides. They hold in a single stage and in a tour's alike.
   This leaves out a rival who is within 18 seconds of the line, and may be sprinting.
 - **A fit pack races from the last climb on.** Once a pack's first rider has reached its foot, a
   rival there with half their reserve and freshness only decides to sit in if another rival there is
-  working, or was until that second. This too leaves out one who may be sprinting. Where the foot is,
-  and that no such pack goes 10 seconds without a rival working, are only tested.
-- **A choice becomes a turn, or a refusal.** Unless they're attacking or following an attack, a rival
-  who has just decided works or sits in as they chose. Whenever a worker is within 3.5 m of the head
-  of the line, a worker leads it at their own effort. Off the climbs, none goes before another there
-  who is earlier in the queue, works above effort 1 and needn't give way. A turn ends after 30
-  seconds. Someone who sits in only leads others for want of a worker, and then at effort 1, even if
-  those others are still following their attack.
+  working, or was until that second. This too leaves out one who may be sprinting. Where the foot
+  is, and that no such pack goes 10 seconds without a rival working, are only tested.
+- **A choice becomes a turn, or a refusal.** Unless they're attacking or following an attack, a
+  rival who has just decided works or sits in as they chose. Whenever a worker is within 3.5 m of
+  the head of the line, a worker leads it at their own effort. Off the climbs, none goes before
+  another there who is earlier in the queue, works above effort 1 and needn't give way. A turn ends
+  after 30 seconds. Someone who sits in only leads others for want of a worker, and then at effort
+  1, even if those others are still following their attack.
 - **A worker rides on.** No worker brakes, or rides below their own effort, while the nearest rider
   ahead in their group is over 5 m away, or while no worker leads it.
 - **A rider gives way to more watts.** Off the climbs, nobody leads while a worker within those
