@@ -1,4 +1,4 @@
-import ./game { game_with }
+import ./game { game_of }
 import ./helpers { quintal }
 import ./orders { Effort }
 import ./race { Race, race_of }
@@ -142,7 +142,7 @@ fn on_the_last_climb(group: [(Size, Size, Size)], rest_at: Size) -> App {
     under_way(entrant, meters, km_an_hour: 15, fuel: fuel)
   })
 
-  App { ..racing_on(0), game: game_with(race_of(stages[0], riders)) }
+  App { ..racing_on(0), game: game_of(race_of(stages[0], riders)) }
 }
 
 test "rolling home stays with the group where only sitting in wouldn't" {

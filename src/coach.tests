@@ -1,4 +1,4 @@
-import ./game { game_with }
+import ./game { game_of }
 import ./helpers { Company, freeload, rider_ahead, run_for, twins }
 import ./orders { Effort }
 import ./race { Command, race_of }
@@ -31,10 +31,10 @@ test "the advice follows the player's orders" {
 test "a player who sits in is only said to let others work if someone is working" {
   var race = twins(50_000, 0, List.filled_by(each(2, 9), id => Size(2 * id)))
   race.advance()
-  expect advice(game_with(race)).text == "Sitting in, but nobody is working. t to lift the pace."
+  expect advice(game_of(race)).text == "Sitting in, but nobody is working. t to lift the pace."
   race.command(1, :work)
   race.advance()
-  expect advice(game_with(race)).text == "Sitting in, and letting others do the work."
+  expect advice(game_of(race)).text == "Sitting in, and letting others do the work."
 }
 
 test "a player who follows the break and sits on is told what the others think" {
@@ -74,7 +74,7 @@ test "a player who is ahead of their whole group isn't told that they're losing 
   rider = race.riders[player]
   expect race.groups[0].members == [player, 1] and rider.activity is :sheltering
   expect rider.watts >= Effort.easy.watts(rider.legs)
-  expect not advice(game_with(race)).text.contains("losing the wheel")
+  expect not advice(game_of(race)).text.contains("losing the wheel")
 }
 
 test "a player isn't blamed by a rival whom they've only just met" {
@@ -103,7 +103,7 @@ test "a player who is losing the wheel is only told to raise their effort if the
   race.command(1, :work)
   race.command(player, :set_effort(effort))
   run_for(edit race, 4)
-  expect advice(game_with(race)).text == expected
+  expect advice(game_of(race)).text == expected
 }
 
 test "a hungry player who is gaining on the wheel ahead is told to eat" {
@@ -115,7 +115,7 @@ test "a hungry player who is gaining on the wheel ahead is told to eat" {
   race.command(player, :take_front)
   race.advance()
   expect race.groups.size == 1 and race.riders[player].speed > race.riders[1].speed
-  expect advice(game_with(race)).text
+  expect advice(game_of(race)).text
     == "You're getting hungry, and that will cost you power: e to eat."
 }
 

@@ -4,16 +4,12 @@ import ./helpers {
 import ./orders { Effort }
 import ./race { Body, race_of }
 import ./rider { under_way }
-import ./rivals { tempers }
+import ./rivals { rivals_for, tempers }
 import ./stage { kilometer, stages }
 
-// For the tests of what's shown, which can then set up any race.
-pub fn game_of(take race: Race, take rivals: Rivals) -> Game { Game { race, rivals } }
-
-// A game that goes on from this race, among rivals who haven't yet had a thought.
-pub fn game_with(take race: Race) -> Game {
-  var rng = random.new(1)
-  Game { rivals: Rivals.new(race.riders.size, edit rng), race }
+// A game that goes on from this race, among these rivals or else new ones.
+pub fn game_of(take race: Race, take rivals: Rivals? = none) -> Game {
+  Game { rivals: rivals else rivals_for(race), race }
 }
 
 test "the same seed gives the same race, and another gives another" {
@@ -156,7 +152,7 @@ test "a blown player on the front of a pack, with 7 km of flat road to go, has j
     under_way(entrants[id], 41_050 - 2 * id, km_an_hour: 35, reserve: left, fuel: left)
   })
 
-  expect 20 <= longest_in_the_way(game_with(race_of(stages[1], riders))) <= 60
+  expect 20 <= longest_in_the_way(game_of(race_of(stages[1], riders))) <= 60
 }
 
 test "a fit pack goes on racing from the foot of the pass, even if the player is soft-pedaling" {
@@ -188,7 +184,7 @@ test "whoever is in a pack, it goes on racing from the last climb if any rival i
   foot = 1000 * last_feet[stage]
   start = foot - 50 + (stages[stage].length() / 1000 - foot) * percent_done / 100
   riders = List.filled_by(10, id => bodies[id].under_way(start + 2 * id, km_an_hour: 20))
-  var game = game_with(race_of(stages[stage], riders)), idling = Idling.new(stage)
+  var game = game_of(race_of(stages[stage], riders)), idling = Idling.new(stage)
   game.command(command) catch _ {}
   for _ in 0..120 {
     game.advance()

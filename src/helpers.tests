@@ -1,4 +1,13 @@
-// Small races for the tests to share, and ways to read them.
+// What the tests share: small races, ways to ride and read them, and checks to make each second.
+//
+// Only a module's own tests can set its private fields, so the builders that do that can't be here.
+// Each is at the top of its module's tests, and is imported from that module:
+//
+//   legs.tests    `drained`, for legs with less reserve or fuel
+//   rider.tests   `under_way`, for a rider at any place and speed
+//   race.tests    `race_of` such riders, and a roster that's `strung_out` or has `finished_in` times
+//   rivals.tests  `rivals_for` a race, and those who have `all_decided` or are `after_freeloading`
+//   game.tests    `game_of` a race and its rivals
 import ./game { Game }
 import ./race { Command, Race }
 import ./roster { Entrant, entrants, player }

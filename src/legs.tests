@@ -1,3 +1,13 @@
+// The same legs, with these percentages of their reserve and their fuel left.
+pub fn drained(legs: Legs, reserve: Size, fuel: Size) -> Legs {
+  Legs {
+    ..legs,
+    reserve: (legs.physique.reserve * reserve).ceil_div(100),
+    is_blown: reserve == 0,
+    fuel: whole * fuel / 100,
+  }
+}
+
 fn fresh_legs() -> Legs { Legs.new(Physique { threshold: 360, reserve: 20_000 }) }
 
 // Rides at this percentage of the threshold, or as near to it as the legs allow.
@@ -101,14 +111,4 @@ test "a night mends all but a third of the fatigue, which weakens the legs as an
   legs = Legs.new(physique, evening.fatigue_by_morning())
   expect legs.freshness_percent() == 80 and legs.threshold() == 357 and legs.has_kick()
   expect legs.reserve_percent() == 100 and legs.fuel_percent() == 100 and legs.gels == 3
-}
-
-// The same legs, with these percentages of their reserve and their fuel left.
-pub fn drained(legs: Legs, reserve: Size, fuel: Size) -> Legs {
-  Legs {
-    ..legs,
-    reserve: (legs.physique.reserve * reserve).ceil_div(100),
-    is_blown: reserve == 0,
-    fuel: whole * fuel / 100,
-  }
 }

@@ -2,6 +2,53 @@ import ./helpers { advance_watching_workers, can_take_over, lead, offers_more, r
 import ./rider { under_way }
 import ./roster { entrants, player }
 
+// A race that starts with these riders, just as they are.
+pub fn race_of(stage: Stage, riders: [Rider]) -> Race {
+  var race = Race.new(stage, riders.map(rider => (rider.entrant, rider.position)))
+  race.riders = copy riders
+  race
+}
+
+// The roster after 20 minutes at 10 m/s, with the first rider this far from the line, or beyond it
+// if that's negative. Those in `gaps` are so many seconds behind, and the rest are at `pack_gap`.
+pub fn strung_out(
+  stage: Stage,
+  meters_left: Int,
+  gaps: [(Size, Int)],
+  pack_gap: Int,
+  marked: [Size] = [],
+) -> Race {
+  (seconds, speed) = (1200, 10 * meter)
+  starters = List.filled_by(entrants.size, id => {
+    gap = gaps.first_where(each => each.0 == id).map(each => each.1) else pack_gap
+    (entrants[id], Size(stage.length() - meters_left * meter - gap * speed))
+  })
+
+  var race = Race.new(stage, starters, marked)
+  race.seconds = seconds
+  for id, (_, position) in starters {
+    race.trails[id] = Trail.new(position - seconds * speed)
+    for ago in reverse 0..seconds { race.trails[id].pass_second(position - ago * speed) }
+    beyond = position - stage.length()
+    if beyond >= 0 {
+      race.finishes.push(Finish { id, milliseconds: 1000 * seconds - 1000 * beyond / speed })
+    }
+  }
+
+  race.finishes.sort_by(finish => finish.milliseconds)
+  race
+}
+
+// A race that's over, in which some of the roster took these milliseconds, and the rest
+// `pack_time`.
+pub fn finished_in(times: [(Size, Int)], pack_time: Int) -> Race {
+  var race = Race.new(Stage.even(0, 0), entrants.map(entrant => (entrant, Size(0))))
+  race.finishes = List.filled_by(entrants.size, id => Finish { id, milliseconds: pack_time })
+  for (id, milliseconds) in times { race.finishes[id].milliseconds = milliseconds }
+  race.finishes.sort_by(finish => finish.milliseconds)
+  race
+}
+
 fn line_of_four(grade: Int) -> Race { twins(50_000, grade, [6, 4, 2, 0]) }
 
 test "on the flat a follower pays far less than the leader, and on a steep climb nearly as much" {
@@ -338,51 +385,4 @@ test "a rider who offers more gets to the front from anywhere in the line" (
   }
 
   expect race.riders[place + 1].ledger.spent_on(:leading).seconds >= 30
-}
-
-// The roster after 20 minutes at 10 m/s, with the first rider this far from the line, or beyond it
-// if that's negative. Those in `gaps` are so many seconds behind, and the rest are at `pack_gap`.
-pub fn strung_out(
-  stage: Stage,
-  meters_left: Int,
-  gaps: [(Size, Int)],
-  pack_gap: Int,
-  marked: [Size] = [],
-) -> Race {
-  (seconds, speed) = (1200, 10 * meter)
-  starters = List.filled_by(entrants.size, id => {
-    gap = gaps.first_where(each => each.0 == id).map(each => each.1) else pack_gap
-    (entrants[id], Size(stage.length() - meters_left * meter - gap * speed))
-  })
-
-  var race = Race.new(stage, starters, marked)
-  race.seconds = seconds
-  for id, (_, position) in starters {
-    race.trails[id] = Trail.new(position - seconds * speed)
-    for ago in reverse 0..seconds { race.trails[id].pass_second(position - ago * speed) }
-    beyond = position - stage.length()
-    if beyond >= 0 {
-      race.finishes.push(Finish { id, milliseconds: 1000 * seconds - 1000 * beyond / speed })
-    }
-  }
-
-  race.finishes.sort_by(finish => finish.milliseconds)
-  race
-}
-
-// A race that's over, in which some of the roster took these milliseconds, and the rest
-// `pack_time`.
-pub fn finished_in(times: [(Size, Int)], pack_time: Int) -> Race {
-  var race = Race.new(Stage.even(0, 0), entrants.map(entrant => (entrant, Size(0))))
-  race.finishes = List.filled_by(entrants.size, id => Finish { id, milliseconds: pack_time })
-  for (id, milliseconds) in times { race.finishes[id].milliseconds = milliseconds }
-  race.finishes.sort_by(finish => finish.milliseconds)
-  race
-}
-
-// A race that starts with these riders, just as they are.
-pub fn race_of(stage: Stage, riders: [Rider]) -> Race {
-  var race = Race.new(stage, riders.map(rider => (rider.entrant, rider.position)))
-  race.riders = copy riders
-  race
 }

@@ -1,6 +1,22 @@
 import ./legs { drained }
 import ./roster { entrants, player }
 
+// A rider who is this many meters along the road, with these percentages of reserve and fuel.
+pub fn under_way(
+  entrant: Entrant,
+  meters: Size,
+  km_an_hour: Size,
+  reserve: Size = 100,
+  fuel: Size = 100,
+) -> Rider {
+  Rider {
+    entrant,
+    legs: drained(entrant.starting_legs(), reserve, fuel),
+    position: 1000 * meters,
+    speed: km_an_hour * 10_000 / 36,
+  }
+}
+
 fn after_a_minute(entrant: Entrant, stroke: Stroke, grade: Grade, shelter: Shelter) -> Rider {
   var rider = Rider.new(entrant, 0)
   for _ in 0..60 { rider.ride(stroke, grade, shelter) }
@@ -43,20 +59,4 @@ test "the ledger leaves out the fatigue that a rider brought to the start" {
   expect rider.legs.freshness_percent() == 80 and rider.ledger.fatigue() == 0
   while rider.legs.fatigue < 660_000 { rider.ride(Stroke { watts: 300, activity: :alone }, 0, 0) }
   expect rider.ledger.fatigue() / 1000 == 460
-}
-
-// A rider who is this many meters along the road, with these percentages of reserve and fuel.
-pub fn under_way(
-  entrant: Entrant,
-  meters: Size,
-  km_an_hour: Size,
-  reserve: Size = 100,
-  fuel: Size = 100,
-) -> Rider {
-  Rider {
-    entrant,
-    legs: drained(entrant.starting_legs(), reserve, fuel),
-    position: 1000 * meters,
-    speed: km_an_hour * 10_000 / 36,
-  }
 }

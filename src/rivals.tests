@@ -4,11 +4,53 @@ import ./rider { under_way }
 import ./roster { Entrant, entrants }
 import ./stage { kilometer, stages }
 
+// Rivals who haven't yet had a thought. Their tempers vary, unless they're all given one `calm`.
+pub fn rivals_for(race: Race, calm: Calm? = none) -> Rivals {
+  var rng = random.new(1)
+  var rivals = Rivals.new(race.riders.size, edit rng)
+  if calm is some(same) { rivals.calms.fill(same) }
+  rivals
+}
+
+// Rivals of ordinary temper, who have each just made up their mind, and called off any attack.
+pub fn all_decided(edit race: Race) -> Rivals {
+  var rivals = rivals_for(race, calm: 100)
+  for id in 1..race.riders.size {
+    at = race.group_of(id) else continue
+    rivals.decide(edit race, id, rivals.outlook(race, at, id))
+    if race.orders[id].tactic is :attack(_) { race.command(id, :sit_in) }
+  }
+
+  rivals
+}
+
+// The player has sat on rival 1 for ten minutes, and this many other rivals are chasing them.
+pub fn after_freeloading(chasers: Size) -> (Race, Rivals) {
+  var race = twins(60_000, 0, [1500, 1502] + List.filled_by(chasers, id => Size(2 * id)))
+  var rivals = rivals_for(race, calm: 100)
+  ride_quietly(edit race, edit rivals, 600)
+  expect race.groups[0].size() == 2 and rivals.moods[1] is :refusing
+  (race, rivals)
+}
+
+// Lets the rivals race for this long, but calls off any attack at once.
+pub fn ride_quietly(edit race: Race, edit rivals: Rivals, seconds: Int) {
+  for _ in 0..seconds {
+    rivals.think(edit race)
+    for id in 1..race.riders.size {
+      if race.orders[id].tactic is :attack(_) { race.command(id, :sit_in) }
+    }
+
+    race.advance()
+  }
+}
+
+pub fn tempers(rivals: Rivals) -> List<Calm> { rivals.calms }
+
 // The player and three rivals, with one rider chasing this many meters behind.
 fn break_of_four(meters_left: Int, lead: Size) -> (Race, Rivals) {
   race = twins(lead + meters_left, 0, [lead, lead + 2, lead + 4, lead + 6, 0])
-  var rng = random.new(1)
-  (race, Rivals { ..Rivals.new(5, edit rng), calms: List.filled(5, 100) })
+  (race, rivals_for(race, calm: 100))
 }
 
 fn ride(edit race: Race, edit rivals: Rivals, seconds: Int) {
@@ -96,28 +138,6 @@ test "a rival who is fed up stops working, even if they've no kick to follow an 
   }
 }
 
-// As `ride`, but any attack is called off at once.
-pub fn ride_quietly(edit race: Race, edit rivals: Rivals, seconds: Int) {
-  for _ in 0..seconds {
-    rivals.think(edit race)
-    for id in 1..race.riders.size {
-      if race.orders[id].tactic is :attack(_) { race.command(id, :sit_in) }
-    }
-
-    race.advance()
-  }
-}
-
-// The player has sat on rival 1 for ten minutes, and this many other rivals are chasing them.
-pub fn after_freeloading(chasers: Size) -> (Race, Rivals) {
-  var race = twins(60_000, 0, [1500, 1502] + List.filled_by(chasers, id => Size(2 * id)))
-  var rng = random.new(1)
-  var rivals = Rivals { ..Rivals.new(2 + chasers, edit rng), calms: List.filled(2 + chasers, 100) }
-  ride_quietly(edit race, edit rivals, 600)
-  expect race.groups[0].size() == 2 and rivals.moods[1] is :refusing
-  (race, rivals)
-}
-
 test "a newcomer has no grudge, and an old companion keeps theirs" {
   var (race, rivals) = after_freeloading(chasers: 1)
   while race.groups.size > 1 { ride_quietly(edit race, edit rivals, 1) }
@@ -168,8 +188,8 @@ const finisher = 6
 fn stand_in(km: Size, km_an_hour: Size, freshness: Size) -> Effort? {
   entrant = Entrant { ..entrants[finisher], fatigue: 10_000 * (100 - freshness) }
   riders = List.filled_by(9, id => under_way(entrant, 1000 * km + 2 * id, km_an_hour))
-  var race = race_of(stages[1], riders), rng = random.new(1)
-  var rivals = Rivals.new(9, edit rng), workers = Set<Size>()
+  var race = race_of(stages[1], riders)
+  var rivals = rivals_for(race), workers = Set<Size>()
   race.command(player, :set_effort(:easy))
   race.command(player, :work)
   for _ in 0..20 {
@@ -190,20 +210,6 @@ test stand_in {
   24, 20, 51  => :tempo
   35, 70, 51  => :steady
   41, 35, 51  => :steady
-}
-
-// Rivals of ordinary temper, who have each just made up their mind, and called off any attack.
-pub fn all_decided(edit race: Race) -> Rivals {
-  var rng = random.new(1)
-  count = race.riders.size
-  var rivals = Rivals { ..Rivals.new(count, edit rng), calms: List.filled(count, 100) }
-  for id in 1..count {
-    at = race.group_of(id) else continue
-    rivals.decide(edit race, id, rivals.outlook(race, at, id))
-    if race.orders[id].tactic is :attack(_) { race.command(id, :sit_in) }
-  }
-
-  rivals
 }
 
 const diesel = 17
@@ -256,5 +262,3 @@ test "a marked rider who has finished doesn't count" {
   rivals = all_decided(edit race)
   expect race.finishes.size == 1 and rivals.outlook(race, 1, diesel).gap_to_marked == 30
 }
-
-pub fn tempers(rivals: Rivals) -> List<Calm> { rivals.calms }

@@ -1,9 +1,7 @@
 // A Session runs the view with no terminal.
-import random
 import ./game { game_of }
 import ./helpers { run_for, shown_gap }
 import ./ledger { Activity, Spending }
-import ./rivals { Rivals }
 import ./roster { entrants }
 import ./stage { Stage, kilometer, meter }
 
@@ -398,10 +396,10 @@ fn news_of_break(ids: [Size]) -> Text {
     (entrants[id], Size(ids.find(id).map(place => kilometer - place * meter) else 0))
   })
 
-  var race = Race.new(Stage.even(9000, 0), starters), rng = random.new(1)
+  var race = Race.new(Stage.even(9000, 0), starters)
   run_for(edit race, 20)
   var commentary = Commentary.new(), session = ui.Session.new((80, 1))
-  commentary.observe(game_of(race, Rivals.new(entrants.size, edit rng)))
+  commentary.observe(game_of(race))
   frame = session.render((edit provider) => with ui.View = edit provider { news(commentary, 1) })
   frame.text().trim().trim_prefix("0:20  ")
 }
