@@ -1,5 +1,5 @@
 import ./game { game_of }
-import ./helpers { quintal }
+import ./helpers { Percent, quintal }
 import ./orders { Effort }
 import ./race { Race, race_of }
 import ./rider { under_way }
@@ -84,19 +84,18 @@ fn App.check_rolling_home(edit self) {
   expect @diary.between(0, you.position + 1).seconds == you.ledger.seconds()
 }
 
-type Percent = Int where 1 <= it <= 100
 type Habits = List<Command> where it.size <= 2
 type LastKeys = List<Command> where it.size <= 4
 
 test "rolling home finishes with the group, or is refused for a reason and changes nothing" (
-  day: u32,
+  day: Day,
   percent_left: Percent,
   habits: Habits,
   last_keys: LastKeys,
 ) {
   set_time_limit(120s)
   var app = racing_on(day)
-  app.ride_to(440 * percent_left, habits)
+  app.ride_to(440 * max(percent_left, 1), habits)  // At 0, there would be no ride left to end.
   for command in last_keys { app.command(command) }
   app.check_rolling_home()
 }

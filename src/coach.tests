@@ -1,5 +1,6 @@
+import ./app { Day }
 import ./game { game_of }
-import ./helpers { Company, freeload, rider_ahead, run_for, twins }
+import ./helpers { Company, freeload, game_on, rider_ahead, run_for, twins }
 import ./orders { Effort }
 import ./race { Command, race_of }
 import ./rider { under_way }
@@ -143,13 +144,11 @@ test "a player whom the pack leaves on the first climb is still warned" {
   expect hears(edit game, "You're losing the wheel. Raise your effort, or let it go.", 10)
 }
 
-type Day = Int where 0 <= it < 1000
-
 test "the coach only asks for more effort when there's more, and only says flat out at 6" (
   day: Day,
 ) {
   set_time_limit(120s)
-  var game = Game.new(stages[day % stages.size], day)
+  var game = game_on(day)
   game.command(:take_front)
   while game.place() is none {
     game.advance()
@@ -173,7 +172,7 @@ test "on any day and at any effort, the coach only warns of a wheel that's going
   is_working: Bool,
 ) {
   set_time_limit(120s)
-  var game = Game.new(stages[day % stages.size], day)
+  var game = game_on(day)
   game.command(:set_effort(effort))
   if is_working { game.command(:take_front) }
   while game.place() is none {

@@ -1,4 +1,5 @@
-import ./helpers { freeload }
+import ./app { Day }
+import ./helpers { freeload, game_on }
 import ./stage { stages }
 
 test "the commentary tells a stage's story, and doesn't repeat itself" {
@@ -46,11 +47,9 @@ test "a break of eight isn't caught by one rider joining it" {
   expect not commentary.lines.any(news => news.text == "The break is caught.")
 }
 
-type Day = Int where 0 <= it < 1000
-
 test "a break is said to be caught once the field has swallowed it, and not before" (day: Day) {
   set_time_limit(120s)
-  var game = Game.new(stages[day % stages.size], day), commentary = Commentary.new()
+  var game = game_on(day), commentary = Commentary.new()
   var last_clear = List<Size>(), is_said_to_be_clear = false
   while game.race.finishes.is_empty() {
     front = game.race.groups[0]

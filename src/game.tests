@@ -1,8 +1,10 @@
+import ./app { Day, StageIndex }
 import ./helpers {
-  Company, Idling, advance_watching_workers, can_take_over, freeload, last_feet, offer, offers_more,
+  Body, Company, Idling, Percent, advance_watching_workers, can_take_over, freeload, game_on,
+  last_feet, offer, offers_more,
 }
 import ./orders { Effort }
-import ./race { Body, race_of }
+import ./race { race_of }
 import ./rider { under_way }
 import ./rivals { rivals_for, tempers }
 import ./stage { kilometer, stages }
@@ -170,11 +172,6 @@ test "a fit pack goes on racing from the foot of the pass, even if the player is
   }
 }
 
-type Day = Int where 0 <= it < 1000
-
-type StageIndex = Int where 0 <= it < stages.size
-type Percent = Int where 0 <= it < 100
-
 test "whoever is in a pack, it goes on racing from the last climb if any rival is fit to" (
   stage: StageIndex,
   percent_done: Percent,
@@ -197,7 +194,7 @@ test "a rival only refuses to tow someone who has sat on in their company" (
   is_freeloading: Bool,
 ) {
   set_time_limit(120s)
-  var game = Game.new(stages[day % stages.size], day), company = Company.new()
+  var game = game_on(day), company = Company.new()
   while game.place() is none {
     for at in 0..game.race.groups.size {
       if game.rivals.freeloader(game.race, at) is some(id) {
@@ -218,7 +215,7 @@ test "a rival only refuses to tow someone who has sat on in their company" (
   }
 }
 
-test "a tour's first stage goes just as a single stage does" (day: u32) {
+test "a tour's first stage goes just as a single stage does" (day: Day) {
   var first = Game.new(stages[0], day, Tour.new()), single = Game.new(stages[0], day)
   for _ in 0..600 {
     first.advance()

@@ -1,5 +1,6 @@
+import ./app { Day }
 import ./game { game_of }
-import ./helpers { arrieta, ishida, quintal, shown_gap, twins }
+import ./helpers { arrieta, game_on, ishida, quintal, shown_gap, twins }
 import ./orders { Effort }
 import ./race { strung_out }
 import ./rivals { after_freeloading, all_decided, ride_quietly }
@@ -104,11 +105,9 @@ fn Roadside.expect_true_gaps(self, race: Race) {
   }
 }
 
-type Day = Int where 0 <= it < 1000
-
 test "all through a stage, each gap and its arrow agree with a roadside clock" (day: Day) {
   set_time_limit(120s)
-  var game = Game.new(stages[day % stages.size], day), roadside = Roadside {}
+  var game = game_on(day), roadside = Roadside {}
   while not game.race.is_over() {
     roadside.watch(game.race)
     roadside.expect_true_gaps(game.race)

@@ -8,15 +8,32 @@
 //   race.tests    `race_of` such riders, and a roster that's `strung_out` or has `finished_in` times
 //   rivals.tests  `rivals_for` a race, and those who have `all_decided` or are `after_freeloading`
 //   game.tests    `game_of` a race and its rivals
+import ./app { Day }
 import ./game { Game }
 import ./race { Command, Race }
+import ./rider { Rider, under_way }
 import ./roster { Entrant, entrants, player }
-import ./stage { Grade, Stage, kilometer, meter }
+import ./stage { Grade, Stage, kilometer, meter, stages }
 
 // Three rivals, by their places in the roster.
 pub const quintal = 1
 pub const arrieta = 2
 pub const ishida = 12
+
+// For tests to draw. A drawn day is the app's own `Day`.
+pub type Percent = Int where 0 <= it <= 100
+pub type RosterId = Size where it < entrants.size
+
+// Anyone in the roster, in any state.
+pub type Body { id: RosterId, tiredness: Percent, reserve: Percent, fuel: Percent }
+
+pub fn Body.under_way(self, meters: Size, km_an_hour: Size) -> Rider {
+  entrant = Entrant { ..entrants[@id], fatigue: 10_000 * @tiredness }
+  under_way(entrant, meters, km_an_hour, @reserve, @fuel)
+}
+
+// The start of this day's race, on each stage in turn.
+pub fn game_on(day: Day) -> Game { Game.new(stages[day % stages.size], day) }
 
 // Riders who all have the player's body, starting this many meters along an even road.
 pub fn twins(road_meters: Int, grade: Grade, starts: [Size]) -> Race {

@@ -1,4 +1,6 @@
-import ./helpers { advance_watching_workers, can_take_over, lead, offers_more, run_for, twins }
+import ./helpers {
+  Body, RosterId, advance_watching_workers, can_take_over, lead, offers_more, run_for, twins,
+}
 import ./rider { under_way }
 import ./roster { entrants, player }
 
@@ -257,8 +259,6 @@ test "whatever the orders, everyone finishes once" (
   expect race.finishes.map(finish => finish.milliseconds).is_sorted()
 }
 
-type RosterId = Int where 0 <= it < entrants.size
-
 // The claims bound what a follower spends, but leave the paceline to choose within that bound.
 test "the same riders with other names, talents and ids ride the same race" (
   grade: stage.Grade,
@@ -301,16 +301,6 @@ fn Turns.watch(edit self, race: Race) {
     @pulled[id] += 1
     if @pulled[id] % 30 == 0 { @waited[id] = 0 }
   }
-}
-
-type Percent = Int where 0 <= it <= 100
-
-// Anyone in the roster, in any state.
-pub type Body { id: RosterId, tiredness: Percent, reserve: Percent, fuel: Percent }
-
-pub fn Body.under_way(self, meters: Size, km_an_hour: Size) -> Rider {
-  entrant = Entrant { ..entrants[@id], fatigue: 10_000 * @tiredness }
-  under_way(entrant, meters, km_an_hour, @reserve, @fuel)
 }
 
 type Key = take_front | sit_in | effort(RiderId, Effort)

@@ -1,6 +1,6 @@
 // A Session runs the view with no terminal.
 import ./game { game_of }
-import ./helpers { run_for, shown_gap }
+import ./helpers { RosterId, run_for, shown_gap }
 import ./ledger { Activity, Spending }
 import ./roster { entrants }
 import ./stage { Stage, kilometer, meter }
@@ -412,7 +412,6 @@ test news_of_break {
   [3, 6, 11, 15, 18, 19, 20, 21] => "Clear at the front: Belmonte, Fiorelli, Carvalho, Petrescu and 4 more."
 }
 
-type RosterId = Size where it < entrants.size
 type Escapees = List<RosterId> where 1 <= it.size <= 8
 
 test "the news of any break is shown whole, accounts for everyone, and names the player first" (
