@@ -1,37 +1,13 @@
 import ./game { game_of }
-import ./helpers { Percent, quintal }
+import ./helpers { Percent, finish_time, others_in_group, quintal, racing_on, ride_to }
 import ./orders { Effort }
 import ./race { Race, race_of }
 import ./rider { under_way }
 import ./roster { Entrant, entrants }
 
-// Rides until there are at most this many meters to go, giving the commands before each beat.
-fn App.ride_to(edit self, meters: Int, commands: [Command]) {
-  while @game.race.distance_left(player) > meters * meter {
-    for command in commands { @command(command) }
-    @beat()
-  }
-}
-
-fn racing_on(day: Day) -> App {
-  var app = App.new(day % stages.size, day)
-  app.phase = :racing
-  app
-}
-
-fn others_in_group(race: Race) -> List<Size> {
-  group = race.groups.first_where(each => each.members.has(player)) else panic("they've finished")
-  group.members.filter(id => id != player)
-}
-
 // The milliseconds by which the player finished behind each of these riders, the most first.
 fn deficits(race: Race, ids: [Size]) -> List<Int> {
-  times = Map.of(race.finishes, finish => (finish.id, finish.milliseconds))
-  ids.map(id => times[player] - times[id]).sorted().reversed()
-}
-
-fn time_of(race: Race) -> Int {
-  race.finishes.first_where(finish => finish.id == player)?.milliseconds else panic("it's over")
+  ids.map(id => (finish_time(race) - finish_time(race, id)).ms()).sorted().reversed()
 }
 
 // The rest of the race for a player who presses s and one effort's key.
@@ -45,7 +21,9 @@ fn sat_in(take game: Game, effort: Effort) -> Race {
 // The soonest of the nine rides that ends within 10 seconds of one of these riders, or else between
 // two of them.
 fn soonest_way_home(app: App, others: [Size]) -> Race {
-  rides = homeward.paces.map(pace => app.ridden_at(pace, others).game.race).sorted_by(time_of)
+  rides = homeward.paces
+    .map(pace => app.ridden_at(pace, others).game.race)
+    .sorted_by(ride => finish_time(ride))
   rides.first_where(ride => deficits(ride, others).any(gap => gap.abs() <= 10_000))
     else rides.first_where(ride => {
       deficits(ride, others).any(gap => gap > 0) and deficits(ride, others).any(gap => gap < 0)
@@ -94,16 +72,18 @@ test "rolling home finishes with the group, or is refused for a reason and chang
   last_keys: LastKeys,
 ) {
   set_time_limit(120s)
-  var app = racing_on(day)
-  app.ride_to(440 * max(percent_left, 1), habits)  // At 0, there would be no ride left to end.
+  var app = racing_on(day % stages.size, day)
+
+  // At 0, there would be no ride left to end.
+  ride_to(edit app, :meters_left(440 * max(percent_left, 1)), habits)
   for command in last_keys { app.command(command) }
   app.check_rolling_home()
 }
 
 // The player has followed every attack so far, and hasn't eaten.
 fn worn_out(day: Day, meters_left: Int) -> App {
-  var app = racing_on(day)
-  app.ride_to(meters_left, [:cover])
+  var app = racing_on(day % stages.size, day)
+  ride_to(edit app, :meters_left(meters_left), [:cover])
   app
 }
 
@@ -116,7 +96,7 @@ test "rolling home is refused when the legs can't hold the group, and the race g
 }
 
 test "a refusal leaves an attack under way" {
-  var app = racing_on(0)
+  var app = racing_on(0, 0)
   app.command(:set_effort(:hard))
   while not others_in_group(app.game.race).is_empty() {
     app.command(:attack)
@@ -141,7 +121,7 @@ fn on_the_last_climb(group: [(Size, Size, Size)], rest_at: Size) -> App {
     under_way(entrant, meters, km_an_hour: 15, fuel: fuel)
   })
 
-  App { ..racing_on(0), game: game_of(race_of(stages[0], riders)) }
+  App { ..racing_on(0, 0), game: game_of(race_of(stages[0], riders)) }
 }
 
 test "rolling home stays with the group where only sitting in wouldn't" {
@@ -160,27 +140,24 @@ test "rolling home stays with the group where only sitting in wouldn't" {
   expect deficits(app.game.race, others).any(gap => gap.abs() <= 10_000)
 }
 
-// Pic du Corbeau at this time, for a player who presses f at 3:27 and nothing else.
-fn after_following(day: Day, time: Duration) -> App {
-  var app = App.new(0, day)
-  while app.game.race.seconds < time.seconds() {
-    if app.game.race.seconds == (3m + 27s).seconds() { app.command(:cover) }
-    app.game.advance()
-    app.diary.record(app.game.race)
-  }
-
+// Pic du Corbeau at 40:00 on day 32, for a player who presses f at 3:27 and nothing else.
+fn in_the_break() -> App {
+  var app = racing_on(0, 32)
+  ride_to(edit app, :time(3m + 27s))
+  app.command(:cover)
+  ride_to(edit app, :time(40m))
   app
 }
 
 test "a finish with a part of the group is chosen over a sooner one between two parts" {
   set_time_limit(120s)
-  var app = after_following(32, 40m)
+  var app = in_the_break()
   others = others_in_group(app.game.race)
   sooner = sat_in(copy app.game, :limit)
   expect homeward.arrival(sooner.finishes, others) is :between_parts
   app.check_rolling_home()
   expect deficits(app.game.race, others).any(gap => gap.abs() <= 10_000)
-  expect time_of(sooner) < time_of(app.game.race)
+  expect finish_time(sooner) < finish_time(app.game.race)
 }
 
 test "a finish between two parts of the group will do if there's no other" {
@@ -194,18 +171,18 @@ test "a finish between two parts of the group will do if there's no other" {
 
 test "rolling home on Pic du Corbeau doesn't throw away minutes" {
   set_time_limit(120s)
-  (day, time) = each((32, 40m), (30, 0s))
-  var app = after_following(day, time)
+  day = each(32, 30)
+  var app = if day == 32 { in_the_break() } else { racing_on(0, day) }
   others = others_in_group(app.game.race)
   first_pace = app.ridden_at(homeward.paces[0], others).game.race
   untouched = sat_in(copy app.game, :limit)
   app.check_rolling_home()
   expect deficits(first_pace, others).any(gap => gap.abs() <= 10_000)
-  expect time_of(app.game.race) < time_of(first_pace) - 90_000
+  expect finish_time(app.game.race) < finish_time(first_pace) - 90s
 
   // On day 32, pressing nothing doesn't end within 10 seconds of any of the group.
   if day == 30 {
     expect deficits(untouched, others).any(gap => gap.abs() <= 10_000)
-    expect time_of(app.game.race) <= time_of(untouched)
+    expect finish_time(app.game.race) <= finish_time(untouched)
   }
 }

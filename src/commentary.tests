@@ -1,5 +1,5 @@
 import ./app { Day }
-import ./helpers { freeload, game_on }
+import ./helpers { freeload, game_on, racing_on, ride_to }
 import ./stage { stages }
 
 test "the commentary tells a stage's story, and doesn't repeat itself" {
@@ -19,19 +19,10 @@ test "the commentary tells a stage's story, and doesn't repeat itself" {
   expect story.size < 50 and commentary.lines.size == lines_kept
 }
 
-// The latest news once the race clock shows `time`, on a day when the player presses no key.
-fn news_at(stage: stage.Stage, day: Int, time: Duration) -> List<News> {
-  var game = Game.new(stage, day), commentary = Commentary.new()
-  while game.race.seconds < time.seconds() {
-    game.advance()
-    commentary.observe(game)
-  }
-
-  commentary.lines
-}
-
 test "a rider who attacks because they're tired of towing isn't then blamed for it" {
-  news = news_at(stages[0], 23, 57m + 25s)
+  var app = racing_on(0, 23)
+  ride_to(edit app, :time(57m + 25s))
+  news = app.commentary.lines
   expect news.any(item => item.text == "McCrae attacks!")
   expect not news.any(item => item.text.ends_with("towing McCrae."))
 }

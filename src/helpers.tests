@@ -8,7 +8,7 @@
 //   race.tests    `race_of` such riders, and a roster that's `strung_out` or has `finished_in` times
 //   rivals.tests  `rivals_for` a race, and those who have `all_decided` or are `after_freeloading`
 //   game.tests    `game_of` a race and its rivals
-import ./app { Day }
+import ./app { App, Day, StageIndex }
 import ./game { Game }
 import ./race { Command, Race }
 import ./rider { Rider, under_way }
@@ -44,16 +44,42 @@ pub fn run_for(edit race: Race, seconds: Int) {
   for _ in 0..seconds { race.advance() }
 }
 
+// The app on the start line of a single stage, with the timer running.
+pub fn racing_on(stage: StageIndex, day: Day) -> App {
+  var app = App.new(stage, day)
+  app.phase = :racing
+  app
+}
+
+// A point in the player's ride. A time is on the race clock.
+pub type Point = time(Duration) | meters_left(Int) | finish
+
+// Runs the timer to this point, or to the finish if that's sooner, giving the commands before each
+// beat. At the timer's usual speed, a beat is a second or less.
+pub fn ride_to(edit app: App, point: Point, commands: [Command] = []) {
+  while app.phase is :racing and is_short_of(app.game.race, point) {
+    for command in commands { app.command(command) }
+    app.beat()
+  }
+}
+
+fn is_short_of(race: Race, point: Point) -> Bool {
+  match point {
+    :time(time) => race.seconds < time.seconds()
+    :meters_left(meters) => race.distance_left(player) > meters * meter
+    :finish => true
+  }
+}
+
 // Rides a second in which the player follows any attack, eats, and never takes a turn.
 pub fn freeload(edit game: Game) {
   race = game.race
-  group = race.groups[race.group_of(player) else panic("the player is still racing")]
   var commands: List<Command> = if race.orders[player].tactic is :cover(_, _) {
     []
   } else if race.attacker_near(player) is not none {
     [:cover]
   } else {
-    [:set_effort(if group.size() == 1 { :limit } else { :hard })]
+    [:set_effort(if others_in_group(race).is_empty() { :limit } else { :hard })]
   }
 
   if race.riders[player].legs.fuel_percent() < 70 { commands.push(:eat) }
@@ -62,6 +88,17 @@ pub fn freeload(edit game: Game) {
   }
 
   game.advance()
+}
+
+// Who is with the player. Rolling home is checked against this, so it doesn't ask homeward.stet.
+pub fn others_in_group(race: Race) -> List<Size> {
+  group = race.groups.first_where(each => each.members.has(player)) else panic("they've finished")
+  group.members.filter(id => id != player)
+}
+
+pub fn finish_time(race: Race, id: Size = player) -> Duration {
+  finish = race.finishes.first_where(each => each.id == id) else panic("they're still racing")
+  Duration.from_ms(finish.milliseconds)
 }
 
 // How many meters the first of these riders is ahead of the second.

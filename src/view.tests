@@ -1,6 +1,6 @@
 // A Session runs the view with no terminal.
 import ./game { game_of }
-import ./helpers { RosterId, run_for, shown_gap }
+import ./helpers { RosterId, finish_time, others_in_group, ride_to, run_for, shown_gap }
 import ./ledger { Activity, Spending }
 import ./roster { entrants }
 import ./stage { Stage, kilometer, meter }
@@ -85,9 +85,9 @@ test "the timer slows for an attack nearby, for the player's own and for the las
 test "each gauge shows its own part of the legs" {
   var screen = Screen.racing()
   _ = screen.press("t")
-  screen.ride_until(5m)
+  ride_to(edit screen.app, :time(5m))
   _ = screen.press("a")
-  screen.ride_until(5m + 15s)
+  ride_to(edit screen.app, :time(5m + 15s))
   legs = screen.app.game.race.riders[player].legs
   percents = [legs.reserve_percent(), legs.freshness_percent(), legs.fuel / 10_000]
   expect Set.of(percents).size == 3
@@ -102,10 +102,10 @@ test "each gauge shows its own part of the legs" {
 
 test "riding a day again gives the same race" {
   var screen = Screen.racing_on(2, 9)
-  screen.ride_until(10m)
+  ride_to(edit screen.app, :time(10m))
   first = copy screen.app.game.race.riders
   screen.app.ride_again()
-  screen.ride_until(10m)
+  ride_to(edit screen.app, :time(10m))
   expect screen.app.stage == 2 and screen.app.game.race.riders == first
 }
 
@@ -180,7 +180,7 @@ test "the race fits in 80 by 24" {
 // Rides to the end without drawing each beat.
 fn Screen.finish(edit self) {
   _ = @press("++")
-  while @app.phase is :racing { @app.beat() }
+  ride_to(edit @app, :finish)
 }
 
 test "the finish leads to a recap of the player's whole day" {
@@ -214,9 +214,9 @@ test "a faster timer, with pauses, leads to the same commentary and recap" {
   set_time_limit(120s)
   var slow = Screen.racing(), fast = Screen.racing()
   _ = slow.press("ta-")
-  while slow.app.phase is :racing { slow.app.beat() }
+  ride_to(edit slow.app, :finish)
   _ = fast.press("ta++")
-  fast.ride_until(10m)
+  ride_to(edit fast.app, :time(10m))
   _ = fast.press(" ")
   fast.wait(1s)
   _ = fast.press(" ")
@@ -264,11 +264,6 @@ fn Screen.racing_on(stage: app.StageIndex, seed: Int) -> Screen {
   screen
 }
 
-// Rides until the race clock shows `time`, without drawing each beat.
-fn Screen.ride_until(edit self, time: Duration) {
-  while @seconds() < time.seconds() and @app.phase is :racing { @app.beat() }
-}
-
 // Checks the name, the size and the gap of each listed group. A gap may be 5 seconds out.
 fn Screen.expect_gaps(edit self, expected: [(Str, Duration)]) {
   text = @text()
@@ -284,13 +279,13 @@ fn gap_in(row: [Str]) -> Int? { shown_gap(try row.get(3)) }
 test "the gaps hold steady as the winner and then the chasers finish" {
   set_time_limit(120s)
   var screen = Screen.racing_on(1, 3)
-  screen.ride_until(1h + 17m + 46s)
+  ride_to(edit screen.app, :time(1h + 17m + 46s))
   screen.expect_gaps([("Chase 2", 5s), ("Pack 12", 7s), ("Dropped 5", 1m + 5s)])
-  screen.ride_until(1h + 17m + 57s)
+  ride_to(edit screen.app, :time(1h + 17m + 57s))
   screen.expect_gaps([("Chase 1", 1s), ("Chase 2", 4s), ("Pack 12", 6s), ("Dropped 5", 1m + 5s)])
-  screen.ride_until(1h + 18m + 2s)
+  ride_to(edit screen.app, :time(1h + 18m + 2s))
   screen.expect_gaps([("Pack 11", 6s), ("Dropped 1", 8s), ("Dropped 5", 1m + 5s)])
-  screen.ride_until(1h + 18m + 4s)
+  ride_to(edit screen.app, :time(1h + 18m + 4s))
   screen.expect_gaps([("Chase 1", 8s), ("Chase 5", 1m + 5s)])
   screen.finish()
   expect screen.text().contains("19th of 24, 8.3 s behind Arrieta.")
@@ -299,11 +294,11 @@ test "the gaps hold steady as the winner and then the chasers finish" {
 test "the last group on the road has its gap to the winner, and an arrow" {
   set_time_limit(120s)
   var screen = Screen.racing_on(0, 3)
-  screen.ride_until(1h + 28m + 30s)
+  ride_to(edit screen.app, :time(1h + 28m + 30s))
   screen.expect_gaps([("Chase 3", 1m + 13s), ("Chase 1", 1m + 32s), ("Pack 11", 4m + 50s)])
-  screen.ride_until(1h + 29m)
+  ride_to(edit screen.app, :time(1h + 29m))
   screen.expect_gaps([("Pack 11", 4m + 55s)])
-  screen.ride_until(1h + 31m)
+  ride_to(edit screen.app, :time(1h + 31m))
   screen.expect_gaps([("Pack 11", 5m + 23s)])
   expect screen.text().contains("↑")
   screen.finish()
@@ -321,7 +316,7 @@ test "the recap's last line says what became of the reserve" {
 
   var screen = Screen.racing_on(0, 5)
   for attack in 0..attacks {
-    screen.ride_until(first_attack + 15s * attack)
+    ride_to(edit screen.app, :time(first_attack + 15s * attack))
     _ = screen.press("a")
   }
 
@@ -384,7 +379,7 @@ test "the recap's table shows what the player spent, as a second-by-second tally
 
 test "the news of a break of seven fits in 80 columns" {
   var screen = Screen.racing_on(1, 38)
-  screen.ride_until(11m + 35s)
+  ride_to(edit screen.app, :time(11m + 35s))
   expect screen.text()
     .lines()
     .has("   11:35  Clear at the front: Lemaire, Carvalho, Ishida, Zielak and 3 more.")
@@ -553,7 +548,7 @@ test "o shows the morning's standings while the race waits" {
   expect standings_rows(screen.press("o"))[..2] == ["You raider 100%", "Quintal climber 100%"]
   _ = screen.press("o")
   morning = standings_rows(screen.finish_stage())
-  screen.ride_until(20m)
+  ride_to(edit screen.app, :time(20m))
   for close in ["o", "q", " ", "\r"] {
     seconds = screen.seconds()
     expect standings_rows(screen.press("o")) == morning
@@ -600,29 +595,15 @@ test "every screen of a tour can be drawn at any size" {
   }
 }
 
-// Rides until there's less than this far to go, without drawing each beat.
-fn Screen.ride_to_within(edit self, meters: Int) {
-  while @app.game.race.distance_left(player) >= meters * meter { @app.beat() }
-}
-
-fn Screen.group(self) -> List<Size> {
-  race = @app.game.race
-  race.groups[race.group_of(player) else panic("the player is still racing")].members
-}
-
-fn Screen.finish_time(self, id: Size) -> Duration {
-  finish = @app.game.race.finishes.first_where(each => each.id == id) else panic("it's over")
-  Duration.from_ms(finish.milliseconds)
-}
-
 fn Screen.time_lost(self) -> Duration {
-  @finish_time(player) - @finish_time(@app.game.race.leader())
+  race = @app.game.race
+  finish_time(race) - finish_time(race, race.leader())
 }
 
 fn Screen.in_a_group_of_seven() -> Screen {
   var screen = Screen.racing_on(1, 38)
-  screen.ride_to_within(4900)
-  expect screen.group().size == 7 and screen.text().contains("4.8 km to go")
+  ride_to(edit screen.app, :meters_left(4900))
+  expect others_in_group(screen.app.game.race).size == 6 and screen.text().contains("4.8 km to go")
   screen
 }
 
@@ -655,7 +636,7 @@ test "rolling home ends a follow" {
 
 test "a lone rider can't roll home, and the race goes on as it would have" {
   var screen = Screen.racing_on(0, 5)
-  screen.ride_to_within(1000)
+  ride_to(edit screen.app, :meters_left(1000))
   text = screen.press("qh")
   expect text.lines()[22] == " You have no group to roll home with."
     and not text.contains("Abandon")
@@ -678,8 +659,8 @@ test "rolling home counts in a tour, and the next stage is ridden as usual" {
   set_time_limit(120s)
   var screen = Screen.touring(5)
   _ = screen.finish_stage()
-  screen.ride_to_within(4900)
-  expect screen.group().size == 18
+  ride_to(edit screen.app, :meters_left(4900))
+  expect others_in_group(screen.app.game.race).size == 17
   expect screen.press("q").contains("y quit  m end the tour  h roll home  n ride on")
   text = screen.press("h")
   expect text.contains("behind Arrieta.") and 2m <= screen.time_lost() <= 2m + 15s
@@ -700,7 +681,7 @@ test "rolling home counts in a tour, and the next stage is ridden as usual" {
 
 test "the recap gives the distance as the race screen did, from the start to the last meters" {
   var screen = Screen.racing_on(1, 3)
-  screen.ride_to_within(each(48_000, 1000, 100))
+  ride_to(edit screen.app, :meters_left(each(48_000, 1000, 100)))
   header = screen.text().lines()[0].trim_prefix(" Passo della Volpe  ")
   (distance, _) = header.cut_text(" to go")
   expect screen.press("qh").lines().has(" You rolled home from {distance}.")
@@ -722,7 +703,7 @@ test "Esc closes the dialog" {
 
 test "there's no group to roll home with once the rest of it has crossed the line" {
   var screen = Screen.racing_on(1, 5)
-  screen.ride_to_within(20)
+  ride_to(edit screen.app, :meters_left(20))
   expect screen.app.game.race.finishes.size == 23
   expect screen.press("qh").contains("You have no group to roll home with.")
 }
