@@ -1,43 +1,9 @@
-// A Session runs the view with no terminal.
 import ./game { game_of }
 import ./helpers { RosterId, finish_time, others_in_group, ride_to, run_for, shown_gap }
 import ./ledger { Activity, Spending }
 import ./roster { entrants }
+import ./screens/screen { Screen, recap_row, standings_rows }
 import ./stage { Stage, kilometer, meter }
-
-type Screen { app: App, session: ui.Session }
-
-fn Screen.new(size: (Int, Int) = (80, 24)) -> Screen {
-  Screen { app: App.new(0, 1), session: ui.Session.new(size) }
-}
-
-fn Screen.racing(size: (Int, Int) = (80, 24)) -> Screen {
-  var screen = Screen.new(size)
-  _ = screen.press("\r")
-  screen
-}
-
-fn Screen.text(edit self) -> Text {
-  var app = @app
-  frame = @session.render((edit provider) => with ui.View = edit provider { show(edit app) })
-  @app = app
-  frame.text()
-}
-
-// Returns the screen after the keys.
-fn Screen.press(edit self, keys: Str) -> Text {
-  @session.send_keys(keys)
-  @text()
-}
-
-fn Screen.wait(edit self, time: Duration) {
-  for _ in 0..time.ms() / timer.beat.ms() {
-    @session.advance(timer.beat)
-    _ = @text()
-  }
-}
-
-fn Screen.seconds(self) -> Int { @app.game.race.seconds }
 
 test "the race runs on a timer that can be paused, sped up and slowed down" {
   var screen = Screen.racing()
@@ -177,12 +143,6 @@ test "the race fits in 80 by 24" {
   }
 }
 
-// Rides to the end without drawing each beat.
-fn Screen.finish(edit self) {
-  _ = @press("++")
-  ride_to(edit @app, :finish)
-}
-
 test "the finish leads to a recap of the player's whole day" {
   set_time_limit(120s)
   var screen = Screen.racing()
@@ -250,18 +210,8 @@ test "the recap can be drawn at any size" {
   set_time_limit(120s)
   var screen = Screen.racing()
   screen.finish()
-  for size in [(0, 0), (1, 1), (11, 5), (13, 30), (60, 20), (700, 200)] {
-    screen.session.resize(size)
-    _ = screen.text()
-  }
-
+  screen.draw_at_odd_sizes()
   expect screen.text().contains("The whole day")
-}
-
-fn Screen.racing_on(stage: app.StageIndex, seed: Int) -> Screen {
-  var screen = Screen { ..Screen.new(), app: App.new(stage, seed) }
-  _ = screen.press("\r")
-  screen
 }
 
 // Checks the name, the size and the gap of each listed group. A gap may be 5 seconds out.
@@ -322,17 +272,6 @@ test "the recap's last line says what became of the reserve" {
 
   screen.finish()
   expect screen.text().lines()[22].trim() == last_line
-}
-
-// The time, the kilojoules and the tenths of fatigue in a row of the recap's table.
-fn recap_row(text: Str, title: Str) -> (Text, Int, Int) {
-  row = text.lines().first_where(row => row.starts_with(" {title}")) else panic("it's missing")
-  cells = row.trim_prefix(" {title}").words().list()
-  (some(kilojoules), some(fatigue)) = (
-    cells[1].to_int(),
-    cells[2].replace(".", "").trim_suffix("%").to_int(),
-  ) else panic("it isn't a row of numbers")
-  (cells[0], kilojoules, fatigue)
 }
 
 test "the recap's table shows what the player spent, as a second-by-second tally has it" {
@@ -418,28 +357,6 @@ test "the news of any break is shown whole, accounts for everyone, and names the
   expect text.ends_with(".") and named == if ids.size <= 5 { ids.size } else { 4 }
   if named < ids.size { expect text.ends_with(" and {ids.size - named} more.") }
   expect text.starts_with("Clear at the front: You") == ids.has(player)
-}
-
-fn Screen.touring(seed: Int) -> Screen {
-  var screen = Screen { ..Screen.new(), app: App.new(0, seed) }
-  _ = screen.press("\x1b[A\r")
-  screen
-}
-
-// Rides to the end and starts what comes next. Returns the standings that were shown in between.
-fn Screen.finish_stage(edit self) -> Text {
-  @finish()
-  standings = @press("\r")
-  _ = @press("\r")
-  standings
-}
-
-// A row for each rider in the standings, in order, with one space between words.
-fn standings_rows(text: Str) -> List<Text> {
-  lines = text.lines()[3..15].map(row => row.pad_end(80))
-  (lines.map(row => row[..40]) + lines.map(row => row[40..])).map(
-    row => row.words().list().join(" ")
-  )
 }
 
 test "the standings follow a tour's recap, and Enter starts the next stage" {
@@ -572,13 +489,6 @@ test "the help explains o and *, and fits in the menu and in the race" {
   expect text.contains(" o     In a tour, show or close that morning's standings.")
   expect text.contains(" *     Marks a tour's first three. A pack chases them at half the gap.")
   expect text.contains("Your freshness never does.") and text.lines()[23].contains("q quit")
-}
-
-fn Screen.draw_at_odd_sizes(edit self) {
-  for size in [(0, 0), (1, 1), (11, 5), (13, 30), (60, 20), (700, 200)] {
-    @session.resize(size)
-    expect @text().lines().size <= size.1
-  }
 }
 
 test "every screen of a tour can be drawn at any size" {
