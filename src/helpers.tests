@@ -8,6 +8,8 @@
 //   race.tests    `race_of` such riders, and a roster that's `strung_out` or has `finished_in` times
 //   rivals.tests  `rivals_for` a race, and those who have `all_decided` or are `after_freeloading`
 //   game.tests    `game_of` a race and its rivals
+//
+// For the whole program and its screen, see screens/screen.tests.
 import ./app { App, Day, StageIndex }
 import ./game { Game }
 import ./race { Command, Race }

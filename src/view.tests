@@ -1,51 +1,12 @@
-import ./game { game_of }
-import ./helpers { RosterId, finish_time, others_in_group, ride_to, run_for, shown_gap }
-import ./ledger { Activity, Spending }
+import ./helpers { finish_time, others_in_group, ride_to }
 import ./roster { entrants }
 import ./screens/screen { Screen, recap_row, standings_rows }
-import ./stage { Stage, kilometer, meter }
 
-test "the race runs on a timer that can be paused, sped up and slowed down" {
-  var screen = Screen.racing()
-  screen.wait(1s)
-  expect screen.seconds() == 10 and screen.press(" ").contains("PAUSED")
-  screen.wait(1s)
-  expect screen.seconds() == 10 and screen.press(" +").contains("20×")
-  screen.wait(1s)
-  expect screen.seconds() == 30 and screen.press("--").contains("5×")
-}
-
-test "a faster timer shows the same race" {
-  var slow = Screen.racing(), fast = Screen.racing()
-  _ = slow.press("t")
-  _ = fast.press("t++")
-  fast.wait(5s)
-  while slow.seconds() < fast.seconds() { slow.wait(timer.beat) }
-  expect slow.seconds() == 300 and slow.app.game.race.riders == fast.app.game.race.riders
-}
-
-test "the timer slows for an attack nearby, for the player's own and for the last 500 m" {
-  set_time_limit(120s)
-  var screen = Screen.racing(), reasons = Set<Text>()
-  while screen.app.phase is :racing {
-    if screen.seconds() >= 1h.seconds() and not reasons.has("own") { _ = screen.press("a") }
-    race = screen.app.game.race
-    reason = if race.distance_left(player) <= 500_000 {
-      "finish"
-    } else if race.orders[player].tactic is :attack(_) {
-      "own"
-    } else if race.attacker_near(player) is not none {
-      "nearby"
-    } else {
-      "none"
-    }
-
-    reasons.add(reason)
-    expect screen.app.timer.rate(screen.app.is_tense()) == if reason == "none" { 10 } else { 3 }
-    screen.app.beat()
-  }
-
-  expect reasons.size == 4
+// The latest news in 80 columns. It's here because only this file can draw the news by itself.
+pub fn drawn_news(commentary: Commentary) -> Text {
+  var session = ui.Session.new((80, 1))
+  frame = session.render((edit provider) => with ui.View = edit provider { news(commentary, 1) })
+  frame.text().trim()
 }
 
 test "each gauge shows its own part of the legs" {
@@ -143,48 +104,6 @@ test "the race fits in 80 by 24" {
   }
 }
 
-test "the finish leads to a recap of the player's whole day" {
-  set_time_limit(120s)
-  var screen = Screen.racing()
-  _ = screen.press("t")
-  screen.finish()
-  (text, race) = (screen.text(), screen.app.game.race)
-  place = screen.app.game.place() else panic("the player has finished")
-  expect race.finishes.size == 24 and text.contains("{words.ordinal(place)} of 24")
-  expect race.riders[player].ledger.seconds()
-    == race.finishes[place - 1].milliseconds.ceil_div(1000)
-  for part in [
-    "Effort",
-    "Freshness",
-    "On the front",
-    "The whole day",
-    "{place} You",
-    "3 gels",
-    "day 1",
-  ] {
-    expect text.contains(part)
-  }
-
-  (key, phase, seed) = each(("r", app.Phase.racing, 1), ("\r", app.Phase.choosing, 2))
-  _ = screen.press(key)
-  expect screen.app.phase == phase and screen.app.seed == seed and screen.seconds() == 0
-}
-
-test "a faster timer, with pauses, leads to the same commentary and recap" {
-  set_time_limit(120s)
-  var slow = Screen.racing(), fast = Screen.racing()
-  _ = slow.press("ta-")
-  ride_to(edit slow.app, :finish)
-  _ = fast.press("ta++")
-  ride_to(edit fast.app, :time(10m))
-  _ = fast.press(" ")
-  fast.wait(1s)
-  _ = fast.press(" ")
-  fast.finish()
-  expect slow.app.commentary.lines == fast.app.commentary.lines
-  expect slow.app.diary == fast.app.diary and slow.text() == fast.text()
-}
-
 type Columns = Int where 0 <= it <= 250
 type Rows = Int where 0 <= it <= 70
 type Choices = List<u8> where it.size <= 40
@@ -204,159 +123,6 @@ test "any keys can be pressed, on a screen of any size" (
   }
 
   expect screen.text().lines().size <= rows
-}
-
-test "the recap can be drawn at any size" {
-  set_time_limit(120s)
-  var screen = Screen.racing()
-  screen.finish()
-  screen.draw_at_odd_sizes()
-  expect screen.text().contains("The whole day")
-}
-
-// Checks the name, the size and the gap of each listed group. A gap may be 5 seconds out.
-fn Screen.expect_gaps(edit self, expected: [(Str, Duration)]) {
-  text = @text()
-  rows = text.lines().map(row => row.words().list()).filter(row => gap_in(row) is not none)
-  expect rows.map(row => "{row[1]} {row[2]}") == expected.map(((group, _)) => "{group}")
-  for at, (_, gap) in expected {
-    expect gap_in(rows[at]) is some(shown) and (shown - gap.seconds()).abs() <= 5
-  }
-}
-
-fn gap_in(row: [Str]) -> Int? { shown_gap(try row.get(3)) }
-
-test "the gaps hold steady as the winner and then the chasers finish" {
-  set_time_limit(120s)
-  var screen = Screen.racing_on(1, 3)
-  ride_to(edit screen.app, :time(1h + 17m + 46s))
-  screen.expect_gaps([("Chase 2", 5s), ("Pack 12", 7s), ("Dropped 5", 1m + 5s)])
-  ride_to(edit screen.app, :time(1h + 17m + 57s))
-  screen.expect_gaps([("Chase 1", 1s), ("Chase 2", 4s), ("Pack 12", 6s), ("Dropped 5", 1m + 5s)])
-  ride_to(edit screen.app, :time(1h + 18m + 2s))
-  screen.expect_gaps([("Pack 11", 6s), ("Dropped 1", 8s), ("Dropped 5", 1m + 5s)])
-  ride_to(edit screen.app, :time(1h + 18m + 4s))
-  screen.expect_gaps([("Chase 1", 8s), ("Chase 5", 1m + 5s)])
-  screen.finish()
-  expect screen.text().contains("19th of 24, 8.3 s behind Arrieta.")
-}
-
-test "the last group on the road has its gap to the winner, and an arrow" {
-  set_time_limit(120s)
-  var screen = Screen.racing_on(0, 3)
-  ride_to(edit screen.app, :time(1h + 28m + 30s))
-  screen.expect_gaps([("Chase 3", 1m + 13s), ("Chase 1", 1m + 32s), ("Pack 11", 4m + 50s)])
-  ride_to(edit screen.app, :time(1h + 29m))
-  screen.expect_gaps([("Pack 11", 4m + 55s)])
-  ride_to(edit screen.app, :time(1h + 31m))
-  screen.expect_gaps([("Pack 11", 5m + 23s)])
-  expect screen.text().contains("↑")
-  screen.finish()
-  expect screen.text().contains("24th of 24, 6:05 behind Arrieta.")
-}
-
-test "the recap's last line says what became of the reserve" {
-  set_time_limit(120s)
-  (first_attack, attacks, last_line) = each(
-    (1h + 8m, 2, "You crossed the line with 50% of your reserve unspent."),
-    (1h + 28m + 10s, 2, "You kept something for the finish, and you used it."),
-    (1h + 22m, 4, "You had only 16% of your reserve left for the last kilometer."),
-    (0s, 0, "You crossed the line with 100% of your reserve unspent."),
-  )
-
-  var screen = Screen.racing_on(0, 5)
-  for attack in 0..attacks {
-    ride_to(edit screen.app, :time(first_attack + 15s * attack))
-    _ = screen.press("a")
-  }
-
-  screen.finish()
-  expect screen.text().lines()[22].trim() == last_line
-}
-
-test "the recap's table shows what the player spent, as a second-by-second tally has it" {
-  set_time_limit(120s)
-  var screen = Screen.racing_on(2, 4), tally = [Spending {}; 5]
-
-  // At its slowest, the timer never races more than a second in a beat.
-  _ = screen.press("--")
-  while screen.app.phase is :racing {
-    (seconds, fatigue) = (screen.seconds(), screen.app.game.race.riders[player].legs.fatigue)
-    screen.app.beat()
-    if screen.seconds() == seconds { continue }
-
-    you = screen.app.game.race.riders[player]
-    edit spent = tally[Int(you.activity)]
-    spent.seconds += 1
-    spent.joules += you.watts
-    spent.fatigue += you.legs.fatigue - fatigue
-
-    // This does a little of everything.
-    screen.app.command(match seconds {
-      ..=1199 => :cover
-      1800 => :take_front
-      2400 => :attack
-      else => continue
-    })
-  }
-
-  text = screen.text()
-  for activity in Activity.all {
-    (spent, (time, kilojoules, fatigue)) = (tally[Int(activity)], recap_row(text, activity.title))
-    expect spent.seconds > 0 and time == words.clock(spent.seconds)
-    expect (1000 * kilojoules - spent.joules).abs() < 1000
-    expect (1000 * fatigue - spent.fatigue).abs() < 1000
-  }
-
-  expect recap_row(text, "The whole day")
-    == (
-      words.clock(tally.sum(spent => spent.seconds)),
-      tally.sum(spent => spent.joules) / 1000,
-      tally.sum(spent => spent.fatigue) / 1000,
-    )
-}
-
-test "the news of a break of seven fits in 80 columns" {
-  var screen = Screen.racing_on(1, 38)
-  ride_to(edit screen.app, :time(11m + 35s))
-  expect screen.text()
-    .lines()
-    .has("   11:35  Clear at the front: Lemaire, Carvalho, Ishida, Zielak and 3 more.")
-}
-
-// The news in 80 columns once these riders, in this order on the road, are clear of the rest.
-fn news_of_break(ids: [Size]) -> Text {
-  starters = List.filled_by(entrants.size, id => {
-    (entrants[id], Size(ids.find(id).map(place => kilometer - place * meter) else 0))
-  })
-
-  var race = Race.new(Stage.even(9000, 0), starters)
-  run_for(edit race, 20)
-  var commentary = Commentary.new(), session = ui.Session.new((80, 1))
-  commentary.observe(game_of(race))
-  frame = session.render((edit provider) => with ui.View = edit provider { news(commentary, 1) })
-  frame.text().trim().trim_prefix("0:20  ")
-}
-
-test news_of_break {
-  [16, 15, 14, 13, 12, 11, 10]   => "Clear at the front: Lemaire, Carvalho, Ishida, Zielak and 3 more."
-  [14, 13, 12, 11, 10]           => "Clear at the front: Lemaire, Carvalho, Ishida, Zielak, McCrae."
-  // These have the longest names.
-  [3, 6, 11, 15, 18]             => "Clear at the front: Belmonte, Fiorelli, Carvalho, Petrescu, Verhulst."
-  [3, 6, 11, 15, 18, 19, 20, 21] => "Clear at the front: Belmonte, Fiorelli, Carvalho, Petrescu and 4 more."
-}
-
-type Escapees = List<RosterId> where 1 <= it.size <= 8
-
-test "the news of any break is shown whole, accounts for everyone, and names the player first" (
-  drawn: Escapees,
-) {
-  ids = Set.of(drawn.map(id => Size(id))).keys()
-  text = news_of_break(ids)
-  named = ids.count(id => text.contains(entrants[id].name))
-  expect text.ends_with(".") and named == if ids.size <= 5 { ids.size } else { 4 }
-  if named < ids.size { expect text.ends_with(" and {ids.size - named} more.") }
-  expect text.starts_with("Clear at the front: You") == ids.has(player)
 }
 
 test "the standings follow a tour's recap, and Enter starts the next stage" {
