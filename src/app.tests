@@ -1,3 +1,4 @@
+// The rules of rolling home. The rest of the app is tested by its keys, in view.tests and screens/.
 import ./game { game_of }
 import ./helpers { Percent, finish_time, others_in_group, quintal, racing_on, ride_to }
 import ./orders { Effort }
