@@ -25,6 +25,7 @@ pub const ishida = 12
 // For tests to draw. A drawn day is the app's own `Day`.
 pub type Percent = Int where 0 <= it <= 100
 pub type RosterId = Size where it < entrants.size
+pub type RiderId = Int where 0 <= it < 4  // in a race of four
 
 // Anyone in the roster, in any state.
 pub type Body { id: RosterId, tiredness: Percent, reserve: Percent, fuel: Percent }
