@@ -28,6 +28,17 @@ test "--seed rides the day that the recap then names" {
   expect main() == 0 and Stdout.out.contains("4321")
 }
 
+test "a --seed that isn't a day is refused" {
+  (seed, reason) = each(
+    ("4294967296", "must be 0 to 4294967295"),
+    ("-1", "must be 0 to 4294967295"),
+    ("x", "has to be an integer"),
+  )
+
+  Env.arguments = ["--seed", seed]
+  expect main() == 2 and Log.lines == ["stage-tactics: --seed {reason} (see --help)"]
+}
+
 test "Ctrl-C isn't a success" {
   run_as_written()
   Stdin.after(1s, "\x03")

@@ -1,4 +1,4 @@
-// The list of groups, and their gaps.
+// The list of groups, with their gaps and what each is doing, and the close view of the player's.
 import ../helpers { ride_to, shown_gap }
 import ./screen { Screen }
 
@@ -41,4 +41,55 @@ test "the last group on the road has its gap to the winner, and an arrow" {
   expect screen.text().contains("↑")
   screen.finish()
   expect screen.text().contains("24th of 24, 6:05 behind Arrieta.")
+}
+
+// The words of each row in the list of groups, which has four rows at 80 by 24.
+fn group_rows(text: Str) -> List<Text> {
+  heading = text.lines().find_where(row => row.contains("On the road")) else panic("it's missing")
+  text.lines()[heading + 1..heading + 5].map(row => row.words().list().join(" "))
+}
+
+test "the list says when a pack idles and when a break quarrels, and the news tells of the quarrel" {
+  var screen = Screen.racing_on(0, 1)
+  expect group_rows(screen.text())[0].starts_with("1 Pack 24 nobody working ")
+  text = screen.at(51m)
+  expect group_rows(text)[0].starts_with("1 Break 7 quarreling ")
+  expect text.contains("The leaders think that it's won, and start to watch each other.")
+}
+
+test "the list says when a pack is driving hard" {
+  var screen = Screen.racing_on(1, 1)
+  expect group_rows(screen.at(39m + 25s))
+    .any(row => row.contains(" Pack 9 ") and row.contains(" driving hard "))
+}
+
+test "the list has the leaders and the groups nearest the player, and counts the rest" {
+  var screen = Screen.racing_on(0, 1)
+  text = screen.at(1h + 15m)
+  expect group_rows(text).map(row => Text(row.cut(' ').0)) == ["1", "5", "6", "7"]
+  expect text.lines().any(row => row.contains("On the road") and row.contains(" 4 more"))
+}
+
+test "from 34 rows, the close view draws each rider above their bike" {
+  var screen = Screen.racing_on(0, 1)
+  _ = screen.at(1h + 15m)
+  screen.session.resize((80, 34))
+  text = screen.text()
+  rows = text.lines().map(row => row.replace("●", "O"))  // so that a column is a byte
+  for tag in ["YOU", "VER", "HAL", "OKA", "SAN"] {
+    at = rows.find_where(row => row.contains("O{tag}O")) else panic("they're out of sight")
+    expect rows[at].find_bytes(tag) is some(column) and rows[at - 1][column..].starts_with("__o")
+  }
+
+  expect text.count("●") == 11  // those five bikes, and the legend
+  screen.session.resize((80, 33))
+  expect screen.text().count("●") == 11 and not screen.text().contains("__o")
+}
+
+test "a lone attacker is listed as the leader, and is seen to be in trouble" {
+  var screen = Screen.racing_on(0, 1)
+  _ = screen.press("6a")
+  text = screen.at(5m)
+  expect group_rows(text)[0] == "1 Leader 1 alone YOU"
+  expect text.contains("On your own") and text.contains("○YOU○")
 }

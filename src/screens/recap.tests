@@ -1,5 +1,5 @@
 // The recap that follows a stage.
-import ../app { Phase }
+import ../app { Day, Phase }
 import ../helpers { ride_to }
 import ../ledger { Activity, Spending }
 import ../roster { player }
@@ -32,6 +32,42 @@ test "the finish leads to a recap of the player's whole day" {
   (key, phase, seed) = each(("r", Phase.racing, 1), ("\r", Phase.choosing, 2))
   _ = screen.press(key)
   expect screen.app.phase == phase and screen.app.seed == seed and screen.seconds() == 0
+}
+
+test "the recap compares the player's day with the winner's" {
+  var screen = Screen.racing_on(0, 1)
+  screen.finish()
+  rows = screen.text().lines().map(row => row.trim())
+  expect rows[0] == "Pic du Corbeau  17th of 24, 1:57 behind Quintal."
+  expect rows[20..22] == [
+    "You took the wind for 0:13, saved 503 kJ in shelter and ended 69% fresh.",
+    "Quintal took the wind for 17:45, saved 516 kJ in shelter and ended 64% fresh.",
+  ]
+}
+
+// The recap of Passo della Volpe, after these keys at these times.
+fn recap_after(day: Day, keys: [(Duration, Str)]) -> Text {
+  var screen = Screen.racing_on(1, day)
+  for (time, pressed) in keys { _ = screen.at(time, pressed) }
+  screen.finish()
+  screen.text()
+}
+
+test "a clear win has its margin in minutes and seconds" {
+  text = recap_after(9, [(0s, "5"), (37m + 16s, "4t"), (52m + 46s, "5"), (59m + 15s, "4")])
+  expect text.contains("You win, by 0:25!") and text.contains("1 You        1:17:14")
+}
+
+test "a close win has its margin in tenths of a second" {
+  text = recap_after(1, [
+    (0s, "5"),
+    (37m + 40s, "4t"),
+    (53m + 17s, "5"),
+    (59m + 46s, "4"),
+    (1h + 15m + 2s, "s6"),
+    (1h + 17m + 38s, "a"),
+  ])
+  expect text.contains("You win, by 0.7 s!")
 }
 
 test "the recap's last line says what became of the reserve" {

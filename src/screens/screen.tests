@@ -43,6 +43,13 @@ pub fn Screen.press(edit self, keys: Str) -> Text {
   @text()
 }
 
+// Rides until the race clock shows `time`, and returns the screen after any keys there.
+pub fn Screen.at(edit self, time: Duration, keys: Str = "") -> Text {
+  ride_to(edit @app, :time(time))
+  expect @seconds() == time.seconds()
+  @press(keys)
+}
+
 pub fn Screen.wait(edit self, time: Duration) {
   for _ in 0..time.ms() / timer.beat.ms() {
     @session.advance(timer.beat)

@@ -14,6 +14,14 @@ test "the race runs on a timer that can be paused, sped up and slowed down" {
   expect screen.seconds() == 30 and screen.press("--").contains("5×")
 }
 
+test "p pauses and = speeds up, as Space and + do" {
+  var screen = Screen.racing_on(each(0..3), 1)
+  expect screen.press("p").lines()[0].contains("PAUSED 10×")
+  expect screen.press("=").lines()[0].contains("PAUSED 20×")
+  header = screen.press("p").lines()[0]
+  expect header.contains("20×") and not header.contains("PAUSED") and not screen.app.timer.is_paused
+}
+
 test "a faster timer shows the same race" {
   var slow = Screen.racing(), fast = Screen.racing()
   _ = slow.press("t")
