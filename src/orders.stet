@@ -24,11 +24,13 @@ pub const turn_seconds = 30
 pub data Orders {
   effort: Effort = :limit,
   tactic: Tactic = :sit_in,
-  // Workers take their turns in the order of this number, which is when their last turn ended.
+  // A place in the queue for turns, the lowest first. The end of a turn sets it to that second,
+  // which is the back of the queue, and `take_front` sets it below everyone's.
   ticket: Int = 0,
   seconds_into_turn: Size = 0,
   // Each second that they've worked on the front since their last attack, and when they last saw a
-  // turn through. No command changes these two, so asking for the front can't wipe them.
+  // turn through. These two say who has to give way. Unlike the ticket, no command changes them, so
+  // asking for the front can't wipe them.
   pulls: List<Size> = [],
   turn_ended: Size = 0,
   // This goes on counting when an attack is prolonged.
@@ -59,6 +61,8 @@ pub fn Orders.wheel_effort(self) -> Effort {
 
 // Starts working, ahead of everyone who is waiting for a turn.
 pub fn Orders.take_front(edit self, now: Size) {
+  // This ticket is negative even at second 0, so it's before all who have just waited. It falls as
+  // the race goes on, so it's also before anyone who asked for the front earlier.
   (@tactic, @ticket, @seconds_into_turn) = (:work, -1 - now, 0)
 }
 

@@ -15,11 +15,19 @@ const bunch_spacing = 900
 // A rider this near to a place in the line can take it.
 const reach = 3500
 
+// Uphill, a worker with at least this percentage of the best power for weight takes their turn. The
+// margin lets riders who are about equal share a climb, where otherwise the best would lead it all.
+const least_climbing_percent = 96
+
 // A worker doesn't wait for a wheel that's farther ahead than this.
 const open_road = 5000
 
 // How much faster than an attacker someone may go to catch their wheel, in millimeters a second.
 const cover_closing_speed = 3000
+
+// A follower only brakes at this many millimeters a second over the speed that they want, which is
+// about 1 km/h. Braking throws away speed that was paid for, so a little extra is left to fade.
+const braking_margin = 300
 
 // The race as it stands. Each list has an item for every rider.
 pub data Field { riders: [Rider], orders: [Orders], conditions: [Conditions] }
@@ -47,7 +55,7 @@ fn Field.pacesetter(self, group: Group) -> Size? {
     every other in group.members { not bunch.is_ready(other) }
   }
 
-  queue = @queue(group)
+  queue = @turn_order(group)
   front = try queue.map(id => @riders[id].position).max()
   ready = queue.filter(id => @orders[id].tactic is :work and @is_near(id, front))
   prove every id in group.members { ready.has(id) == bunch.is_ready(id) }
@@ -78,15 +86,20 @@ fn Field.gives_way(self, group: Group, id: Size, other: Size) -> Bool {
 // The watts that a rider's legs give at their effort just now.
 fn Field.offer(self, id: Size) -> Size { @orders[id].effort.watts(@riders[id].legs) }
 
+fn Field.milliwatts_per_kilogram(self, id: Size) -> Int {
+  1000 * @offer(id) / @riders[id].entrant.mass
+}
+
 fn Field.is_climbing(self, group: Group) -> Bool {
   @conditions[group.head()].grade >= climbing_grade
 }
 
 fn Field.is_near(self, id: Size, position: Int) -> Bool { position - @riders[id].position <= reach }
 
-// The workers in the order of their turns, and then those who sit in. A worker who would slow the
-// group down waits behind the others.
-fn Field.queue(self, group: Group) -> List<Size> {
+// The queue for the front: the workers in the order of their turns, and then those who sit in. A
+// worker who would slow the group down waits behind the others. Uphill that goes by power for
+// weight, and elsewhere any turn but an easy one will do.
+fn Field.turn_order(self, group: Group) -> List<Size> {
   proved require @has(group)
   claim every id in result {
     group.members.has(id) and @orders[id].tactic is :work | :sit_in
@@ -108,30 +121,29 @@ fn Field.queue(self, group: Group) -> List<Size> {
 
   workers = group.members.filter(id => @orders[id].tactic is :work)
   sitters = group.members.filter(id => @orders[id].tactic is :sit_in)
-  is_climbing = @is_climbing(group)
-  best = workers.map(id => @worth(id, is_climbing)).max() else return sitters
-  workers.sorted_by(id => (100 * @worth(id, is_climbing) < 96 * best, @orders[id].ticket)) + sitters
+  if not @is_climbing(group) {
+    return workers.sorted_by(id => (@orders[id].effort is :easy, @orders[id].ticket)) + sitters
+  }
+
+  best = workers.map(id => @milliwatts_per_kilogram(id)).max() else return sitters
+  workers.sorted_by(id => {
+    (100 * @milliwatts_per_kilogram(id) < least_climbing_percent * best, @orders[id].ticket)
+  }) + sitters
 }
 
-// The line as it should be. That's the queue, except that a worker moves up if someone earlier in
-// it has to give way to them, since they might otherwise never come near enough to take over.
-fn Field.line(self, group: Group) -> List<Size> {
+// The line as it should be on the road. That's the order of turns, except that a worker moves up if
+// someone earlier has to give way to them, since they might otherwise never come near enough to
+// take over.
+fn Field.road_order(self, group: Group) -> List<Size> {
   proved require @has(group)
 
-  queue = @queue(group)
+  queue = @turn_order(group)
   var moving_up = List<Size>()
   for at, id in queue {
     if queue[..at].any(earlier => @gives_way(group, earlier, id)) { moving_up.push(id) }
   }
 
   queue.sorted_by(id => not moving_up.has(id))
-}
-
-// What a worker's turn is worth. Uphill that's power for weight, and elsewhere any steady turn will
-// do.
-fn Field.worth(self, id: Size, is_climbing: Bool) -> Int {
-  if is_climbing { return 1000 * @offer(id) / @riders[id].entrant.mass }
-  min(@orders[id].effort.percent_of_threshold, Effort.steady.percent_of_threshold)
 }
 
 // Whether this stroke is as the rider ordered. Only someone who follows a wheel ever brakes.
@@ -176,7 +188,7 @@ pub fn Field.choose_strokes(self, group: Group, edit strokes: [Stroke]) {
     }
   }
 
-  line = @line(group)
+  line = @road_order(group)
   leader = @pacesetter(group) else line.max_by(id => @riders[id].position) else return
   is_alone = line.size == 1 and not @is_followed(group, leader)
   strokes[leader] = @leading_stroke(leader, is_alone)
@@ -238,9 +250,9 @@ fn Field.leading_stroke(self, id: Size, is_alone: Bool) -> Stroke {
 }
 
 fn Field.following_stroke(self, id: Size, position: Int, pace: Speed) -> Stroke {
-  speed = @speed_toward(id, position, pace, closing_speed: 200 + pace / 16)
+  speed = @speed_toward(id, position, pace, line_closing_speed(pace))
   watts = min(@watts_toward(id, speed), @orders[id].wheel_effort().watts(@riders[id].legs))
-  Stroke { watts, activity: :sheltering, speed_limit: speed + 300 }
+  Stroke { watts, activity: :sheltering, speed_limit: speed + braking_margin }
 }
 
 // Whether this is a worker with nobody to wait for, since no wheel is near or no worker is leading.
@@ -256,10 +268,19 @@ fn Field.without_easing(self, id: Size, stroke: Stroke) -> Stroke {
   Stroke { ..stroke, watts: max(stroke.watts, @offer(id)), speed_limit: none }
 }
 
+// How much faster or slower than the line someone goes to reach their place in it, in millimeters a
+// second. It's mostly a share of the pace, since a fixed speed would be a sprint on a steep climb
+// and a crawl on the flat. The fixed part keeps a slow line closing up.
+fn line_closing_speed(pace: Speed) -> Size { 200 + pace / 16 }
+
 fn Field.covering_stroke(self, id: Size, attacker: Size) -> Stroke {
   wheel = @riders[attacker]
   speed = @speed_toward(id, wheel.position - wheel_spacing, wheel.speed, cover_closing_speed)
-  Stroke { watts: @watts_toward(id, speed), activity: :covering, speed_limit: speed + 300 }
+  Stroke {
+    watts: @watts_toward(id, speed),
+    activity: :covering,
+    speed_limit: speed + braking_margin,
+  }
 }
 
 // The speed that brings a rider gently to a position that's moving at `pace`.
