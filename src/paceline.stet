@@ -169,6 +169,36 @@ pub fn Field.choose_strokes(self, group: Group, edit strokes: [Stroke]) {
     if group.members.has(id) { @is_chosen(group, id, stroke) } else { stroke == (old strokes)[id] }
   }
 
+  @choose_for_attacks(group, edit strokes)
+
+  line = @road_order(group)
+
+  // For want of a worker, whoever is farthest along is left on the front.
+  leader = @pacesetter(group) else line.max_by(id => @riders[id].position) else return
+  prove @bunch(group).is_due_to_lead(leader)
+  is_alone = line.size == 1 and not @is_followed(group, leader)
+  strokes[leader] = @leading_stroke(leader, is_alone)
+  prove if line.size > 1 {
+    line[0] != line[1] and group.members.has(line[0]) and group.members.has(line[1])
+  }
+
+  prove @is_chosen(group, leader, strokes[leader])
+
+  @choose_for_followers(group, line, leader, edit strokes)
+}
+
+// Sets the strokes of those who are out of the line, since they're attacking or following an
+// attack.
+fn Field.choose_for_attacks(self, group: Group, edit strokes: [Stroke]) {
+  proved require @has(group) and strokes.size == @riders.size
+  claim every id, stroke in strokes {
+    if group.members.has(id) and @orders[id].tactic is :attack(_) | :cover(_, _) {
+      @is_chosen(group, id, stroke)
+    } else {
+      stroke == (old strokes)[id]
+    }
+  }
+
   for at, id in group.members {
     invariant every other, stroke in strokes {
       if group.members[..at].has(other) and @orders[other].tactic is :attack(_) | :cover(_, _) {
@@ -179,41 +209,46 @@ pub fn Field.choose_strokes(self, group: Group, edit strokes: [Stroke]) {
     }
 
     match @orders[id].tactic {
-      :attack(_) => strokes[id] = Stroke {
-        watts: @riders[id].legs.max_watts(),
-        activity: :attacking,
-      }
+      :attack(_) => strokes[id] = @attacking_stroke(id)
       :cover(attacker, _) => strokes[id] = @covering_stroke(id, attacker)
       :sit_in | :work => {}
     }
   }
+}
 
-  line = @road_order(group)
-  leader = @pacesetter(group) else line.max_by(id => @riders[id].position) else return
-  is_alone = line.size == 1 and not @is_followed(group, leader)
-  strokes[leader] = @leading_stroke(leader, is_alone)
-  prove if line.size > 1 {
-    line[0] != line[1] and group.members.has(line[0]) and group.members.has(line[1])
+// Sets the strokes of the rest of the line, who each make for their place behind the leader.
+fn Field.choose_for_followers(
+  self,
+  group: Group,
+  line: [Size],
+  leader: Size,
+  edit strokes: [Stroke],
+) {
+  proved require @has(group) and strokes.size == @riders.size
+  proved require @bunch(group).is_due_to_lead(leader)
+  proved require every id in line { group.members.has(id) and @bunch(group).is_in_line(id) }
+  claim every id, stroke in strokes {
+    if id != leader and line.has(id) {
+      @is_chosen(group, id, stroke)
+    } else {
+      stroke == (old strokes)[id]
+    }
   }
-
-  prove @is_chosen(group, leader, strokes[leader])
 
   // A rider who can't reach their place leaves it to the next, so the line closes up past them.
   var place = 1
-  spec led = copy strokes
   for at, id in line {
     invariant every other, stroke in strokes {
       if other != leader and line[..at].has(other) {
         @is_chosen(group, other, stroke)
       } else {
-        stroke == led[other]
+        stroke == (old strokes)[other]
       }
     }
 
     if id == leader { continue }
     position = @riders[leader].position - distance_back(place)
-    stroke = @following_stroke(id, position, @riders[leader].speed)
-    strokes[id] = if @rides_on(group, id, leader) { @without_easing(id, stroke) } else { stroke }
+    strokes[id] = @following_stroke(group, id, leader, position)
     if @is_near(id, position) { place += 1 }
   }
 }
@@ -249,10 +284,21 @@ fn Field.leading_stroke(self, id: Size, is_alone: Bool) -> Stroke {
   }
 }
 
-fn Field.following_stroke(self, id: Size, position: Int, pace: Speed) -> Stroke {
+// The stroke that makes for a position in the line. With nobody to wait for, a worker goes at no
+// less than their own effort, and stays off the brakes.
+fn Field.following_stroke(self, group: Group, id: Size, leader: Size, position: Int) -> Stroke {
+  proved require @has(group) and @bunch(group).is_due_to_lead(leader)
+  proved require id != leader and group.members.has(id) and @bunch(group).is_in_line(id)
+  claim @is_chosen(group, id, result)
+
+  pace = @riders[leader].speed
   speed = @speed_toward(id, position, pace, line_closing_speed(pace))
   watts = min(@watts_toward(id, speed), @orders[id].wheel_effort().watts(@riders[id].legs))
-  Stroke { watts, activity: :sheltering, speed_limit: speed + braking_margin }
+  if @rides_on(group, id, leader) {
+    Stroke { watts: max(watts, @offer(id)), activity: :sheltering }
+  } else {
+    Stroke { watts, activity: :sheltering, speed_limit: speed + braking_margin }
+  }
 }
 
 // Whether this is a worker with nobody to wait for, since no wheel is near or no worker is leading.
@@ -263,15 +309,14 @@ fn Field.rides_on(self, group: Group, id: Size, leader: Size) -> Bool {
   @riders[wheel].position - @riders[id].position > open_road
 }
 
-// The same stroke, but at no less than the rider's own effort, and off the brakes.
-fn Field.without_easing(self, id: Size, stroke: Stroke) -> Stroke {
-  Stroke { ..stroke, watts: max(stroke.watts, @offer(id)), speed_limit: none }
-}
-
 // How much faster or slower than the line someone goes to reach their place in it, in millimeters a
 // second. It's mostly a share of the pace, since a fixed speed would be a sprint on a steep climb
 // and a crawl on the flat. The fixed part keeps a slow line closing up.
 fn line_closing_speed(pace: Speed) -> Size { 200 + pace / 16 }
+
+fn Field.attacking_stroke(self, id: Size) -> Stroke {
+  Stroke { watts: @riders[id].legs.max_watts(), activity: :attacking }
+}
 
 fn Field.covering_stroke(self, id: Size, attacker: Size) -> Stroke {
   wheel = @riders[attacker]

@@ -56,6 +56,18 @@ pub spec fn Bunch.is_earlier(self, one: Size, other: Size) -> Bool {
 
 pub spec fn Bunch.may_lead(self, id: Size) -> Bool { @is_ready(id) and not @must_give_way(id) }
 
+// Whether the line is this rider's to lead. That's a worker whom nobody comes before, or for want
+// of one, someone who sits in.
+pub spec fn Bunch.is_due_to_lead(self, id: Size) -> Bool {
+  @members.has(id)
+    and if @orders.get(id)?.tactic is some(:work) {
+      @may_lead(id)
+        and every other in @members { not (@may_lead(other) and @is_earlier(other, id)) }
+    } else {
+      @is_in_line(id) and every other in @members { not @is_ready(other) }
+    }
+}
+
 spec fn Bunch.is_owed_turn(self, id: Size) -> Bool {
   @may_lead(id) and every other in @members {
     if other != id and @may_lead(other) { @is_earlier(id, other) }
