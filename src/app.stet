@@ -1,7 +1,9 @@
 // The state of the interface, and what the player can do to it. This knows nothing of the screen.
 import ./commentary { Commentary }
 import ./game { Game, has_only_sat_in, is_sitting_in }
-import ./homeward { HomeRefusal, Pace, has_come_in_near, has_come_in_with, is_no_later }
+import ./homeward {
+  HomeRefusal, Pace, is_near_a_companion, is_near_or_between_companions, is_no_later,
+}
 import ./lanes { Lanes }
 import ./legs { MealRefusal }
 import ./race { Command, Refusal }
@@ -157,13 +159,18 @@ pub fn App.beat(edit self) {
 
   if @phase is not :racing { return }
   for _ in 0..@timer.tick(@is_tense()) {
-    @game.advance()
+    @ride_second()
     @commentary.observe(@game)
-    @diary.record(@game.race)
     if @game.place() is some(place) { return @finish(place) }
   }
 
   @lanes.update(@game.race)
+}
+
+// Runs one of the player's seconds, and keeps it for the recap.
+fn App.ride_second(edit self) {
+  @game.advance()
+  @diary.record(@game.race)
 }
 
 // Ends the player's ride with their group, or else goes back to the race and says why it can't.
@@ -171,59 +178,57 @@ pub fn App.roll_home(edit self) {
   claim if @phase is :racing {
     identical(self, App { ..old self, phase: :racing, refusal: @refusal })
   } else {
-    has_ridden_home(old self, self) and has_come_in_with(old @game.race, @game.race.finishes)
+    has_ridden_home(old self, self)
+      and is_near_or_between_companions(old @game.race, @game.race.finishes)
   }
 
   // No pace that ends within 10 seconds of one of the group would have been sooner.
   claim every pace in homeward.paces {
-    other = (old self).ridden_at(pace, homeward.companions(old @game.race)).game.race.finishes
-    if has_come_in_near(old @game.race, other) {
+    other =
+      (old self).trial_ride_home(pace, homeward.companions_in(old @game.race)).game.race.finishes
+    if is_near_a_companion(old @game.race, other) {
       @phase is :finished(_) and is_no_later(@game.race.finishes, other)
     }
   }
 
-  self = @ridden_home() catch e {
+  self = @best_ride_home() catch e {
     (@phase, @refusal) = (:racing, e.message)
     return
   }
 }
 
-// The only way to know whether the legs will hold the group is to ride, so each pace is tried on a
-// copy.
-fn App.ridden_home(self) -> App {
+// The only way to know whether the legs will hold the group is to ride, so each pace has a trial.
+fn App.best_ride_home(self) -> App {
   claim if succeeds {
-    has_ridden_home(self, result) and has_come_in_with(@game.race, result.game.race.finishes)
+    has_ridden_home(self, result)
+      and is_near_or_between_companions(@game.race, result.game.race.finishes)
   }
 
-  company = homeward.companions(@game.race)
-  if company.is_empty() { fail HomeRefusal.no_group }
+  companions = homeward.companions_in(@game.race)
+  if companions.is_empty() { fail HomeRefusal.no_group }
 
-  rides = homeward.paces.map(pace => @ridden_at(pace, company))
-  best =
-    homeward.best(rides.map(ride => ride.game.race.finishes), company) else fail HomeRefusal.no_legs
+  rides = homeward.paces.map(pace => @trial_ride_home(pace, companions))
+  best = homeward.best(rides.map(ride => ride.game.race.finishes), companions)
+    else fail HomeRefusal.no_legs
   rides[best]
 }
 
-fn App.ridden_at(self, pace: Pace, company: [Size]) -> App {
+// A copy of the app in which the player has sat in to the line at this pace. It gathers no news,
+// since it goes straight to the recap, which shows none.
+fn App.trial_ride_home(self, pace: Pace, companions: [Size]) -> App {
   claim has_ridden_home(self, result)
 
-  var ride = copy self
-  ride.sit_in_to_the_line(pace, company)
-  ride
-}
-
-fn App.sit_in_to_the_line(edit self, pace: Pace, company: [Size]) {
-  claim has_ridden_home(old self, self)
-
-  @rolled_home_from = @game.race.distance_left(player)
-  @command(:sit_in)
+  var ride = App { ..self, rolled_home_from: @game.race.distance_left(player) }
+  ride.command(:sit_in)
   loop {
-    invariant has_only_sat_in(old @game.race, @game.race)
+    invariant has_only_sat_in(@game.race, ride.game.race)
 
-    @command(:set_effort(pace.effort(@game.race, company)))
-    @game.advance()
-    @diary.record(@game.race)
-    if @game.place() is some(place) { return @finish(place) }
+    ride.command(:set_effort(pace.effort(ride.game.race, companions)))
+    ride.ride_second()
+    if ride.game.place() is some(place) {
+      ride.finish(place)
+      return ride
+    }
   }
 }
 

@@ -23,7 +23,7 @@ fn sat_in(take game: Game, effort: Effort) -> Race {
 // two of them.
 fn soonest_way_home(app: App, others: [Size]) -> Race {
   rides = homeward.paces
-    .map(pace => app.ridden_at(pace, others).game.race)
+    .map(pace => app.trial_ride_home(pace, others).game.race)
     .sorted_by(ride => finish_time(ride))
   rides.first_where(ride => deficits(ride, others).any(gap => gap.abs() <= 10_000))
     else rides.first_where(ride => {
@@ -155,7 +155,7 @@ test "a finish with a part of the group is chosen over a sooner one between two 
   var app = in_the_break()
   others = others_in_group(app.game.race)
   sooner = sat_in(copy app.game, :limit)
-  expect homeward.arrival(sooner.finishes, others) is :between_parts
+  expect homeward.arrival(sooner.finishes, others) is :between_companions
   app.check_rolling_home()
   expect deficits(app.game.race, others).any(gap => gap.abs() <= 10_000)
   expect finish_time(sooner) < finish_time(app.game.race)
@@ -175,7 +175,7 @@ test "rolling home on Pic du Corbeau doesn't throw away minutes" {
   day = each(32, 30)
   var app = if day == 32 { in_the_break() } else { racing_on(0, day) }
   others = others_in_group(app.game.race)
-  first_pace = app.ridden_at(homeward.paces[0], others).game.race
+  first_pace = app.trial_ride_home(homeward.paces[0], others).game.race
   untouched = sat_in(copy app.game, :limit)
   app.check_rolling_home()
   expect deficits(first_pace, others).any(gap => gap.abs() <= 10_000)

@@ -1,6 +1,6 @@
 import ./app { Day }
 import ./game { game_of }
-import ./helpers { Company, freeload, game_on, rider_ahead, run_for, twins }
+import ./helpers { SittingOn, freeload, game_on, rider_ahead, run_for, twins }
 import ./orders { Effort }
 import ./race { Command, race_of }
 import ./rider { under_way }
@@ -79,13 +79,13 @@ test "a player who is ahead of their whole group isn't told that they're losing 
 }
 
 test "a player isn't blamed by a rival whom they've only just met" {
-  var game = Game.new(stages[1], 14), company = Company.new()
+  var game = Game.new(stages[1], 14), sitting_on = SittingOn.new()
   while game.race.group_of(player) is some(at) {
     if advice(game).text.contains("They won't work until you do") {
-      expect company.can_blame(game, at, player)
+      expect sitting_on.can_blame(game, at, player)
     }
 
-    company.watch(game.race)
+    sitting_on.watch(game.race)
     game.advance()
   }
 }

@@ -1,6 +1,6 @@
 import ./app { Day, StageIndex }
 import ./helpers {
-  Body, Company, Idling, Percent, advance_watching_workers, can_take_over, freeload, game_on,
+  Body, Idling, Percent, SittingOn, advance_watching_workers, can_take_over, freeload, game_on,
   last_feet, offer, offers_more,
 }
 import ./orders { Effort }
@@ -194,21 +194,21 @@ test "a rival only refuses to tow someone who has sat on in their company" (
   is_freeloading: Bool,
 ) {
   set_time_limit(120s)
-  var game = game_on(day), company = Company.new()
+  var game = game_on(day), sitting_on = SittingOn.new()
   while game.place() is none {
     for at in 0..game.race.groups.size {
       if game.rivals.freeloader(game.race, at) is some(id) {
-        expect company.can_blame(game, at, id)
+        expect sitting_on.can_blame(game, at, id)
       }
     }
 
-    company.watch(game.race)
+    sitting_on.watch(game.race)
     (groups, moods) = (game.race.groups, game.rivals.moods)
     if is_freeloading { freeload(edit game) } else { game.advance() }
     for group in groups {
       for rival in group.members {
         if game.rivals.moods[rival] is :refusing and moods[rival] is not :refusing {
-          expect group.members.any(id => company.has_sat_on(id, rival))
+          expect group.members.any(id => sitting_on.has_sat_on(id, rival))
         }
       }
     }

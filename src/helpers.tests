@@ -161,30 +161,30 @@ pub fn offers_more(race: Race, id: Size) -> Bool {
 
 // For each rider, the seconds that each other has spent in their small group and not on the front,
 // since either was last in a pack.
-pub type Company { sat_on: [[Size; 24]; 24] = [[0; 24]; 24] }
+pub type SittingOn { seconds: [[Size; 24]; 24] = [[0; 24]; 24] }
 
-pub fn Company.new() -> Company { Company {} }
+pub fn SittingOn.new() -> SittingOn { SittingOn {} }
 
 // Call this before each second of the race.
-pub fn Company.watch(edit self, race: Race) {
+pub fn SittingOn.watch(edit self, race: Race) {
   for group in race.groups {
     for id in group.members {
       if group.size() >= 9 {
-        @sat_on[id] = [0; 24]
-        for edit row in @sat_on { row[id] = 0 }
+        @seconds[id] = [0; 24]
+        for edit row in @seconds { row[id] = 0 }
       } else if race.riders[id].activity is not :leading {
-        for other in group.members { @sat_on[other][id] += 1 }
+        for other in group.members { @seconds[other][id] += 1 }
       }
     }
   }
 }
 
-pub fn Company.has_sat_on(self, id: Size, rival: Size) -> Bool {
-  id != rival and @sat_on[rival][id] > 120
+pub fn SittingOn.has_sat_on(self, id: Size, rival: Size) -> Bool {
+  id != rival and @seconds[rival][id] > 120
 }
 
 // Whether a rival who is refusing in the group at `at` has seen this rider sit on for two minutes.
-pub fn Company.can_blame(self, game: Game, at: Size, id: Size) -> Bool {
+pub fn SittingOn.can_blame(self, game: Game, at: Size, id: Size) -> Bool {
   game.race.groups[at].members.any(rival => {
     game.rivals.moods[rival] is :refusing and @has_sat_on(id, rival)
   })

@@ -12,8 +12,9 @@ pub table HomeRefusal | message: Str {
   no_legs             | "You don't have the legs to stay with this group."
 }
 
-// The other riders in the player's group.
-pub fn companions(race: Race) -> List<Size> {
+// The other riders in the player's group just now. Elsewhere in this file, `companions` are those
+// who were there when the player chose to roll home.
+pub fn companions_in(race: Race) -> List<Size> {
   claim every id: Size { result.has(id) == is_companion(race, id) }
 
   at = race.group_of(player) else panic("the player is still racing")
@@ -42,25 +43,25 @@ pub const paces: List<Pace> = [
 ]
 
 // The player's effort for the next second.
-pub fn Pace.effort(self, race: Race, company: [Size]) -> Effort {
+pub fn Pace.effort(self, race: Race, companions: [Size]) -> Effort {
   legs = race.riders[player].legs
   match self {
-    :careful(_) if should_wait(race, company) => :easy
+    :careful(_) if should_wait(race, companions) => :easy
     :careful(effort) if effort.watts(legs) >= legs.threshold() + legs.reserve => :limit
     :careful(effort) | :held(effort) => effort
   }
 }
 
-// Whether none of the company is with the player, and some of it is behind.
-fn should_wait(race: Race, company: [Size]) -> Bool {
-  not companions(race).any(id => company.has(id))
-    and company.any(id => race.riders[id].position < race.riders[player].position)
+// Whether none of these companions is still with the player, and some are behind.
+fn should_wait(race: Race, companions: [Size]) -> Bool {
+  not companions_in(race).any(id => companions.has(id))
+    and companions.any(id => race.riders[id].position < race.riders[player].position)
 }
 
-// Which of these results to take, or none if the player came in apart from the company in each.
-pub fn best(results: [List<Finish>], company: [Size]) -> Size? {
-  at = try results.find_min_by(each => (Int(arrival(each, company)), own_time(each)))
-  if arrival(results[at], company) is :apart { none } else { at }
+// Which of these results to take, or none if the player came in apart from the companions in each.
+pub fn best(results: [List<Finish>], companions: [Size]) -> Size? {
+  at = try results.find_min_by(each => (Int(arrival(each, companions)), own_time(each)))
+  if arrival(results[at], companions) is :apart { none } else { at }
 }
 
 fn own_time(finishes: [Finish]) -> Int {
@@ -68,22 +69,24 @@ fn own_time(finishes: [Finish]) -> Int {
   own.milliseconds
 }
 
-// How the player came in, given that their company may have split. The best comes first.
-pub type Arrival = with_a_part | between_parts | apart
+// How the player came in, given that their companions may have split. The best comes first.
+pub type Arrival = near_a_companion | between_companions | apart
 
-pub fn arrival(finishes: [Finish], company: [Size]) -> Arrival {
+pub fn arrival(finishes: [Finish], companions: [Size]) -> Arrival {
   own = own_time(finishes)
-  theirs = finishes.filter(finish => company.has(finish.id))
-  if theirs.any(finish => (finish.milliseconds - own).abs() <= longest_gap) { return :with_a_part }
+  theirs = finishes.filter(finish => companions.has(finish.id))
+  if theirs.any(finish => (finish.milliseconds - own).abs() <= longest_gap) {
+    return :near_a_companion
+  }
 
   is_between = theirs.any(finish => finish.milliseconds < own)
     and theirs.any(finish => finish.milliseconds > own)
-  if is_between { :between_parts } else { :apart }
+  if is_between { :between_companions } else { :apart }
 }
 
 // Whether the player finished no more than 10 seconds behind the last of those who were with them
-// in `race`, and no more than 10 ahead of the first.
-pub spec fn has_come_in_with(race: Race, finishes: [Finish]) -> Bool {
+// in `race`, and no more than 10 ahead of the first. That's any `Arrival` but `apart`.
+pub spec fn is_near_or_between_companions(race: Race, finishes: [Finish]) -> Bool {
   own = finishes.first_where(finish => finish.id == player) else return false
   (any last in finishes {
     is_companion(race, last.id) and own.milliseconds <= last.milliseconds + 10_000
@@ -94,7 +97,7 @@ pub spec fn has_come_in_with(race: Race, finishes: [Finish]) -> Bool {
 }
 
 // Whether the player finished within 10 seconds of one of those who were with them in `race`.
-pub spec fn has_come_in_near(race: Race, finishes: [Finish]) -> Bool {
+pub spec fn is_near_a_companion(race: Race, finishes: [Finish]) -> Bool {
   own = finishes.first_where(finish => finish.id == player) else return false
   any theirs in finishes {
     is_companion(race, theirs.id) and -10_000 <= own.milliseconds - theirs.milliseconds <= 10_000

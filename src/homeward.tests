@@ -1,8 +1,8 @@
 import ./helpers { twins }
 
 test "the player's companions are the others in their group" {
-  expect companions(twins(1000, 0, [50, 60, 40, 90, 10])) == [1, 2]
-  expect companions(twins(1000, 0, [50, 66, 34])).is_empty()
+  expect companions_in(twins(1000, 0, [50, 60, 40, 90, 10])) == [1, 2]
+  expect companions_in(twins(1000, 0, [50, 66, 34])).is_empty()
 }
 
 // Two companions finish at 100 s and 200 s, and a stranger at 300 s.
@@ -20,10 +20,10 @@ fn arrival_at(milliseconds: Int) -> Arrival { arrival(result_with(milliseconds),
 
 test arrival_at {
   89_999  => :apart
-  90_000  => :with_a_part
-  100_000 => :with_a_part
-  110_001 => :between_parts
-  210_000 => :with_a_part
+  90_000  => :near_a_companion
+  100_000 => :near_a_companion
+  110_001 => :between_companions
+  210_000 => :near_a_companion
   210_001 => :apart
   300_000 => :apart
 }
@@ -39,7 +39,7 @@ test best_of {
   [50, 300]           => none
 }
 
-test "a careful pace waits only when none of the company is there and some are behind" {
+test "a careful pace waits only when no companion is there and some are behind" {
   // Rider 1 is with the player, 2 is ahead and 3 is behind.
   race = twins(1000, 0, [50, 52, 100, 0])
   pace = Pace.careful(:hard)
