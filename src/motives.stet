@@ -27,18 +27,18 @@ pub data Outlook {
   is_climbing: Bool = false,
   is_descending: Bool = false,
   group_size: Size,
-  is_in_pack: Bool = false,
   // Whether they're in the line of a group that has reached the last climb, with no other rival
   // working.
   is_left_to_work: Bool = false,
   riders_ahead: Size = 0,
-  // In seconds, to the front of the race and to the next group behind.
-  gap_ahead: Size = 0,
+  // In seconds, to the first group that's still racing and to the next group behind.
+  gap_to_first_group: Size = 0,
   gap_behind: Size? = none,
   // To the foremost group ahead that holds a marked rider.
   gap_to_marked: Size? = none,
-  // How many more seconds than this rider anyone in the group has sat on, in each other's company.
-  grievance: Size = 0,
+  // Against anyone in the group. A grudge is how many more seconds than this rider the other has
+  // sat on, in each other's company.
+  worst_grudge: Size = 0,
   // If they're refusing to work, the smallest that their group has been since they began.
   refusing_among: GroupSize? = none,
 }
@@ -54,31 +54,31 @@ pub table Mood | is_working: Bool {
 }
 
 pub fn Outlook.mood(self) -> Mood {
-  spec is_small = not @is_in_pack and 2 <= @group_size <= 8
+  spec is_small = 2 <= @group_size <= 8
 
   // Nobody works on empty legs.
   claim if @reserve_percent < 20 or @freshness_percent < 30 { not result.is_working }
 
   // Off the climbs, a small group won't tow anyone for eight minutes.
-  claim if is_small and not @is_climbing and @grievance >= 480 { not result.is_working }
+  claim if is_small and not @is_climbing and @worst_grudge >= 480 { not result.is_working }
 
   // Nor does anyone in it work with a lead of two minutes and 3 km to go.
   claim if is_small and @riders_ahead == 0 and @meters_left <= 3000 {
     if @gap_behind is some(gap) and gap >= 120 { not result.is_working }
   }
 
-  // But with good legs, no grievance and the chase close behind, everyone does.
+  // But with good legs, no grudge and the chase close behind, everyone does.
   claim if is_small and @reserve_percent >= 50 and @freshness_percent >= 50 {
     if not @is_climbing
         and @meters_to_last_summit is none
-        and @grievance == 0
+        and @worst_grudge == 0
         and @meters_left >= 10_000 {
       if @gap_behind is some(gap) and gap <= 60 { result.is_working }
     }
   }
 
   // And with such legs, nobody lets a pack idle once it has reached the last climb.
-  claim if @is_in_pack
+  claim if @group_size >= 9
       and @is_left_to_work
       and @reserve_percent >= 50
       and @freshness_percent >= 50 {
@@ -86,16 +86,17 @@ pub fn Outlook.mood(self) -> Mood {
   }
 
   // It takes over two minutes of sitting on to make anyone refuse.
-  claim if result is :refusing { @grievance > 120 }
+  claim if result is :refusing { @worst_grudge > 120 }
 
   if @needs_rest() { return :resting }
-  if @minds(@grievance) { return :refusing }
+  if @minds(@worst_grudge) { return :refusing }
   if @is_in_small_group() and @looks_safe() { return :scheming }
   if @meters_to_last_summit is not none { return @mood_on_last_climb() }
-  if @is_in_pack { @mood_in_pack() } else { :working }
+  if @is_in_pack() { @mood_in_pack() } else { :working }
 }
 
-fn Outlook.is_in_small_group(self) -> Bool { not @is_in_pack and 2 <= @group_size < smallest_pack }
+fn Outlook.is_in_pack(self) -> Bool { @group_size >= smallest_pack }
+fn Outlook.is_in_small_group(self) -> Bool { 2 <= @group_size < smallest_pack }
 
 fn Outlook.needs_rest(self) -> Bool {
   @reserve_percent < (if @was_resting { 50 } else { 20 }) or @freshness_percent < 30
@@ -118,11 +119,12 @@ fn Outlook.looks_safe(self) -> Bool {
   @riders_ahead == 0 and gap * @calm / 100 > 10 + 9 * @meters_left / 1000
 }
 
-// The gap ahead, as a percentage of what this rider thinks can safely be taken back later. That's
-// 3 seconds a kilometer, and more up a closing climb. A marked rider's lead counts double.
+// The gap to the first group, as a percentage of what this rider thinks can safely be taken back
+// later. That's 3 seconds a kilometer, and more up a closing climb. A marked rider's lead counts
+// double.
 fn Outlook.alarm(self) -> Int {
   leash = 1 + (3 * @meters_left + 12 * @meters_of_closing_climb) * @calm / 100_000
-  100 * max(@gap_ahead, 2 * (@gap_to_marked else 0)) / leash
+  100 * max(@gap_to_first_group, 2 * (@gap_to_marked else 0)) / leash
 }
 
 // Those with the most to save for the finish are the last to help.
@@ -139,7 +141,7 @@ fn Outlook.mood_in_pack(self) -> Mood {
 
 fn Outlook.mood_on_last_climb(self) -> Mood {
   if @talent is :climber { return :forcing }
-  if @is_in_pack and not @keeps_pack_moving() { :waiting } else { :working }
+  if @is_in_pack() and not @keeps_pack_moving() { :waiting } else { :working }
 }
 
 // That's a diesel's job, but from the last climb on, anyone with good legs will stand in.
@@ -149,7 +151,7 @@ fn Outlook.keeps_pack_moving(self) -> Bool {
 
 pub fn Outlook.effort(self, mood: Mood) -> Effort {
   // A rival who works in a small group takes real turns, unless the road is going down.
-  claim if mood.is_working and not @is_in_pack and not @is_descending {
+  claim if mood.is_working and @group_size <= 8 and not @is_descending {
     result is not :easy | :steady
   }
 
@@ -161,7 +163,7 @@ pub fn Outlook.effort(self, mood: Mood) -> Effort {
   }
 
   if @group_size == 1 { return @lone_effort() }
-  if @is_in_pack and mood is :working {
+  if @is_in_pack() and mood is :working {
     return if @is_climbing { :tempo } else { :steady }
   }
 
@@ -199,10 +201,10 @@ fn Outlook.wheel_effort(self) -> Effort {
 
 fn Outlook.wants_early_break(self) -> Bool {
   @talent is :raider
-    and @is_in_pack
+    and @is_in_pack()
     and 2000 <= @meters_done <= 16_000
     and @riders_ahead < 4
-    and @gap_ahead < 45
+    and @gap_to_first_group < 45
 }
 
 // The chance of attacking, in thousandths, each time that a rival thinks.
@@ -218,10 +220,10 @@ pub fn Outlook.attack_chance(self, mood: Mood) -> Int {
     return if @talent is :climber and meters < 4000 { 15 } else { 0 }
   }
 
-  if @is_in_pack and @is_climbing and @talent is :raider | :climber { return 1 }
+  if @is_in_pack() and @is_climbing and @talent is :raider | :climber { return 1 }
 
   // Whoever can't win a sprint has to go before it.
-  if @talent is not :finisher and @meters_left < 6000 and @gap_ahead < 30 { 4 } else { 0 }
+  if @talent is not :finisher and @meters_left < 6000 and @gap_to_first_group < 30 { 4 } else { 0 }
 }
 
 // The chance of following an attack, in thousandths.
@@ -232,7 +234,7 @@ pub fn Outlook.cover_chance(self) -> Int {
     return if @talent is :climber { 500 } else { 100 }
   }
 
-  if @is_in_pack {
+  if @is_in_pack() {
     return if @meters_left < 6000 { 200 } else { 0 }
   }
 
@@ -245,12 +247,12 @@ pub fn Outlook.wants_food(self, fuel_percent: Int) -> Bool {
 }
 
 // A pack treats a marked rider's lead as it would twice that lead for anyone else, if that's more
-// than the gap to the front.
+// than the gap to the first group.
 pub proof fn a_marked_lead_counts_double(plain: Outlook, gap: u32) {
-  require plain.gap_to_marked is none and plain.is_in_pack
+  require plain.gap_to_marked is none and plain.group_size >= 9
 
   spec watchful = Outlook { ..plain, gap_to_marked: gap }
-  spec doubled = Outlook { ..plain, gap_ahead: max(plain.gap_ahead, 2 * gap) }
+  spec doubled = Outlook { ..plain, gap_to_first_group: max(plain.gap_to_first_group, 2 * gap) }
   claim watchful.mood() == doubled.mood()
   claim watchful.effort(watchful.mood()) == doubled.effort(doubled.mood())
 }
@@ -260,7 +262,7 @@ pub proof fn a_mark_only_adds_to_a_chase(watchful: Outlook) {
   spec plain = Outlook { ..watchful, gap_to_marked: none }
   spec mood = watchful.mood()
   claim if mood is :chasing {
-    watchful.is_in_pack
+    watchful.group_size >= 9
       and plain.mood() is :chasing | :working | :waiting
       and Int(watchful.effort(mood)) >= Int(plain.effort(mood))
   } else {

@@ -4,7 +4,6 @@ const in_the_pack = Outlook {
   talent: :diesel,
   meters_left: 20_000,
   group_size: 20,
-  is_in_pack: true,
   riders_ahead: 4,
 }
 
@@ -20,9 +19,9 @@ test "a group that's still chasing doesn't feel safe" {
 }
 
 test "a calm rider puts up with a freeloader for longer, and nobody minds one uphill" {
-  expect Outlook { ..in_a_break, grievance: 250 }.mood() == :refusing
-  expect Outlook { ..in_a_break, grievance: 250, calm: 140 }.mood() == :working
-  expect Outlook { ..in_a_break, grievance: 900, is_climbing: true }.mood() == :working
+  expect Outlook { ..in_a_break, worst_grudge: 250 }.mood() == :refusing
+  expect Outlook { ..in_a_break, worst_grudge: 250, calm: 140 }.mood() == :working
+  expect Outlook { ..in_a_break, worst_grudge: 900, is_climbing: true }.mood() == :working
 }
 
 test "a rider who has stopped to rest waits for half of the reserve" {
@@ -32,9 +31,11 @@ test "a rider who has stopped to rest waits for half of the reserve" {
 }
 
 test "more of the pack chases as the gap grows, or as the road runs out" {
-  (gap_ahead, meters_left, chasers) =
+  (gap_to_first_group, meters_left, chasers) =
     each((50, 20_000, 0), (70, 20_000, 1), (50, 10_000, 2), (300, 20_000, 4))
-  moods = Talent.all.map(talent => Outlook { ..in_the_pack, talent, gap_ahead, meters_left }.mood())
+  moods = Talent.all.map(
+    talent => Outlook { ..in_the_pack, talent, gap_to_first_group, meters_left }.mood()
+  )
   expect moods.count(mood => mood is :chasing) == chasers
 }
 

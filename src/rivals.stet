@@ -213,13 +213,12 @@ fn Rivals.outlook(self, race: Race, at: Size, id: Size) -> Outlook {
     is_climbing: race.grade_under(id) >= climbing_grade,
     is_descending: race.grade_under(id) <= -climbing_grade,
     group_size: group.size(),
-    is_in_pack: group.is_pack(),
     is_left_to_work: is_left_to_work(race, group, id),
     riders_ahead: race.finishes.size + race.groups[..at].sum(ahead => ahead.size()),
-    gap_ahead: race.gap(0, at),
+    gap_to_first_group: race.gap(0, at),
     gap_behind: if at + 1 < race.groups.size { race.gap(at, at + 1) } else { none },
     gap_to_marked: race.marked_group_ahead(at).map(front => race.gap(front, at)),
-    grievance: group.members.map(other => @grudge(id, other)).max()
+    worst_grudge: group.members.map(other => @grudge(id, other)).max()
       else panic("a group is never empty"),
     refusing_among: @refusing_among[id],
   }

@@ -178,7 +178,8 @@ test "two who get away again after a spell in a pack start afresh" {
   run_for(edit race, 25)
   expect race.groups[0].members.sorted() == [player, 1]
   ride_quietly(edit race, edit rivals, seconds_per_thought)
-  expect rivals.moods[1] is :working and rivals.outlook(race, 0, 1).grievance <= seconds_per_thought
+  expect rivals.moods[1] is :working
+    and rivals.outlook(race, 0, 1).worst_grudge <= seconds_per_thought
 }
 
 const finisher = 6

@@ -93,17 +93,16 @@ pub spec fn is_true_outlook(
     and outlook.is_descending == (race.stage.slope(rider.position) <= -40)
     and (outlook.is_climbing or outlook.meters_to_last_summit is none)
     and outlook.group_size == members.size
-    and outlook.is_in_pack == (members.size >= 9)
     and outlook.riders_ahead
       == race.finishes.size + race.groups[..at].sum(group => group.members.size)
-    and race.is_gap(race.groups[0].members[0], members[0], outlook.gap_ahead)
+    and race.is_gap(race.groups[0].members[0], members[0], outlook.gap_to_first_group)
     and (outlook.gap_behind is none) == (at + 1 == race.groups.size)
     and (if outlook.gap_behind is some(gap) {
       race.is_gap(members[0], race.groups[at + 1].members[0], gap)
     })
     and is_gap_to_marked(race, at, outlook.gap_to_marked)
-    and (every other in members { grudge_in(debts, id, other) <= outlook.grievance })
-    and any other in members { grudge_in(debts, id, other) == outlook.grievance }
+    and (every other in members { grudge_in(debts, id, other) <= outlook.worst_grudge })
+    and any other in members { grudge_in(debts, id, other) == outlook.worst_grudge }
 }
 
 // Whether this is the gap from the group at `at` to the foremost one ahead with a marked rider.
