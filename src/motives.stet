@@ -11,6 +11,9 @@ pub type Calm = Int where 60 <= it <= 160
 // The size of a group in which there's someone else to work with.
 pub type GroupSize = Size where it >= 2
 
+// A rival is fit to stand in with this much of both their reserve and their freshness.
+const fit_percent = 50
+
 pub data Outlook {
   talent: Talent,
   calm: Calm = 100,
@@ -27,9 +30,9 @@ pub data Outlook {
   is_climbing: Bool = false,
   is_descending: Bool = false,
   group_size: Size,
-  // Whether they're in the line of a group that has reached the last climb, with no other rival
-  // working.
-  is_left_to_work: Bool = false,
+  // Whether their group has reached the last climb with no other rival working, and they're in its
+  // line, free to take that on.
+  needs_stand_in: Bool = false,
   riders_ahead: Size = 0,
   // In seconds, to the first group that's still racing and to the next group behind.
   gap_to_first_group: Size = 0,
@@ -79,7 +82,7 @@ pub fn Outlook.mood(self) -> Mood {
 
   // And with such legs, nobody lets a pack idle once it has reached the last climb.
   claim if @group_size >= 9
-      and @is_left_to_work
+      and @needs_stand_in
       and @reserve_percent >= 50
       and @freshness_percent >= 50 {
     result.is_working
@@ -91,7 +94,7 @@ pub fn Outlook.mood(self) -> Mood {
   if @needs_rest() { return :resting }
   if @minds(@worst_grudge) { return :refusing }
   if @is_in_small_group() and @looks_safe() { return :scheming }
-  if @meters_to_last_summit is not none { return @mood_on_last_climb() }
+  if @meters_to_last_summit is not none and @talent is :climber { return :forcing }
   if @is_in_pack() { @mood_in_pack() } else { :working }
 }
 
@@ -127,8 +130,15 @@ fn Outlook.alarm(self) -> Int {
   100 * max(@gap_to_first_group, 2 * (@gap_to_marked else 0)) / leash
 }
 
-// Those with the most to save for the finish are the last to help.
+// Short of a chase, it's the diesels who keep a pack moving. Nobody chases on the last climb
+// itself.
 fn Outlook.mood_in_pack(self) -> Mood {
+  if @meters_to_last_summit is none and @joins_chase() { return :chasing }
+  if @talent is :diesel or @stands_in() { :working } else { :waiting }
+}
+
+// Those with the most to save for the finish are the last to help.
+fn Outlook.joins_chase(self) -> Bool {
   joins_at = match @talent {
     :diesel => 100
     :raider => 140
@@ -136,17 +146,13 @@ fn Outlook.mood_in_pack(self) -> Mood {
     :climber => 220
   }
 
-  if @alarm() >= joins_at { :chasing } else if @keeps_pack_moving() { :working } else { :waiting }
+  @alarm() >= joins_at
 }
 
-fn Outlook.mood_on_last_climb(self) -> Mood {
-  if @talent is :climber { return :forcing }
-  if @is_in_pack() and not @keeps_pack_moving() { :waiting } else { :working }
-}
-
-// That's a diesel's job, but from the last climb on, anyone with good legs will stand in.
-fn Outlook.keeps_pack_moving(self) -> Bool {
-  @talent is :diesel or (@is_left_to_work and @reserve_percent >= 50 and @freshness_percent >= 50)
+// A pack mustn't idle from the last climb on, so any fit rival does a diesel's job if nobody else
+// is working. The first to think takes it, and then the others see that it's being done.
+fn Outlook.stands_in(self) -> Bool {
+  @needs_stand_in and @reserve_percent >= fit_percent and @freshness_percent >= fit_percent
 }
 
 pub fn Outlook.effort(self, mood: Mood) -> Effort {

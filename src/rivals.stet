@@ -213,7 +213,7 @@ fn Rivals.outlook(self, race: Race, at: Size, id: Size) -> Outlook {
     is_climbing: race.grade_under(id) >= climbing_grade,
     is_descending: race.grade_under(id) <= -climbing_grade,
     group_size: group.size(),
-    is_left_to_work: is_left_to_work(race, group, id),
+    needs_stand_in: needs_stand_in(race, group, id),
     riders_ahead: race.finishes.size + race.groups[..at].sum(ahead => ahead.size()),
     gap_to_first_group: race.gap(0, at),
     gap_behind: if at + 1 < race.groups.size { race.gap(at, at + 1) } else { none },
@@ -225,7 +225,7 @@ fn Rivals.outlook(self, race: Race, at: Size, id: Size) -> Outlook {
 }
 
 // This goes by the head of the group, so that those at the back don't wait to reach the climb.
-fn is_left_to_work(race: Race, group: Group, id: Size) -> Bool {
+fn needs_stand_in(race: Race, group: Group, id: Size) -> Bool {
   race.orders[id].tactic is :sit_in | :work
     and race.stage.has_reached_last_climb(race.riders[group.head()].position)
     and not group.members.any(other => {
