@@ -10,10 +10,15 @@ pub type Grade = Int where -150 <= it <= 150
 // From this grade up, a road counts as a climb.
 pub const climbing_grade = 40
 
+// A last climb closes its stage if it tops out this near to the finish.
+const closing_distance = 5 * kilometer
+
 // A stretch of road with one grade. `summit` names the top of the climb that it ends, if any.
 data Section { meters: Size, grade: Grade, summit: Text = "" }
 
 pub data Summit { name: Text, position: Int }
+
+data Climb { foot: Int, top: Int }
 
 pub type Stage {
   pub readonly name: Text,
@@ -152,36 +157,32 @@ pub fn Stage.next_summit(self, position: Int) -> Summit? {
   @summits().first_where(summit => summit.position > position)
 }
 
-// How far it is to the top, from a position that's on the stage's last climb.
+// The unbroken climb up to the last summit. The three functions below all go by this.
+fn Stage.last_climb(self) -> Climb? {
+  var climb: Climb? = none, foot = 0, position = 0
+  for section in @sections {
+    position += section.meters * meter
+    if section.grade < climbing_grade { foot = position }
+    if not section.summit.is_empty() { climb = Climb { foot, top: position } }
+  }
+
+  climb
+}
+
+// How far it is to the top, from a position that's on the last climb.
 pub fn Stage.last_climb_left(self, position: Int) -> Size? {
-  last = try @summits().last()
-  next = try @next_summit(position)
-  if next == last and @grade_at(position) >= climbing_grade {
-    last.position - position
-  } else {
-    none
-  }
+  climb = try @last_climb()
+  if climb.foot <= position < climb.top { climb.top - position } else { none }
 }
 
-// Whether this position is at the foot of the stage's last climb, or anywhere beyond it.
+// Whether this position is at the foot of the last climb, or anywhere beyond it, even over the top.
 pub fn Stage.has_reached_last_climb(self, position: Int) -> Bool {
-  top = @sections.find_last_where(section => not section.summit.is_empty()) else return false
-  below = @sections[..top].find_last_where(each => each.grade < climbing_grade) else return true
-  position / meter >= @sections[..=below].sum(section => section.meters)
+  @last_climb() is some(climb) and position >= climb.foot
 }
 
-// How much climbing is still ahead on a last climb that tops out within 5 km of the finish.
+// How much of the last climb is still ahead, even from before its foot, if it closes the stage.
 pub fn Stage.closing_climb_left(self, position: Int) -> Size {
-  var end = @length(), left = 0
-  for section in reverse @sections {
-    if section.grade >= climbing_grade {
-      left += (end - position).clamp(0, section.meters * meter)
-    } else if left > 0 or @length() - end + section.meters * meter > 5 * kilometer {
-      break
-    }
-
-    end -= section.meters * meter
-  }
-
-  left
+  climb = @last_climb() else return 0
+  if @length() - climb.top > closing_distance { return 0 }
+  (climb.top - position).clamp(0, climb.top - climb.foot)
 }

@@ -34,6 +34,14 @@ test "only the last climb counts down to its top" {
   expect left == [none, none, 2 * kilometer, none]
 }
 
+test "each last climb counts down from its foot, and no longer at its top" {
+  for at, stage in stages {
+    (foot, top) = (last_feet[at] * kilometer, [48, 32, 41][at] * kilometer)
+    expect [foot - 1, foot, top - 1, top].map(spot => stage.last_climb_left(spot))
+      == [none, top - foot, 1, none]
+  }
+}
+
 test "the last climb is reached at its foot, and stays so to the line" {
   for at, stage in stages {
     foot = last_feet[at] * kilometer
