@@ -9,6 +9,10 @@ import ./road { Group }
 import ./roster { player }
 import ./stage { meter }
 
+// A close wheel gives a shelter of 35 or more. It's only below this once a lone wheel is over 4 m
+// ahead, so the usual stretching of the line brings no warning.
+const shelter_on_a_wheel = 30
+
 pub data Advice { text: Text, is_urgent: Bool = false }
 
 pub fn advice(game: Game) -> Advice {
@@ -80,10 +84,16 @@ fn is_losing_wheel(race: Race, at: Size) -> Bool {
 
   (rider, orders) = (race.riders[player], race.orders[player])
   wheel = paceline.next_ahead(race.riders, race.groups[at], player) else return false
+
+  // Little shelter means that a gap has opened, unless the player is level with the front. That's
+  // measured to the group's head, since the nearest rider may be alongside, coming past to fill it.
+  is_near_front = race.riders[race.groups[at].head()].position - rider.position <= close_wheel
+  has_gap = rider.shelter < shelter_on_a_wheel and not is_near_front
+
+  // The gap only grows if the nearest rider is faster, whatever the head is doing.
   rider.activity is :sheltering
+    and has_gap
     and race.riders[wheel].speed > rider.speed
-    and race.riders[race.groups[at].head()].position - rider.position > close_wheel
-    and rider.shelter < 30
     and rider.watts >= orders.wheel_effort().watts(rider.legs)
 }
 
