@@ -5,7 +5,7 @@
 //
 //   legs.tests    `drained`, for legs with less reserve or fuel
 //   rider.tests   `under_way`, for a rider at any place and speed
-//   race.tests    `race_of` such riders, and a roster that's `strung_out` or has `finished_in` times
+//   race.tests    `race_of` such riders, and a roster `strung_out` or `finished_in` given times
 //   rivals.tests  `rivals_for` a race, and those who have `all_decided` or are `after_freeloading`
 //   game.tests    `game_of` a race and its rivals
 //

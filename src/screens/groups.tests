@@ -49,7 +49,7 @@ fn group_rows(text: Str) -> List<Text> {
   text.lines()[heading + 1..heading + 5].map(row => row.words().list().join(" "))
 }
 
-test "the list says when a pack idles and when a break quarrels, and the news tells of the quarrel" {
+test "the list says when a pack idles, and the news too when a break quarrels" {
   var screen = Screen.racing_on(0, 1)
   expect group_rows(screen.text())[0].starts_with("1 Pack 24 nobody working ")
   text = screen.at(51m)

@@ -19,7 +19,8 @@ test "p pauses and = speeds up, as Space and + do" {
   expect screen.press("p").lines()[0].contains("PAUSED 10×")
   expect screen.press("=").lines()[0].contains("PAUSED 20×")
   header = screen.press("p").lines()[0]
-  expect header.contains("20×") and not header.contains("PAUSED") and not screen.app.timer.is_paused
+  expect header.contains("20×") and not header.contains("PAUSED")
+  expect not screen.app.timer.is_paused
 }
 
 test "a faster timer shows the same race" {
