@@ -159,8 +159,18 @@ pub fn Stage.next_summit(self, position: Int) -> Summit? {
 
 // The unbroken climb up to the last summit. The three functions below all go by this.
 fn Stage.last_climb(self) -> Climb? {
+  claim if result is some(found) { @is_uphill_between(found.foot, found.top) }
+
   var climb: Climb? = none, foot = 0, position = 0
-  for section in @sections {
+  for at, section in @sections {
+    invariant position == @start_of(at) and @is_uphill_between(foot, position)
+    invariant if climb is some(found) { @is_uphill_between(found.foot, found.top) }
+    invariant every before in 0..at { @start_of(before + 1) <= position }
+
+    prove every spot in position..@start_of(at + 1) { @slope(spot) == section.grade } by {
+      unfold @slope(spot)
+    }
+
     position += section.meters * meter
     if section.grade < climbing_grade { foot = position }
     if not section.summit.is_empty() { climb = Climb { foot, top: position } }
@@ -169,8 +179,14 @@ fn Stage.last_climb(self) -> Climb? {
   climb
 }
 
+spec fn Stage.is_uphill_between(self, from: Int, to: Int) -> Bool {
+  every position in from..to { @slope(position) >= 40 }
+}
+
 // How far it is to the top, from a position that's on the last climb.
 pub fn Stage.last_climb_left(self, position: Int) -> Size? {
+  claim if result is not none { @slope(position) >= 40 }
+
   climb = try @last_climb()
   if climb.foot <= position < climb.top { climb.top - position } else { none }
 }
