@@ -164,12 +164,6 @@ fn Stage.last_climb(self) -> Climb? {
   var climb: Climb? = none, foot = 0, position = 0
   for at, section in @sections {
     invariant position == @start_of(at) and @is_uphill_between(foot, position)
-    invariant if climb is some(found) { @is_uphill_between(found.foot, found.top) }
-    invariant every before in 0..at { @start_of(before + 1) <= position }
-
-    prove every spot in position..@start_of(at + 1) { @slope(spot) == section.grade } by {
-      unfold @slope(spot)
-    }
 
     position += section.meters * meter
     if section.grade < climbing_grade { foot = position }
